@@ -1,0 +1,28 @@
+// The rule that says which of two siblings is further behind its share.
+
+pub type Weight = Int where it >= 1
+
+// One of the siblings that compete for a branch's picks.
+pub data Contender {
+  id: Size,
+  weight: Weight,
+  seen: Size,  // Its leaves that were seen before, or have been picked since.
+  unseen: Size,
+  precedence: Int,  // The lower one wins a tie.
+}
+
+// An exact fraction: how many picks each unit of weight is due. A contender's share is its weight
+// times the pace.
+pub data Pace { picks: Int, weight: i128 }
+
+pub fn Contender.is_exhausted(self) -> Bool { @unseen == 0 }
+
+// Whether this contender should get a pick before the other one does.
+pub fn Contender.beats(self, other: Contender, pace: Pace) -> Bool {
+  if @is_exhausted() or other.is_exhausted() { return not @is_exhausted() }
+
+  // Both sides are multiplied by the pace's weight, so that nothing is rounded.
+  extra_share = i128(@weight - other.weight) * pace.picks
+  extra_seen = i128(@seen - other.seen) * pace.weight
+  if extra_share == extra_seen { @precedence < other.precedence } else { extra_share > extra_seen }
+}
