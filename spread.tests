@@ -1,0 +1,83 @@
+// Each word is a leaf's path, such as "a/b/1". The leaves are ranked in the order given.
+fn tree_of(files: Str) -> Tree<Text> {
+  var tree = Tree<Text>.new()
+  for file in files.words() { tree.add(folder_of(file), file) }
+  tree
+}
+
+fn folder_of(file: Str) -> List<Str> {
+  var path = file.split('/').list()
+  _ = path.pop()
+  path
+}
+
+fn order(tree: Tree<Text>) -> Text { tree.picker().list().join(" ") }
+
+test "an empty tree has no picks" {
+  var picker = Tree<Text>.new().picker()
+  expect picker.next() is none and picker.next() is none
+}
+
+test "branches take turns, and hand them on when they run out" {
+  expect order(tree_of("a/1 a/2 a/3 a/4 b/1 c/1 c/2")) == "a/1 b/1 c/1 a/2 c/2 a/3 a/4"
+}
+
+test "picks are spread at every level" {
+  expect order(tree_of("a/x/1 a/x/2 a/y/1 a/y/2 b/1 b/2")) == "a/x/1 b/1 a/y/1 b/2 a/x/2 a/y/2"
+}
+
+test "a branch's own leaves compete together, as one more branch" {
+  expect order(tree_of("1 2 3 a/1 a/2 b/1")) == "1 a/1 b/1 2 a/2 3"
+}
+
+test "sibling leaves come by rank, and then in the order they were added" {
+  var tree = Tree<Text>.new()
+  tree.add(["a"], "last", rank: Int.max_value())
+  tree.add(["a"], "second", rank: 5)
+  tree.add(["a"], "first", rank: Int.min_value())
+  tree.add(["a"], "third", rank: 5)
+  expect order(tree) == "first second third last"
+}
+
+test "a tie goes to the branch with the best-ranked leaf" {
+  var tree = Tree<Text>.new()
+  tree.add([], "loose", rank: 3)
+  tree.add(["a"], "plain", rank: 2)
+  tree.add(["b", "deep"], "best", rank: 1)
+  expect order(tree) == "best plain loose"
+}
+
+test "a name only means something under its parent, and may be any text" {
+  var tree = tree_of("a/x/1 a/x/2 b/x/1")
+  tree.add(["a/x"], "slash")
+  tree.add([""], "blank")
+  expect order(tree) == "a/x/1 b/x/1 slash blank a/x/2"
+}
+
+test "equal items are separate leaves" { expect order(tree_of("a/1 a/1")) == "a/1 a/1" }
+
+test "a batch carries on from the last one" {
+  var picker = tree_of("a/1 a/2 b/1 b/2 c/1").picker()
+  expect picker.next_batch(0).is_empty()
+  expect picker.next_batch(2) == ["a/1", "b/1"]
+  expect picker.next() == "c/1"
+  expect picker.next_batch(30) == ["a/2", "b/2"]
+  expect picker.next_batch(30).is_empty()
+}
+
+test "a tree can be changed and listed again while a picker is in use" {
+  var tree = tree_of("a/1 a/2")
+  var picker = tree.picker()
+  expect picker.next() == "a/1"
+  tree.add(["b"], "b/1")
+  expect picker.next_batch(9) == ["a/2"]
+  expect order(tree) == "a/1 b/1 a/2"
+}
+
+unique type Ticket { number: Int }
+
+test "an item doesn't have to be copyable" {
+  var tree = Tree<Ticket>.new()
+  tree.add(["stalls"], Ticket { number: 7 })
+  expect tree.picker().map(ticket => ticket.number) == [7]
+}
