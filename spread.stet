@@ -13,20 +13,39 @@ import ./shares { Shares }
 // are flat, so that a deep tree needs no deep recursion.
 const root = 0
 
+// A branch's share of its parent's picks is its weight over the total of its siblings' and its own.
+// It's a whole number from 1 up.
+pub type Weight = contender.Weight
+
 // A hierarchy of leaves of any type. A branch is named by its path from the root, and the root's
 // own path is empty.
 pub type Tree<Item: Owned> { branches: List<Branch>, leaves: List<Leaf<Item>> }
 
-type Branch { children: Map<Text, Size> = Map() }
-type Leaf<Item: Owned> { item: Item, branch: Size, rank: Int }
+type Branch { weight: Weight = 1, own_leaves_weight: Weight = 1, children: Map<Text, Size> = Map() }
+type Leaf<Item: Owned> { item: Item, branch: Size, rank: Int, is_seen: Bool }
 
 pub fn Tree.new() -> Tree<Item> { Tree { branches: [Branch {}], leaves: [] } }
 
 // Adds a leaf to the branch at the path, and creates any branches that are missing. Lower ranks
-// come first, and equal ones come in the order in which they were added.
-pub fn Tree.add(edit self, path: [Str], take item: Item, rank: Int = 0) {
+// come first, and equal ones come in the order in which they were added. A leaf that was
+// already seen is never yielded, but counts as an earlier pick of each branch above it.
+pub fn Tree.add(edit self, path: [Str], take item: Item, rank: Int = 0, is_seen: Bool = false) {
   branch = @find_or_add_branch(path)
-  @leaves.push(Leaf { item, branch, rank })
+  @leaves.push(Leaf { item, branch, rank, is_seen })
+}
+
+// Sets a branch's weight, which is 1 otherwise. The branch doesn't have to have any leaves. The
+// root has no siblings, so its weight makes no difference.
+pub fn Tree.set_weight(edit self, path: [Str], weight: Weight) {
+  branch = @find_or_add_branch(path)
+  @branches[branch].weight = weight
+}
+
+// The leaves that are directly in a branch compete with its children together, as one more child.
+// This sets their weight, which is 1 otherwise.
+pub fn Tree.set_own_leaves_weight(edit self, path: [Str], weight: Weight) {
+  branch = @find_or_add_branch(path)
+  @branches[branch].own_leaves_weight = weight
 }
 
 fn Tree.find_or_add_branch(edit self, path: [Str]) -> Size {
@@ -55,19 +74,29 @@ pub fn Tree.picker(take self) -> Picker<Item> {
   ranked.sort_by_int(leaf => leaf.rank)
 
   var queues = List.filled_by(branches.size, _ => Deque<Leaf<Item>>())
-  var own_leaves = List.filled_by(branches.size, id => without_leaves(Size(id)))
+  var own_leaves = List<Contender>()
+  for id, branch in branches {
+    own_leaves.push(without_leaves(id, branch.own_leaves_weight))
+  }
+
   for place, leaf in take ranked {
     edit own = own_leaves[leaf.branch]
+
+    // Seen leaves count here too. Otherwise a list that's resumed would break its ties differently.
     own.precedence = min(own.precedence, place)
-    own.unseen += 1
-    queues[leaf.branch].push_back(leaf)
+    if leaf.is_seen {
+      own.seen += 1
+    } else {
+      own.unseen += 1
+      queues[leaf.branch].push_back(leaf)
+    }
   }
 
   Picker { shares: shares_of(branches, own_leaves), queues }
 }
 
-fn without_leaves(id: Size) -> Contender {
-  Contender { id, weight: 1, seen: 0, unseen: 0, precedence: Int.max_value() }
+fn without_leaves(id: Size, weight: Weight) -> Contender {
+  Contender { id, weight, seen: 0, unseen: 0, precedence: Int.max_value() }
 }
 
 // Works from the last branch to the first, so that a branch's children are added up before it is.
@@ -76,7 +105,7 @@ fn shares_of(branches: [Branch], own_leaves: [Contender]) -> List<Shares> {
   for id, branch in reverse branches {
     var contenders: List<Contender> = [own_leaves[id]]
     for _, child in branch.children { contenders.push(totals[child]) }
-    totals[id] = combined(id, contenders)
+    totals[id] = combined(id, branch.weight, contenders)
     shares.push(Shares.new(contenders))
   }
 
@@ -85,9 +114,10 @@ fn shares_of(branches: [Branch], own_leaves: [Contender]) -> List<Shares> {
 }
 
 // A branch as its parent sees it, which is as all of the leaves below it.
-fn combined(id: Size, parts: [Contender]) -> Contender {
-  var total = without_leaves(id)
+fn combined(id: Size, weight: Weight, parts: [Contender]) -> Contender {
+  var total = without_leaves(id, weight)
   for part in parts {
+    total.seen += part.seen
     total.unseen += part.unseen
     total.precedence = min(total.precedence, part.precedence)
   }

@@ -1,7 +1,11 @@
-// Each word is a leaf's path, such as "a/b/1". The leaves are ranked in the order given.
+// Each word is a leaf's path, such as "a/b/1". The leaves are ranked in the order given, and those
+// that end in "!" have been seen.
 fn tree_of(files: Str) -> Tree<Text> {
   var tree = Tree<Text>.new()
-  for file in files.words() { tree.add(folder_of(file), file) }
+  for file in files.words() {
+    tree.add(folder_of(file), file, is_seen: file.ends_with("!"))
+  }
+
   tree
 }
 
@@ -55,6 +59,37 @@ test "a name only means something under its parent, and may be any text" {
 }
 
 test "equal items are separate leaves" { expect order(tree_of("a/1 a/1")) == "a/1 a/1" }
+
+test "weights apply at each level" {
+  var tree = tree_of("a/x/1 a/y/1 a/y/2 a/y/3 b/1 b/2")
+  tree.set_weight(["a"], 2)
+  tree.set_weight(["a", "y"], 3)
+  expect order(tree) == "a/y/1 b/1 a/x/1 a/y/2 b/2 a/y/3"
+}
+
+test "a branch's own leaves have a weight of their own" {
+  var tree = tree_of("1 2 3 4 a/1 a/2")
+  tree.set_own_leaves_weight([], 2)
+  expect order(tree) == "1 a/1 2 3 a/2 4"
+}
+
+test "the weight of the root, or of a branch with no leaves, makes no difference" {
+  var tree = Tree<Text>.new()
+  tree.set_weight([], 7)
+  tree.set_weight(["empty"], 100)
+  tree.set_weight(["b"], 1)
+  for name in ["a", "a", "b", "b"] { tree.add([name], name) }
+  expect order(tree) == "a b a b"
+}
+
+test "seen leaves aren't yielded, and their branch waits for the others to catch up" {
+  expect order(tree_of("a/1! a/2 a/3! b/1 b/2 b/3")) == "b/1 b/2 a/2 b/3"
+  expect order(tree_of("a/1! b/1!")) == ""
+}
+
+test "seen leaves count at every level, even in a branch that has run out" {
+  expect order(tree_of("a/x/1! a/x/2! a/y/1 b/1 b/2 b/3")) == "b/1 b/2 a/y/1 b/3"
+}
 
 test "a batch carries on from the last one" {
   var picker = tree_of("a/1 a/2 b/1 b/2 c/1").picker()
