@@ -1,0 +1,72 @@
+// A slow, plain version of the spec. It keeps no totals, and counts the leaves again at every step.
+
+import ./samples { Leaf, Name, Sample }
+
+// A child of a branch, or else the branch's own leaves.
+pub data Sibling {
+  child: Name?,
+  weight: Int,
+  seen: Int,
+  unseen: List<Int>,  // Best first.
+  best: (Int, Int),   // The rank and position of its best leaf.
+}
+
+// Returns the siblings in a branch that have any leaves, seen or not.
+fn siblings_in(sample: Sample, branch: [Name]) -> List<Sibling> {
+  by_rank = List.filled_by(sample.leaves.size, at => at).sorted_by(at => sample.leaves[at].rank)
+  var siblings = List<Sibling>()
+  for child in [none, some(Name.a), some(Name.b), some(Name.c)] {
+    members = by_rank.filter(at => is_in(sample.leaves[at], branch, child))
+    best = members.first() else continue
+    siblings.push(Sibling {
+      child,
+      weight: weight_of(sample, branch, child),
+      seen: members.count(at => sample.leaves[at].is_seen),
+      unseen: members.filter(at => not sample.leaves[at].is_seen),
+      best: (sample.leaves[best].rank, best),
+    })
+  }
+
+  siblings
+}
+
+fn is_in(leaf: Leaf, branch: [Name], child: Name?) -> Bool {
+  leaf.is_under(branch) and leaf.place.get(branch.size) == child
+}
+
+fn weight_of(sample: Sample, branch: [Name], child: Name?) -> Int {
+  var place = copy branch
+  if child is some(name) { place.push(name) }
+  latest =
+    sample.weightings.last_where(w => w.place == place and w.is_own_leaves == (child is none))
+  latest?.weight else 1
+}
+
+// Returns the siblings that still have leaves, furthest behind first.
+fn by_lag(siblings: [Sibling]) -> List<Sibling> {
+  open = siblings.filter(sibling => not sibling.unseen.is_empty())
+  picks = open.sum(sibling => sibling.seen) + 1
+  weight = open.sum(sibling => sibling.weight)
+
+  // A share is picks * sibling.weight / weight, and multiplying through keeps it whole.
+  open.sorted_by(sibling => (sibling.seen * weight - picks * sibling.weight, sibling.best))
+}
+
+fn next_pick(sample: Sample) -> Int? {
+  var branch = List<Name>()
+  loop {
+    open = by_lag(siblings_in(sample, branch))
+    chosen = try open.first()
+    branch.push(chosen.child else return chosen.unseen[0])
+  }
+}
+
+test "the picks are those of the plain version" (sample: Sample) {
+  var picker = sample.tree().picker(), so_far = copy sample
+  while next_pick(so_far) is some(expected) {
+    expect picker.next() == expected
+    so_far.leaves[expected].is_seen = true
+  }
+
+  expect picker.next() is none
+}

@@ -1,0 +1,34 @@
+// Small trees for the tests to generate. A leaf's item is its position in the sample.
+
+import spread { Tree }
+
+// With only three names and three levels, leaves often share a branch.
+pub type Name = a | b | c
+pub type Place = List<Name> where it.size <= 3
+pub type Small = Int where 1 <= it <= 5
+
+pub data Leaf { place: Place, rank: Small, is_seen: Bool }
+pub data Weighting { place: Place, is_own_leaves: Bool, weight: Small }
+pub data Sample { leaves: List<Leaf>, weightings: List<Weighting> }
+
+pub fn Sample.tree(self) -> Tree<Int> {
+  var tree = Tree<Int>.new()
+  for weighting in @weightings {
+    path = weighting.place.map(name => name.name)
+    if weighting.is_own_leaves {
+      tree.set_own_leaves_weight(path, weighting.weight)
+    } else {
+      tree.set_weight(path, weighting.weight)
+    }
+  }
+
+  for item, leaf in @leaves {
+    tree.add(leaf.place.map(name => name.name), item, leaf.rank, leaf.is_seen)
+  }
+
+  tree
+}
+
+pub fn Sample.picks(self) -> List<Int> { @tree().picker().list() }
+
+pub fn Leaf.is_under(self, branch: [Name]) -> Bool { @place.first_items(branch.size) == branch }
