@@ -15,6 +15,8 @@ pub data Contender {
 // times the pace.
 pub data Pace { picks: Int, weight: i128 }
 
+pub fn Pace.is_below(self, other: Pace) -> Bool { @picks * other.weight < other.picks * @weight }
+
 pub fn Contender.is_exhausted(self) -> Bool { @unseen == 0 }
 
 // Whether this contender should get a pick before the other one does.
@@ -25,4 +27,11 @@ pub fn Contender.beats(self, other: Contender, pace: Pace) -> Bool {
   extra_share = i128(@weight - other.weight) * pace.picks
   extra_seen = i128(@seen - other.seen) * pace.weight
   if extra_share == extra_seen { @precedence < other.precedence } else { extra_share > extra_seen }
+}
+
+// Returns the pace at which this contender would be as far behind as one that beats it now, if
+// neither gets a pick. Only a heavier one's share grows fast enough for that to happen.
+pub fn Contender.catches_up(self, winner: Contender) -> Pace? {
+  if @is_exhausted() or @weight <= winner.weight { return none }
+  Pace { picks: @seen - winner.seen, weight: @weight - winner.weight }
 }

@@ -3,12 +3,15 @@
 // Shares are worked out among the contenders that still have leaves, as if the exhausted ones had
 // never been there. That's how an exhausted one's turns go to the others, by their weights.
 
+import ./bracket { Bracket }
 import ./contender { Contender, Pace }
 
 // The pace counts the coming pick, so that somebody is always behind.
-pub type Shares { contenders: List<Contender>, pace: Pace }
+pub type Shares { bracket: Bracket, pace: Pace }
 
 pub fn Shares.new(contenders: [Contender]) -> Shares {
+  require contenders.size > 0
+
   var pace = Pace { picks: 1, weight: 0 }
   for contender in contenders {
     if not contender.is_exhausted() {
@@ -17,26 +20,24 @@ pub fn Shares.new(contenders: [Contender]) -> Shares {
     }
   }
 
-  Shares { contenders, pace }
+  Shares { bracket: Bracket.new(contenders, pace), pace }
 }
 
 // Gives a pick to the contender that's furthest behind, and returns its id. Returns none if they're
 // all exhausted.
 pub fn Shares.pick(edit self) -> Size? {
-  var best = 0
-  for at, contender in @contenders {
-    if contender.beats(@contenders[best], @pace) { best = at }
-  }
-
-  edit leader = try @contenders.get(best)
+  leader = @bracket.winner()
   if leader.is_exhausted() { return none }
-  leader.seen += 1
-  leader.unseen -= 1
-  @pace.picks += 1
-  if leader.is_exhausted() {
+
+  // The bracket relies on the pace never falling. It rises even when the leader drops out, since
+  // the leader has had less than its share.
+  if leader.unseen > 1 {
+    @pace.picks += 1
+  } else {
     @pace.picks -= leader.seen
     @pace.weight -= leader.weight
   }
 
+  @bracket.pick_winner(@pace)
   leader.id
 }
