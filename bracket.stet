@@ -33,6 +33,19 @@ pub fn Bracket.winner(self) -> Contender {
   }
 }
 
+// Returns the best of the others, if there are any. It must have lost to the winner.
+pub fn Bracket.runner_up(self, pace: Pace) -> Contender? {
+  :game(game) = self else return none
+  loser = if game.outcome.is_left { game.right.winner() } else { game.left.winner() }
+  earlier = if game.outcome.is_left {
+    game.left.runner_up(pace)
+  } else {
+    game.right.runner_up(pace)
+  }
+
+  if earlier is some(rival) and rival.beats(loser, pace) { rival } else { loser }
+}
+
 fn Bracket.expiry(self) -> Pace? {
   match self {
     :seat(_) => none

@@ -19,14 +19,15 @@ pub fn Pace.is_below(self, other: Pace) -> Bool { @picks * other.weight < other.
 
 pub fn Contender.is_exhausted(self) -> Bool { @unseen == 0 }
 
+// How far it's behind its share. This is multiplied by the pace's weight, to keep it whole.
+pub fn Contender.lag(self, pace: Pace) -> i128 { i128(@weight) * pace.picks - @seen * pace.weight }
+
 // Whether this contender should get a pick before the other one does.
 pub fn Contender.beats(self, other: Contender, pace: Pace) -> Bool {
   if @is_exhausted() or other.is_exhausted() { return not @is_exhausted() }
-
-  // Both sides are multiplied by the pace's weight, so that nothing is rounded.
-  extra_share = i128(@weight - other.weight) * pace.picks
-  extra_seen = i128(@seen - other.seen) * pace.weight
-  if extra_share == extra_seen { @precedence < other.precedence } else { extra_share > extra_seen }
+  lag = @lag(pace)
+  other_lag = other.lag(pace)
+  if lag == other_lag { @precedence < other.precedence } else { lag > other_lag }
 }
 
 // Returns the pace at which this contender would be as far behind as one that beats it now, if

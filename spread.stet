@@ -7,6 +7,7 @@
 pub module
 
 import ./contender { Contender }
+import ./explanation
 import ./shares { Shares }
 
 // A branch's id is its position in the list of branches, where it comes after its parent. The lists
@@ -17,14 +18,26 @@ const root = 0
 // It's a whole number from 1 up.
 pub type Weight = contender.Weight
 
+// Why a leaf was picked. It has a Step for each level, and can be printed.
+pub type Explanation = explanation.Explanation
+pub type Step = explanation.Step
+pub type Reason = explanation.Reason
+pub type Standing = explanation.Standing
+
 // A hierarchy of leaves of any type. A branch is named by its path from the root, and the root's
 // own path is empty.
 pub type Tree<Item: Owned> { branches: List<Branch>, leaves: List<Leaf<Item>> }
 
-type Branch { weight: Weight = 1, own_leaves_weight: Weight = 1, children: Map<Text, Size> = Map() }
+type Branch {
+  name: Text,
+  weight: Weight = 1,
+  own_leaves_weight: Weight = 1,
+  children: Map<Text, Size> = Map(),
+}
+
 type Leaf<Item: Owned> { item: Item, branch: Size, rank: Int, is_seen: Bool }
 
-pub fn Tree.new() -> Tree<Item> { Tree { branches: [Branch {}], leaves: [] } }
+pub fn Tree.new() -> Tree<Item> { Tree { branches: [Branch { name: "" }], leaves: [] } }
 
 // Adds a leaf to the branch at the path, and creates any branches that are missing. Lower ranks
 // come first, and equal ones come in the order in which they were added. A leaf that was
@@ -53,7 +66,7 @@ fn Tree.find_or_add_branch(edit self, path: [Str]) -> Size {
   for name in path {
     next_id = @branches.size
     at = @branches[at].children.get_or_insert(name, next_id)
-    if at == next_id { @branches.push(Branch {}) }
+    if at == next_id { @branches.push(Branch { name }) }
   }
 
   at
@@ -65,6 +78,7 @@ pub type Picker<Item: Owned> {
   // branch's own id.
   shares: List<Shares>,
   queues: List<Deque<Leaf<Item>>>,  // Each branch's own leaves that are still to come, in order.
+  names: List<Text>,
 }
 
 // Starts listing the leaves. Later changes to the tree don't affect the picker.
@@ -92,7 +106,7 @@ pub fn Tree.picker(take self) -> Picker<Item> {
     }
   }
 
-  Picker { shares: shares_of(branches, own_leaves), queues }
+  Picker { shares: shares_of(branches, own_leaves), queues, names: branches.map(b => b.name) }
 }
 
 fn without_leaves(id: Size, weight: Weight) -> Contender {
@@ -146,4 +160,20 @@ pub fn Picker.next_batch(edit self, count: Size) -> List<Item> {
   var items = List<Item>()
   while items.size < count and @next() is some(item) { items.push(item) }
   items
+}
+
+// Returns the leaf that `next` would, along with the reasons for picking it.
+pub fn Picker.next_explained(edit self) -> (Item, Explanation)? {
+  why = try @explain_next()
+  (try @next(), why)
+}
+
+fn Picker.explain_next(self) -> Explanation? {
+  var at: Size = root, steps = List<Step>()
+  loop {
+    (chosen, step) = try @shares[at].explain(id => if id == at { none } else { @names[id] })
+    steps.push(step)
+    if chosen == at { return Explanation { steps, rank: @queues[at][0].rank } }
+    at = chosen
+  }
 }

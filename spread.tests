@@ -109,6 +109,39 @@ test "a tree can be changed and listed again while a picker is in use" {
   expect order(tree) == "a/1 b/1 a/2"
 }
 
+fn explained(edit picker: Picker<Text>) -> Text {
+  (item, why) = picker.next_explained() else return "nothing"
+  "{item}\n{why}"
+}
+
+test "each pick is explained in words" {
+  var tree = tree_of("a/x/1! a/y/1 a/y/2 b/1 c/1! c/2! c/3 4")
+  tree.set_weight(["a"], 5)
+  var picker = tree.picker()
+  expect explained(edit picker) == """
+    a/y/1
+    a: 1.50 behind (weight 5 of 8, seen 1 of 3); next was b, 0.50 behind
+    y: the only one with leaves left; 1 sibling had run out
+    rank 0: first of 2 leaves left
+    """
+
+  expect picker.next() == "a/y/2"
+  expect explained(edit picker) == """
+    b/1
+    b: 1.00 behind (weight 1 of 3, seen 0 of 2); won a tie with (own leaves) by rank; 1 sibling had run out
+    rank 0: first of 1 leaf left
+    """
+
+  expect explained(edit picker) == """
+    4
+    (own leaves): 1.50 behind (weight 1 of 2, seen 0 of 2); next was c, 0.50 ahead; 2 siblings had run out
+    rank 0: first of 1 leaf left
+    """
+
+  expect picker.next() == "c/3"
+  expect explained(edit picker) == "nothing"
+}
+
 unique type Ticket { number: Int }
 
 test "an item doesn't have to be copyable" {

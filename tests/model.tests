@@ -1,9 +1,10 @@
 // A slow, plain version of the spec. It keeps no totals, and counts the leaves again at every step.
 
+import spread { Standing, Step }
 import ./samples { Leaf, Name, Sample }
 
 // A child of a branch, or else the branch's own leaves.
-pub data Sibling {
+data Sibling {
   child: Name?,
   weight: Int,
   seen: Int,
@@ -69,4 +70,42 @@ test "the picks are those of the plain version" (sample: Sample) {
   }
 
   expect picker.next() is none
+}
+
+test "each explanation gives the plain version's reasons" (sample: Sample) {
+  var picker = sample.tree().picker(), so_far = copy sample
+  while next_pick(so_far) is some(expected) {
+    (item, why) = picker.next_explained() else panic("the picks ended early")
+    leaf = sample.leaves[expected]
+    expect item == expected and why.rank == leaf.rank
+    expect why.path() == leaf.place.map(name => Text(name.name))
+    expect why.steps.size == leaf.place.size + 1
+    for depth, step in why.steps { expect_step(step, siblings_in(so_far, leaf.place[..depth])) }
+    so_far.leaves[expected].is_seen = true
+  }
+
+  expect picker.next_explained() is none
+}
+
+fn expect_step(step: Step, siblings: [Sibling]) {
+  open = by_lag(siblings)
+  expect step.total_weight == open.sum(sibling => sibling.weight)
+  expect step.total_seen == open.sum(sibling => sibling.seen)
+  expect step.exhausted_count == siblings.size - open.size
+  expect_standing(step.chosen, open[0], step)
+  match step.reason {
+    :only_one_left => expect open.size == 1
+    :furthest_behind(runner_up) | :won_tie(runner_up) => {
+      expect_standing(runner_up, open[1], step)
+      expect (step.reason is :won_tie(_)) == (runner_up.behind == step.chosen.behind)
+    }
+  }
+}
+
+fn expect_standing(standing: Standing, sibling: Sibling, step: Step) {
+  expect standing.branch == sibling.child.map(name => Text(name.name))
+  expect standing.weight == sibling.weight
+  expect standing.seen == sibling.seen and standing.unseen == sibling.unseen.size
+  share = F64(step.total_seen + 1) * F64(sibling.weight) / F64(step.total_weight)
+  expect (standing.behind - (share - F64(sibling.seen))).abs() < 1e-9
 }

@@ -1,0 +1,74 @@
+// The reasons for a pick, as data and in words.
+
+// Why a leaf was picked. There's a step for each branch on the way down from the root, and a last
+// one that chooses the own leaves of the branch that was reached. Of those, this leaf was the
+// unseen one with the best rank. Every number is from just before the pick.
+pub data Explanation { steps: List<Step>, rank: Int }
+
+// A choice among siblings. The totals cover those that still had leaves, including the chosen one.
+pub data Step {
+  chosen: Standing,
+  reason: Reason,
+  total_weight: i128,
+  total_seen: Int,
+  exhausted_count: Int,  // The siblings whose leaves had all been seen or picked.
+}
+
+pub type Reason =
+  | furthest_behind(Standing)  // This holds the runner-up.
+  | won_tie(Standing)  // This holds one that was as far behind, but whose best leaf ranks later.
+  | only_one_left
+
+// How one sibling stood.
+pub data Standing {
+  branch: Text?,  // Its name, or none for the parent's own leaves.
+  weight: Int,
+  seen: Int,  // Its leaves that were seen before, or had been picked since.
+  unseen: Int,
+
+  // Its share, which is (total_seen + 1) * weight / total_weight, less what it had seen. It's
+  // negative for one that's ahead. This is rounded, but the choice is made exactly.
+  behind: F64,
+}
+
+// The path of the branch that holds the leaf.
+pub fn Explanation.path(self) -> List<Text> { @steps.filter_map(step => step.chosen.branch) }
+
+// There's a line for each step, and one for the leaf.
+pub Explanation is Shown {
+  fn text(self) -> Text {
+    var lines = List<Text>()
+    for step in @steps {
+      is_leaves = step.chosen.branch is none
+      had_siblings = step.reason is not :only_one_left or step.exhausted_count > 0
+      if not is_leaves or had_siblings { lines.push("{step}") }
+      if is_leaves {
+        lines.push("rank {@rank}: first of {step.chosen.unseen.with_noun("leaf", "leaves")} left")
+      }
+    }
+
+    lines.join("\n")
+  }
+}
+
+pub Step is Shown {
+  fn text(self) -> Text {
+    lag = "{@chosen.lag()} (weight {@chosen.weight} of {@total_weight}, "
+      + "seen {@chosen.seen} of {@total_seen})"
+
+    why = match @reason {
+      :furthest_behind(runner_up) => "{lag}; next was {runner_up.label()}, {runner_up.lag()}"
+      :won_tie(runner_up) => "{lag}; won a tie with {runner_up.label()} by rank"
+      :only_one_left => "the only one with leaves left"
+    }
+
+    if @exhausted_count == 0 { return "{@chosen.label()}: {why}" }
+    "{@chosen.label()}: {why}; {@exhausted_count.with_noun("sibling", "siblings")} had run out"
+  }
+}
+
+fn Standing.label(self) -> Str { @branch else "(own leaves)" }
+
+fn Standing.lag(self) -> Text {
+  "{@behind.abs().to_fixed(2)} {if @behind < 0.0 { "ahead" } else { "behind" }}"
+}
