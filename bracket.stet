@@ -5,7 +5,9 @@
 // the pace at which that could first happen, and only the games that are in doubt are played again.
 // This is known as a kinetic tournament.
 
-import ./contender { Contender, Pace }
+part proofs/bracket
+
+import ./contender { Contender, Pace, goes_before, is_pick_at }
 
 pub type Bracket = seat(Contender) | game(Game)
 
@@ -17,9 +19,13 @@ type Outcome { winner: Contender, is_left: Bool, expiry: Pace? }
 
 pub fn Bracket.new(contenders: [Contender], pace: Pace) -> Bracket {
   require contenders.size > 0
+  claim result.contenders() == contenders and result.is_current(pace)
+  claim terminates
 
   if contenders.size == 1 { return :seat(contenders[0]) }
   middle = contenders.size / 2
+
+  // allow(deep-input): each level halves the contenders.
   left = Bracket.new(contenders[..middle], pace)
   right = Bracket.new(contenders[middle..], pace)
   outcome = play(left, right, pace)
@@ -54,7 +60,11 @@ fn Bracket.expiry(self) -> Pace? {
 }
 
 // Counts a pick for the winner, and moves on to a new pace, which can't be lower than the last.
-pub fn Bracket.pick_winner(edit self, pace: Pace) {
+pub fn Bracket.pick_winner(edit self, pace: Pace, last_pace: ProofOnly<Pace>) {
+  proved require @is_current(last_pace), can_follow(last_pace, pace)
+  claim @is_current(pace)
+  claim is_pick_at((old self).contenders(), @contenders(), (old self).winner_at())
+
   match edit self {
     :seat(contender) => {
       contender.seen += 1
@@ -62,11 +72,11 @@ pub fn Bracket.pick_winner(edit self, pace: Pace) {
     }
     :game(game) => {
       if game.outcome.is_left {
-        game.left.pick_winner(pace)
-        game.right.advance(pace)
+        game.left.pick_winner(pace, last_pace)
+        game.right.advance(pace, last_pace)
       } else {
-        game.left.advance(pace)
-        game.right.pick_winner(pace)
+        game.left.advance(pace, last_pace)
+        game.right.pick_winner(pace, last_pace)
       }
 
       game.outcome = play(game.left, game.right, pace)
@@ -75,25 +85,71 @@ pub fn Bracket.pick_winner(edit self, pace: Pace) {
 }
 
 // Plays the games again that have expired at this pace.
-fn Bracket.advance(edit self, pace: Pace) {
+fn Bracket.advance(edit self, pace: Pace, last_pace: ProofOnly<Pace>) {
+  proved require @is_current(last_pace), can_follow(last_pace, pace)
+  claim @is_current(pace) and @contenders() == (old self).contenders()
+
+  proof stays_current(self, last_pace, pace)
   :game(game) = edit self else return
   expiry = game.outcome.expiry else return
   if pace.is_below(expiry) { return }
-  game.left.advance(pace)
-  game.right.advance(pace)
+  game.left.advance(pace, last_pace)
+  game.right.advance(pace, last_pace)
   game.outcome = play(game.left, game.right, pace)
 }
 
 fn play(left: Bracket, right: Bracket, pace: Pace) -> Outcome {
+  proved require left.is_current(pace), right.is_current(pace)
+  claim result.is_current(left, right, pace)
+
   is_left = not right.winner().beats(left.winner(), pace)
   winner = if is_left { left.winner() } else { right.winner() }
   loser = if is_left { right.winner() } else { left.winner() }
-  expiry = sooner(loser.catches_up(winner), sooner(left.expiry(), right.expiry()))
+  earlier_games = sooner(left.expiry(), right.expiry())
+  expiry = sooner(loser.catches_up(winner), earlier_games)
+  proof no_later_in_turn(expiry, earlier_games, left.expiry())
+  proof no_later_in_turn(expiry, earlier_games, right.expiry())
   Outcome { winner, is_left, expiry }
 }
 
 fn sooner(a: Pace?, b: Pace?) -> Pace? {
+  proved require is_expiry(a), is_expiry(b)
+  claim result == a or result == b
+  claim is_no_later(result, a) and is_no_later(result, b)
+
   first = a else return b
   second = b else return a
   if first.is_below(second) { a } else { b }
+}
+
+// The contenders, from left to right.
+pub spec fn Bracket.contenders(self) -> [Contender] {
+  claim result.size > 0
+
+  match self {
+    :seat(contender) => [contender]
+    :game(game) => game.left.contenders() + game.right.contenders()
+  }
+}
+
+// The winner's position among them.
+pub spec fn Bracket.winner_at(self) -> Int {
+  claim 0 <= result < @contenders().size
+
+  :game(game) = self else return 0
+  if game.outcome.is_left { return game.left.winner_at() }
+  game.left.contenders().size + game.right.winner_at()
+}
+
+// Whether every game's outcome is right at this pace, and expires soon enough.
+pub spec fn Bracket.is_current(self, pace: Pace) -> Bool {
+  :game(game) = self else return true
+  game.left.is_current(pace)
+    and game.right.is_current(pace)
+    and game.outcome.is_current(game.left, game.right, pace)
+}
+
+// The pace can't fall. Its weight is 0 once every contender is exhausted.
+pub spec fn can_follow(last: Pace, next: Pace) -> Bool {
+  last.weight > 0 and next.weight >= 0 and last.picks * next.weight <= next.picks * last.weight
 }

@@ -24,6 +24,8 @@ pub fn Contender.lag(self, pace: Pace) -> i128 { i128(@weight) * pace.picks - @s
 
 // Whether this contender should get a pick before the other one does.
 pub fn Contender.beats(self, other: Contender, pace: Pace) -> Bool {
+  claim result == goes_before(self, other, pace)
+
   if @is_exhausted() or other.is_exhausted() { return not @is_exhausted() }
   lag = @lag(pace)
   other_lag = other.lag(pace)
@@ -35,4 +37,30 @@ pub fn Contender.beats(self, other: Contender, pace: Pace) -> Bool {
 pub fn Contender.catches_up(self, winner: Contender) -> Pace? {
   if @is_exhausted() or @weight <= winner.weight { return none }
   Pace { picks: @seen - winner.seen, weight: @weight - winner.weight }
+}
+
+// The claims are written in terms of these definitions, whose arithmetic is exact.
+
+// A contender's share less what it has seen, times the total weight.
+pub spec fn behind(contender: Contender, pace: Pace) -> Int {
+  contender.weight * pace.picks - contender.seen * pace.weight
+}
+
+pub spec fn goes_before(a: Contender, b: Contender, pace: Pace) -> Bool {
+  a.unseen > 0
+    and (b.unseen == 0
+      or behind(a, pace) > behind(b, pace)
+      or (behind(a, pace) == behind(b, pace) and a.precedence < b.precedence))
+}
+
+// Whether the only change is that one of a contender's unseen leaves has been seen.
+pub spec fn is_pick_at(before: [Contender], after: [Contender], at: Int) -> Bool {
+  0 <= at < before.size
+    and after.size == before.size
+    and after == before.with_item_at(at, after[at])
+    and after[at].seen == before[at].seen + 1
+    and after[at].unseen == before[at].unseen - 1
+    and after[at].id == before[at].id
+    and after[at].weight == before[at].weight
+    and after[at].precedence == before[at].precedence
 }

@@ -3,15 +3,18 @@
 // Shares are worked out among the contenders that still have leaves, as if the exhausted ones had
 // never been there. That's how an exhausted one's turns go to the others, by their weights.
 
-import ./bracket { Bracket }
-import ./contender { Contender, Pace }
+import ./bracket { Bracket, can_follow, winner_is_best }
+import ./contender { Contender, Pace, behind, goes_before, is_pick_at }
 import ./explanation { Reason, Standing, Step }
 
 // The pace counts the coming pick, so that somebody is always behind.
 pub type Shares { bracket: Bracket, pace: Pace, exhausted_count: Int }
+  claim @bracket.is_current(@pace)
+  claim @pace.picks == open_seen(@contenders()) + 1 and @pace.weight == open_weight(@contenders())
 
 pub fn Shares.new(contenders: [Contender]) -> Shares {
   require contenders.size > 0
+  claim result.contenders() == contenders
 
   var pace = Pace { picks: 1, weight: 0 }
   for contender in contenders {
@@ -29,11 +32,26 @@ pub fn Shares.new(contenders: [Contender]) -> Shares {
 // Gives a pick to the contender that's furthest behind, and returns its id. Returns none if they're
 // all exhausted.
 pub fn Shares.pick(edit self) -> Size? {
+  spec before = (old self).contenders()
+  spec at = (old self).leader_at()
+
+  claim (result is none) == every contender in before { contender.unseen == 0 }
+  claim if result is some(id) {
+    id == before[at].id and is_fair_pick(before, @contenders(), at)
+  } else {
+    identical(self, old self)
+  }
+
+  claim if is_even(before) { is_even(@contenders()) }
+
+  proof winner_is_best(@bracket, @pace)
+  proof someone_is_behind(before, @pace)
   leader = @bracket.winner()
   if leader.is_exhausted() { return none }
 
   // The bracket relies on the pace never falling. It rises even when the leader drops out, since
   // the leader has had less than its share.
+  spec last_pace = @pace
   if leader.unseen > 1 {
     @pace.picks += 1
   } else {
@@ -42,7 +60,7 @@ pub fn Shares.pick(edit self) -> Size? {
     @exhausted_count += 1
   }
 
-  @bracket.pick_winner(@pace)
+  @bracket.pick_winner(@pace, proof_only(last_pace))
   leader.id
 }
 
@@ -77,4 +95,60 @@ fn Shares.standing(self, contender: Contender, take branch: Text?) -> Standing {
     unseen: contender.unseen,
     behind: F64(contender.lag(@pace)) / F64(@pace.weight),
   }
+}
+
+pub spec fn Shares.contenders(self) -> [Contender] { @bracket.contenders() }
+pub spec fn Shares.leader_at(self) -> Int { @bracket.winner_at() }
+
+// The totals of the contenders that still have leaves.
+pub spec fn open_seen(all: [Contender]) -> Int {
+  all.sum(c => if c.unseen > 0 { c.seen } else { 0 })
+}
+
+pub spec fn open_weight(all: [Contender]) -> Int {
+  all.sum(c => if c.unseen > 0 { c.weight } else { 0 })
+}
+
+// A contender's share of the picks so far and the coming one, less what it has had. It's multiplied
+// by the total weight, to keep it whole.
+pub spec fn shortfall(all: [Contender], at: Int) -> Int {
+  require 0 <= at < all.size
+
+  (open_seen(all) + 1) * all[at].weight - all[at].seen * open_weight(all)
+}
+
+// Whether a contender still has leaves, and no other that does is further behind or wins a tie.
+pub spec fn is_furthest_behind(all: [Contender], at: Int) -> Bool {
+  0 <= at < all.size and all[at].unseen > 0 and every other in 0..all.size {
+    all[other].unseen == 0
+      or shortfall(all, other) < shortfall(all, at)
+      or (shortfall(all, other) == shortfall(all, at)
+        and all[at].precedence <= all[other].precedence)
+  }
+}
+
+// Whether a pick went to the one that was furthest behind, and that one didn't already have its
+// share.
+pub spec fn is_fair_pick(before: [Contender], after: [Contender], at: Int) -> Bool {
+  is_pick_at(before, after, at) and is_furthest_behind(before, at) and shortfall(before, at) > 0
+}
+
+// Whether those that still have leaves are of equal weight, and within one pick of each other.
+pub spec fn is_even(all: [Contender]) -> Bool {
+  every a in all {
+    every b in all {
+      if a.unseen > 0 and b.unseen > 0 { a.weight == b.weight and a.seen <= b.seen + 1 }
+    }
+  }
+}
+
+// The shares add up to one more than the picks so far, so they can't all have been met.
+proof fn someone_is_behind(all: [Contender], pace: Pace) {
+  claim open_weight(all) >= 0
+  claim (open_weight(all) == 0) == every c in all { c.unseen == 0 }
+  claim if every c in all { c.unseen == 0 or behind(c, pace) <= 0 } {
+    open_weight(all) * pace.picks <= open_seen(all) * pace.weight
+  }
+
+  if all.size > 0 { someone_is_behind(all[..all.size - 1], pace) }
 }

@@ -1,0 +1,125 @@
+// Why the outcomes that a bracket keeps are still right.
+
+part of bracket
+
+spec fn Outcome.is_current(self, left: Bracket, right: Bracket, pace: Pace) -> Bool {
+  loser = if @is_left { right.winner() } else { left.winner() }
+  @winner == (if @is_left { left.winner() } else { right.winner() })
+    and loses(loser, @winner, pace)
+    and is_expiry(@expiry)
+    and expires_in_time(@expiry, loser, @winner)
+    and is_no_later(@expiry, left.expiry())
+    and is_no_later(@expiry, right.expiry())
+}
+
+spec fn loses(loser: Contender, winner: Contender, pace: Pace) -> Bool {
+  pace.weight == 0 or not goes_before(loser, winner, pace)
+}
+
+spec fn is_expiry(expiry: Pace?) -> Bool {
+  if expiry is some(pace) { pace.weight > 0 } else { true }
+}
+
+// Whether a heavier loser is still no further behind than the winner when the game expires.
+spec fn expires_in_time(expiry: Pace?, loser: Contender, winner: Contender) -> Bool {
+  if loser.unseen == 0 or loser.weight <= winner.weight { return true }
+  expiry is some(pace)
+    and pace.picks * (loser.weight - winner.weight) <= (loser.seen - winner.seen) * pace.weight
+}
+
+spec fn is_no_later(a: Pace?, b: Pace?) -> Bool {
+  second = b else return true
+  a is some(first) and first.picks * second.weight <= second.picks * first.weight
+}
+
+spec fn has_expired(expiry: Pace?, pace: Pace) -> Bool {
+  expiry is some(limit) and limit.picks * pace.weight <= pace.picks * limit.weight
+}
+
+// If a/b <= c/d and c/d <= e/f, then a/b <= e/f.
+proof fn fractions_in_turn(a: Int, b: Int, c: Int, d: Int, e: Int, f: Int) {
+  require b >= 0, d > 0, f >= 0
+  claim if a * d <= c * b and c * f <= e * d { a * f <= e * b }
+}
+
+proof fn no_later_in_turn(a: Pace?, b: Pace?, c: Pace?) {
+  require is_expiry(a), is_expiry(b), is_expiry(c), is_no_later(a, b), is_no_later(b, c)
+  claim is_no_later(a, c)
+
+  if a is some(x) and b is some(y) and c is some(z) {
+    fractions_in_turn(x.picks, x.weight, y.picks, y.weight, z.picks, z.weight)
+  }
+}
+
+proof fn expires_first(a: Pace?, b: Pace?, pace: Pace) {
+  require is_expiry(a), is_expiry(b), is_no_later(a, b), pace.weight >= 0
+  claim if has_expired(b, pace) { has_expired(a, pace) }
+
+  if a is some(x) and b is some(y) {
+    fractions_in_turn(x.picks, x.weight, y.picks, y.weight, pace.picks, pace.weight)
+  }
+}
+
+proof fn lighter_falls_back(extra_weight: Int, extra_seen: Int, last: Pace, pace: Pace) {
+  require extra_weight <= 0, can_follow(last, pace), pace.weight > 0
+
+  spec gap_before = extra_weight * last.picks - extra_seen * last.weight
+  spec gap = extra_weight * pace.picks - extra_seen * pace.weight
+  claim if gap_before <= 0 { gap <= 0 }
+  claim if gap_before < 0 { gap < 0 }
+
+  prove extra_weight * (pace.picks * last.weight - last.picks * pace.weight) <= 0
+  prove gap * last.weight <= gap_before * pace.weight
+}
+
+proof fn heavier_is_short(extra_weight: Int, extra_seen: Int, limit: Pace, pace: Pace) {
+  require extra_weight > 0, limit.weight > 0, pace.weight > 0
+  require limit.picks * extra_weight <= extra_seen * limit.weight
+  require pace.picks * limit.weight < limit.picks * pace.weight
+  claim extra_weight * pace.picks < extra_seen * pace.weight
+
+  prove extra_weight * pace.picks * limit.weight < extra_weight * limit.picks * pace.weight
+  prove extra_weight * limit.picks * pace.weight <= extra_seen * limit.weight * pace.weight
+}
+
+proof fn still_loses(loser: Contender, winner: Contender, expiry: Pace?, last: Pace, pace: Pace) {
+  require loses(loser, winner, last), can_follow(last, pace)
+  require is_expiry(expiry), expires_in_time(expiry, loser, winner), not has_expired(expiry, pace)
+  claim loses(loser, winner, pace)
+
+  if pace.weight == 0 or loser.unseen == 0 { return }
+  extra_weight = loser.weight - winner.weight
+  extra_seen = loser.seen - winner.seen
+  if extra_weight <= 0 {
+    lighter_falls_back(extra_weight, extra_seen, last, pace)
+  } else if expiry is some(limit) {
+    heavier_is_short(extra_weight, extra_seen, limit, pace)
+  }
+}
+
+proof fn stays_current(bracket: Bracket, last: Pace, pace: Pace) {
+  require bracket.is_current(last), can_follow(last, pace)
+  claim has_expired(bracket.expiry(), pace) or bracket.is_current(pace)
+
+  if bracket is :game(game) and not has_expired(bracket.expiry(), pace) {
+    loser = if game.outcome.is_left { game.right.winner() } else { game.left.winner() }
+    still_loses(loser, game.outcome.winner, game.outcome.expiry, last, pace)
+    expires_first(game.outcome.expiry, game.left.expiry(), pace)
+    expires_first(game.outcome.expiry, game.right.expiry(), pace)
+    stays_current(game.left, last, pace)
+    stays_current(game.right, last, pace)
+  }
+}
+
+pub proof fn winner_is_best(bracket: Bracket, pace: Pace) {
+  require bracket.is_current(pace)
+  claim bracket.contenders()[bracket.winner_at()] == bracket.winner()
+  claim if pace.weight != 0 {
+    every other in bracket.contenders() { not goes_before(other, bracket.winner(), pace) }
+  }
+
+  if bracket is :game(game) {
+    winner_is_best(game.left, pace)
+    winner_is_best(game.right, pace)
+  }
+}
