@@ -6,9 +6,11 @@
 
 pub module
 
+part proofs/spread
+
 import ./contender { Contender }
 import ./explanation
-import ./shares { Shares }
+import ./shares { Shares, is_even, is_fair_pick }
 
 // A branch's id is its position in the list of branches, where it comes after its parent. The lists
 // are flat, so that a deep tree needs no deep recursion.
@@ -26,7 +28,12 @@ pub type Standing = explanation.Standing
 
 // A hierarchy of leaves of any type. A branch is named by its path from the root, and the root's
 // own path is empty.
-pub type Tree<Item: Owned> { branches: List<Branch>, leaves: List<Leaf<Item>> }
+pub type Tree<Item: Owned> {
+  branches: List<Branch>,
+  leaves: List<Leaf<Item>>,
+  homes: ProofOnly<List<Home>>,
+}
+  claim is_tree(@branches, @homes)
 
 type Branch {
   name: Text,
@@ -37,7 +44,13 @@ type Branch {
 
 type Leaf<Item: Owned> { item: Item, branch: Size, rank: Int, is_seen: Bool }
 
-pub fn Tree.new() -> Tree<Item> { Tree { branches: [Branch { name: "" }], leaves: [] } }
+pub fn Tree.new() -> Tree<Item> {
+  Tree {
+    branches: [Branch { name: "" }],
+    leaves: [],
+    homes: proof_only([Home { parent: root, at: 0 }]),
+  }
+}
 
 // Adds a leaf to the branch at the path, and creates any branches that are missing. Lower ranks
 // come first, and equal ones come in the order in which they were added. A leaf that was
@@ -64,12 +77,20 @@ pub fn Tree.set_own_leaves_weight(edit self, path: [Str], weight: Weight) {
 fn Tree.find_or_add_branch(edit self, path: [Str]) -> Size {
   var at: Size = root
   for name in path {
-    next_id = @branches.size
-    at = @branches[at].children.get_or_insert(name, next_id)
-    if at == next_id { @branches.push(Branch { name }) }
+    at = @branches[at].children.get(name) else @add_branch(at, name)
   }
 
   at
+}
+
+fn Tree.add_branch(edit self, parent: Size, name: Str) -> Size {
+  proved require parent < @branches.size and not @branches[parent].children.has(name)
+
+  id = @branches.size
+  @branches[parent].children[name] = id
+  @branches.push(Branch { name })
+  @homes = proof_only(@homes + [Home { parent, at: @branches[parent].children.size }])
+  id
 }
 
 // Yields a tree's leaves, one at a time.
@@ -79,21 +100,30 @@ pub type Picker<Item: Owned> {
   shares: List<Shares>,
   queues: List<Deque<Leaf<Item>>>,  // Each branch's own leaves that are still to come, in order.
   names: List<Text>,
+  homes: ProofOnly<List<Home>>,
 }
+  claim is_linked(@shares, @homes) and adds_up(@shares, @homes, root)
+  claim matches_queues(@shares, @queues)
 
 // Starts listing the leaves. Later changes to the tree don't affect the picker.
 pub fn Tree.picker(take self) -> Picker<Item> {
-  Tree { branches, leaves } = take self
+  Tree { branches, leaves, homes } = take self
   var ranked = leaves
   ranked.sort_by_int(leaf => leaf.rank)
 
   var queues = List.filled_by(branches.size, _ => Deque<Leaf<Item>>())
   var own_leaves = List<Contender>()
   for id, branch in branches {
+    invariant own_leaves.size == id
+    invariant every b, own in own_leaves { own == without_leaves(b, branches[b].own_leaves_weight) }
+
     own_leaves.push(without_leaves(id, branch.own_leaves_weight))
   }
 
   for place, leaf in take ranked {
+    invariant own_leaves.size == branches.size and queues.size == branches.size
+    invariant every b, own in own_leaves { own.id == b and own.unseen == queues[b].size }
+
     edit own = own_leaves[leaf.branch]
 
     // Seen leaves count here too. Otherwise a list that's resumed would break its ties differently.
@@ -106,7 +136,8 @@ pub fn Tree.picker(take self) -> Picker<Item> {
     }
   }
 
-  Picker { shares: shares_of(branches, own_leaves), queues, names: branches.map(b => b.name) }
+  shares = shares_of(branches, own_leaves, homes)
+  Picker { shares, queues, names: branches.map(branch => branch.name), homes }
 }
 
 fn without_leaves(id: Size, weight: Weight) -> Contender {
@@ -114,21 +145,37 @@ fn without_leaves(id: Size, weight: Weight) -> Contender {
 }
 
 // Works from the last branch to the first, so that a branch's children are added up before it is.
-fn shares_of(branches: [Branch], own_leaves: [Contender]) -> List<Shares> {
+fn shares_of(
+  branches: [Branch],
+  own_leaves: [Contender],
+  homes: ProofOnly<List<Home>>,
+) -> List<Shares> {
+  proved require is_tree(branches, homes), own_leaves.size == branches.size
+  proved require every id, own in own_leaves { own.id == id }
+  claim result.size == branches.size and is_linked(result, homes) and adds_up(result, homes, root)
+  claim every id, own in own_leaves { result[id].contenders()[0] == own }
+
   var totals = copy own_leaves, shares = List<Shares>()
   for id, branch in reverse branches {
-    var contenders: List<Contender> = [own_leaves[id]]
-    for _, child in branch.children { contenders.push(totals[child]) }
+    invariant totals.size == branches.size and shares.size == branches.size - id
+    invariant every b in id..branches.size {
+      is_built(shares[branches.size - 1 - b], b, branches[b], own_leaves[b], totals)
+    }
+
+    contenders = [own_leaves[id]] + branch.children.values().map(child => totals[child])
     totals[id] = combined(id, branch.weight, contenders)
     shares.push(Shares.new(contenders))
   }
 
   shares.reverse()
+  prove every b, branch in branches { is_built(shares[b], b, branch, own_leaves[b], totals) }
   shares
 }
 
 // A branch as its parent sees it, which is as all of the leaves below it.
 fn combined(id: Size, weight: Weight, parts: [Contender]) -> Contender {
+  claim result.id == id and result.weight == weight and is_total_of(result, parts)
+
   var total = without_leaves(id, weight)
   for part in parts {
     total.seen += part.seen
@@ -142,14 +189,34 @@ fn combined(id: Size, weight: Weight, parts: [Contender]) -> Contender {
 pub Picker<Item> is Iterator {
   // Returns the next leaf, or none if there are no more.
   fn next(edit self) -> Item? {
+    claim (result is none) == every queue in old @queues { queue.is_empty() }
+    claim if result is some(item) {
+      any id in 0..@queues.size { took_first(old @queues, @queues, id, item) }
+    } else {
+      identical(@queues, old @queues)
+    }
+
+    claim every id, shares in @shares { is_fair_change((old @shares)[id], shares) }
+    claim terminates
+
+    proof none_is_stranded(self)
     var at: Size = root
     loop {
+      invariant at < @shares.size and @shares.size == (old @shares).size
+      invariant is_linked(@shares, @homes) and adds_up(@shares, @homes, at)
+      invariant matches_queues(@shares, @queues)
+      invariant every id, shares in @shares { is_fair_change((old @shares)[id], shares) }
+      invariant every id in at..@shares.size { identical(@shares[id], (old @shares)[id]) }
+      invariant if at == root { identical(@shares, old @shares) }
+      decreases @shares.size - at
+
       // Only the root can be exhausted here, since no pick descends into an exhausted branch.
       chosen = try @shares[at].pick()
       if chosen == at { break }
       at = chosen
     }
 
+    prove not @queues[at].is_empty()  // So the panic can't happen.
     leaf = @queues[at].pop_front() else panic("a contender's unseen leaves are in its queue")
     leaf.item
   }

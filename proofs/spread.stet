@@ -1,0 +1,133 @@
+// What holds of every Tree and Picker, and why no leaf can be stranded in one.
+
+part of spread
+
+// Where a branch competes: its parent, and its position among the parent's contenders. The parent's
+// own leaves are at 0. The root's Home means nothing.
+data Home { parent: Int, at: Int }
+
+// Whether each branch but the root is the child of exactly one, which comes before it.
+spec fn is_tree(branches: [Branch], homes: [Home]) -> Bool {
+  branches.size > 0
+    and homes.size == branches.size
+    and (every id, branch in branches {
+      every at, child in branch.children.values() {
+        id < child < homes.size and homes[child].parent == id and homes[child].at == at + 1
+      }
+    })
+    and every id in 1..homes.size {
+      home = homes[id]
+      0 <= home.parent < id
+        and 1 <= home.at <= branches[home.parent].children.size
+        and branches[home.parent].children.values()[home.at - 1] == id
+    }
+}
+
+// The same, of a picker's contenders.
+spec fn is_linked(shares: [Shares], homes: [Home]) -> Bool {
+  shares.size > 0
+    and homes.size == shares.size
+    and (every id in 0..shares.size { shares[id].contenders()[0].id == id })
+    and (every id in 0..shares.size {
+      every at in 1..shares[id].contenders().size {
+        child = shares[id].contenders()[at].id
+        id < child < homes.size and homes[child].parent == id and homes[child].at == at
+      }
+    })
+    and every id in 1..homes.size {
+      home = homes[id]
+      0 <= home.parent < id
+        and 1 <= home.at < shares[home.parent].contenders().size
+        and shares[home.parent].contenders()[home.at].id == id
+    }
+}
+
+spec fn all_seen(parts: [Contender]) -> Int { parts.sum(part => part.seen) }
+spec fn all_unseen(parts: [Contender]) -> Int { parts.sum(part => part.unseen) }
+
+spec fn is_total_of(total: Contender, parts: [Contender]) -> Bool {
+  total.seen == all_seen(parts) and total.unseen == all_unseen(parts)
+}
+
+// Whether each branch competes with the totals of its own contenders. A pick that's on its way down
+// has been counted by the parent of the branch that it has reached, but not yet by that branch.
+spec fn adds_up(shares: [Shares], homes: [Home], reached: Int) -> Bool {
+  require is_linked(shares, homes)
+
+  every id in 1..homes.size {
+    total = shares[homes[id].parent].contenders()[homes[id].at]
+    pending = if id == reached { 1 } else { 0 }
+    total.seen == all_seen(shares[id].contenders()) + pending
+      and total.unseen == all_unseen(shares[id].contenders()) - pending
+  }
+}
+
+spec fn matches_queues<Item: Owned>(shares: [Shares], queues: [Deque<Item>]) -> Bool {
+  queues.size == shares.size
+    and every id in 0..shares.size { shares[id].contenders()[0].unseen == queues[id].size }
+}
+
+// Whether a branch's Shares has its own leaves and then its children, and its total is theirs.
+spec fn is_built(
+  shares: Shares,
+  id: Int,
+  branch: Branch,
+  own: Contender,
+  totals: [Contender],
+) -> Bool {
+  parts = shares.contenders()
+  0 <= id < totals.size
+    and parts.size == branch.children.size + 1
+    and parts[0] == own
+    and (every at in 1..parts.size {
+      child = branch.children.values()[at - 1]
+      id < child < totals.size and parts[at] == totals[child]
+    })
+    and totals[id].id == id
+    and totals[id].weight == branch.weight
+    and is_total_of(totals[id], parts)
+}
+
+// If the root's contenders are exhausted, then so are those of the first `count` branches, since
+// each is part of its parent's total.
+proof fn exhausted_from_the_top(shares: [Shares], homes: [Home], count: Int) {
+  require is_linked(shares, homes), adds_up(shares, homes, root), 1 <= count <= shares.size
+  claim if all_unseen(shares[root].contenders()) == 0 {
+    every id in 0..count { all_unseen(shares[id].contenders()) == 0 }
+  }
+
+  if count > 1 { exhausted_from_the_top(shares, homes, count - 1) }
+}
+
+proof fn none_is_stranded<Item: Owned>(picker: Picker<Item>) {
+  claim if every part in picker.shares[root].contenders() { part.unseen == 0 } {
+    every queue in picker.queues { queue.is_empty() }
+  }
+
+  exhausted_from_the_top(picker.shares, picker.homes, picker.shares.size)
+  prove every id, queue in picker.queues {
+    queue.size <= all_unseen(picker.shares[id].contenders())
+  }
+}
+
+// Whether the only change is that a branch's first leaf, which holds this item, has gone.
+spec fn took_first<Item: Owned>(
+  before: [Deque<Leaf<Item>>],
+  after: [Deque<Leaf<Item>>],
+  id: Int,
+  item: Item,
+) -> Bool {
+  0 <= id < before.size
+    and after.size == before.size
+    and before[id].size > 0
+    and identical(before[id].items()[0].item, item)
+    and identical(after[id].items(), before[id].items()[1..])
+    and every other in 0..before.size { other == id or identical(after[other], before[other]) }
+}
+
+// Whether a branch was left alone, or gave one pick to the contender that was furthest behind.
+spec fn is_fair_change(before: Shares, after: Shares) -> Bool {
+  (identical(after, before)
+      or is_fair_pick(before.contenders(), after.contenders(), before.leader_at()))
+    and if is_even(before.contenders()) { is_even(after.contenders()) } else { true }
+}
