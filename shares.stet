@@ -133,11 +133,19 @@ pub spec fn is_fair_pick(before: [Contender], after: [Contender], at: Int) -> Bo
   is_pick_at(before, after, at) and is_furthest_behind(before, at) and shortfall(before, at) > 0
 }
 
-// Whether those that still have leaves are of equal weight, and within one pick of each other.
-pub spec fn is_even(all: [Contender]) -> Bool {
+pub spec fn has_equal_weights(all: [Contender]) -> Bool {
   every a in all {
     every b in all {
-      if a.unseen > 0 and b.unseen > 0 { a.weight == b.weight and a.seen <= b.seen + 1 }
+      if a.unseen > 0 and b.unseen > 0 { a.weight == b.weight }
+    }
+  }
+}
+
+// Whether those that still have leaves are of equal weight, and within one pick of each other.
+pub spec fn is_even(all: [Contender]) -> Bool {
+  has_equal_weights(all) and every a in all {
+    every b in all {
+      if a.unseen > 0 and b.unseen > 0 { a.seen <= b.seen + 1 }
     }
   }
 }

@@ -10,7 +10,7 @@ part proofs/spread
 
 import ./contender { Contender }
 import ./explanation
-import ./shares { Shares, is_even, is_fair_pick }
+import ./shares { Shares, has_equal_weights, is_even, is_fair_pick }
 
 // A branch's id is its position in the list of branches, where it comes after its parent. The lists
 // are flat, so that a deep tree needs no deep recursion.
@@ -34,6 +34,7 @@ pub type Tree<Item: Owned> {
   homes: ProofOnly<List<Home>>,
 }
   claim is_tree(@branches, @homes)
+  claim every leaf in @leaves { leaf.branch < @branches.size }
 
 type Branch {
   name: Text,
@@ -56,6 +57,13 @@ pub fn Tree.new() -> Tree<Item> {
 // come first, and equal ones come in the order in which they were added. A leaf that was
 // already seen is never yielded, but counts as an earlier pick of each branch above it.
 pub fn Tree.add(edit self, path: [Str], take item: Item, rank: Int = 0, is_seen: Bool = false) {
+  claim @leaves.size == (old @leaves).size + 1
+    and identical(@leaves[..@leaves.size - 1], old @leaves)
+  claim @leaves.last() is some(leaf)
+    and identical(leaf.item, old item)
+    and leaf.rank == rank
+    and leaf.is_seen == is_seen
+
   branch = @find_or_add_branch(path)
   @leaves.push(Leaf { item, branch, rank, is_seen })
 }
@@ -107,9 +115,29 @@ pub type Picker<Item: Owned> {
 
 // Starts listing the leaves. Later changes to the tree don't affect the picker.
 pub fn Tree.picker(take self) -> Picker<Item> {
+  claim result.queues.size == (old @branches).size
+  claim every id, queue in result.queues {
+    is_permutation(queue.items(), unseen_in(old @leaves, id))
+      and queue.items().sorted((a, b) => a.rank < b.rank)
+  }
+
+  claim every id, branch in old @branches {
+    own = result.shares[id].contenders()[0]
+    own.seen == seen_in(old @leaves, id)
+      and own.weight == branch.own_leaves_weight
+      and has_children(result.shares[id], old @branches, id)
+  }
+
+  claim if every leaf in old @leaves { not leaf.is_seen } {
+    every shares in result.shares {
+      if has_equal_weights(shares.contenders()) { is_even(shares.contenders()) }
+    }
+  }
+
   Tree { branches, leaves, homes } = take self
   var ranked = leaves
   ranked.sort_by_int(leaf => leaf.rank)
+  spec in_order = ranked
 
   var queues = List.filled_by(branches.size, _ => Deque<Leaf<Item>>())
   var own_leaves = List<Contender>()
@@ -123,6 +151,9 @@ pub fn Tree.picker(take self) -> Picker<Item> {
   for place, leaf in take ranked {
     invariant own_leaves.size == branches.size and queues.size == branches.size
     invariant every b, own in own_leaves { own.id == b and own.unseen == queues[b].size }
+    invariant every b, own in own_leaves { own.weight == branches[b].own_leaves_weight }
+    invariant every b, own in own_leaves { own.seen == seen_in(in_order[..place], b) }
+    invariant every b, queue in queues { identical(queue.items(), unseen_in(in_order[..place], b)) }
 
     edit own = own_leaves[leaf.branch]
 
@@ -137,6 +168,15 @@ pub fn Tree.picker(take self) -> Picker<Item> {
   }
 
   shares = shares_of(branches, own_leaves, homes)
+  proof none_seen_from_the_bottom(shares, homes, 0)
+  prove every id in 0..branches.size {
+    is_permutation(unseen_in(in_order, id), unseen_in(old @leaves, id))
+      and unseen_in(in_order, id).sorted((a, b) => a.rank < b.rank)
+      and seen_in(in_order, id) == seen_in(old @leaves, id)
+  } by {
+    sorting_keeps_leaves(old @leaves, in_order, id)
+  }
+
   Picker { shares, queues, names: branches.map(branch => branch.name), homes }
 }
 
@@ -154,6 +194,7 @@ fn shares_of(
   proved require every id, own in own_leaves { own.id == id }
   claim result.size == branches.size and is_linked(result, homes) and adds_up(result, homes, root)
   claim every id, own in own_leaves { result[id].contenders()[0] == own }
+  claim every id, shares in result { has_children(shares, branches, id) }
 
   var totals = copy own_leaves, shares = List<Shares>()
   for id, branch in reverse branches {

@@ -131,3 +131,44 @@ spec fn is_fair_change(before: Shares, after: Shares) -> Bool {
       or is_fair_pick(before.contenders(), after.contenders(), before.leader_at()))
     and if is_even(before.contenders()) { is_even(after.contenders()) } else { true }
 }
+
+// A branch's own leaves that weren't seen, and the number that were.
+spec fn unseen_in<Item: Owned>(leaves: [Leaf<Item>], id: Int) -> [Leaf<Item>] {
+  leaves.filter(leaf => leaf.branch == id and not leaf.is_seen)
+}
+
+spec fn seen_in<Item: Owned>(leaves: [Leaf<Item>], id: Int) -> Int {
+  leaves.count(leaf => leaf.branch == id and leaf.is_seen)
+}
+
+// Whether a branch's other contenders are its children, with the weights that they were given.
+spec fn has_children(shares: Shares, branches: [Branch], id: Int) -> Bool {
+  parts = shares.contenders()
+  0 <= id < branches.size
+    and parts.size == branches[id].children.size + 1
+    and every at in 1..parts.size {
+      child = branches[id].children.values()[at - 1]
+      child < branches.size and parts[at].id == child and parts[at].weight == branches[child].weight
+    }
+}
+
+proof fn sorting_keeps_leaves<Item: Owned>(leaves: [Leaf<Item>], ranked: [Leaf<Item>], id: Int) {
+  require is_permutation(ranked, leaves), ranked.sorted((a, b) => a.rank < b.rank)
+  claim is_permutation(unseen_in(ranked, id), unseen_in(leaves, id))
+  claim unseen_in(ranked, id).sorted((a, b) => a.rank < b.rank)
+  claim seen_in(ranked, id) == seen_in(leaves, id)
+}
+
+// If no branch's own leaves have been seen, then no contender's have, from this branch on.
+proof fn none_seen_from_the_bottom(shares: [Shares], homes: [Home], from: Int) {
+  require is_linked(shares, homes), adds_up(shares, homes, root), 0 <= from <= shares.size
+  claim if every id in 0..shares.size { shares[id].contenders()[0].seen == 0 } {
+    every id in from..shares.size {
+      every part in shares[id].contenders() { part.seen == 0 }
+    }
+  }
+
+  decreases shares.size - from
+
+  if from < shares.size { none_seen_from_the_bottom(shares, homes, from + 1) }
+}
