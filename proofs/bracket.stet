@@ -69,7 +69,6 @@ proof fn lighter_falls_back(extra_weight: Int, extra_seen: Int, last: Pace, pace
   claim if gap_before < 0 { gap < 0 }
 
   prove extra_weight * (pace.picks * last.weight - last.picks * pace.weight) <= 0
-  prove gap * last.weight <= gap_before * pace.weight
 }
 
 proof fn heavier_is_short(extra_weight: Int, extra_seen: Int, limit: Pace, pace: Pace) {
@@ -79,7 +78,6 @@ proof fn heavier_is_short(extra_weight: Int, extra_seen: Int, limit: Pace, pace:
   claim extra_weight * pace.picks < extra_seen * pace.weight
 
   prove extra_weight * pace.picks * limit.weight < extra_weight * limit.picks * pace.weight
-  prove extra_weight * limit.picks * pace.weight <= extra_seen * limit.weight * pace.weight
 }
 
 proof fn still_loses(loser: Contender, winner: Contender, expiry: Pace?, last: Pace, pace: Pace) {
