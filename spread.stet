@@ -6,7 +6,7 @@
 
 pub module
 
-part proofs/spread
+part picker, proofs/spread
 
 import ./contender { Contender }
 import ./explanation
@@ -54,8 +54,8 @@ pub fn Tree.new() -> Tree<Item> {
 }
 
 // Adds a leaf to the branch at the path, and creates any branches that are missing. Lower ranks
-// come first, and equal ones come in the order in which they were added. A leaf that was
-// already seen is never yielded, but counts as an earlier pick of each branch above it.
+// come first, and equal ones come in the order in which they were added. A leaf that was already
+// seen is never yielded, but counts as an earlier pick of each branch above it.
 pub fn Tree.add(edit self, path: [Str], take item: Item, rank: Int = 0, is_seen: Bool = false) {
   claim @leaves.size == (old @leaves).size + 1
     and identical(@leaves[..@leaves.size - 1], old @leaves)
@@ -99,189 +99,4 @@ fn Tree.add_branch(edit self, parent: Size, name: Str) -> Size {
   @branches.push(Branch { name })
   @homes = proof_only(@homes + [Home { parent, at: @branches[parent].children.size }])
   id
-}
-
-// Yields a tree's leaves, one at a time.
-pub type Picker<Item: Owned> {
-  // A branch's contenders are its children, and its own leaves, which compete together under the
-  // branch's own id.
-  shares: List<Shares>,
-  queues: List<Deque<Leaf<Item>>>,  // Each branch's own leaves that are still to come, in order.
-  names: List<Text>,
-  homes: ProofOnly<List<Home>>,
-}
-  claim is_linked(@shares, @homes) and adds_up(@shares, @homes, root)
-  claim matches_queues(@shares, @queues)
-
-// Starts listing the leaves. Later changes to the tree don't affect the picker.
-pub fn Tree.picker(take self) -> Picker<Item> {
-  claim result.queues.size == (old @branches).size
-  claim every id, queue in result.queues {
-    is_permutation(queue.items(), unseen_in(old @leaves, id))
-      and queue.items().sorted((a, b) => a.rank < b.rank)
-  }
-
-  claim every id, branch in old @branches {
-    own = result.shares[id].contenders()[0]
-    own.seen == seen_in(old @leaves, id)
-      and own.weight == branch.own_leaves_weight
-      and has_children(result.shares[id], old @branches, id)
-  }
-
-  claim if every leaf in old @leaves { not leaf.is_seen } {
-    every shares in result.shares {
-      if has_equal_weights(shares.contenders()) { is_even(shares.contenders()) }
-    }
-  }
-
-  Tree { branches, leaves, homes } = take self
-  var ranked = leaves
-  ranked.sort_by_int(leaf => leaf.rank)
-  spec in_order = ranked
-
-  var queues = List.filled_by(branches.size, _ => Deque<Leaf<Item>>())
-  var own_leaves = List<Contender>()
-  for id, branch in branches {
-    invariant own_leaves.size == id
-    invariant every b, own in own_leaves { own == without_leaves(b, branches[b].own_leaves_weight) }
-
-    own_leaves.push(without_leaves(id, branch.own_leaves_weight))
-  }
-
-  for place, leaf in take ranked {
-    invariant own_leaves.size == branches.size and queues.size == branches.size
-    invariant every b, own in own_leaves { own.id == b and own.unseen == queues[b].size }
-    invariant every b, own in own_leaves { own.weight == branches[b].own_leaves_weight }
-    invariant every b, own in own_leaves { own.seen == seen_in(in_order[..place], b) }
-    invariant every b, queue in queues { identical(queue.items(), unseen_in(in_order[..place], b)) }
-
-    edit own = own_leaves[leaf.branch]
-
-    // Seen leaves count here too. Otherwise a list that's resumed would break its ties differently.
-    own.precedence = min(own.precedence, place)
-    if leaf.is_seen {
-      own.seen += 1
-    } else {
-      own.unseen += 1
-      queues[leaf.branch].push_back(leaf)
-    }
-  }
-
-  shares = shares_of(branches, own_leaves, homes)
-  proof none_seen_from_the_bottom(shares, homes, 0)
-  prove every id in 0..branches.size {
-    is_permutation(unseen_in(in_order, id), unseen_in(old @leaves, id))
-      and unseen_in(in_order, id).sorted((a, b) => a.rank < b.rank)
-      and seen_in(in_order, id) == seen_in(old @leaves, id)
-  } by {
-    sorting_keeps_leaves(old @leaves, in_order, id)
-  }
-
-  Picker { shares, queues, names: branches.map(branch => branch.name), homes }
-}
-
-fn without_leaves(id: Size, weight: Weight) -> Contender {
-  Contender { id, weight, seen: 0, unseen: 0, precedence: Int.max_value() }
-}
-
-// Works from the last branch to the first, so that a branch's children are added up before it is.
-fn shares_of(
-  branches: [Branch],
-  own_leaves: [Contender],
-  homes: ProofOnly<List<Home>>,
-) -> List<Shares> {
-  proved require is_tree(branches, homes), own_leaves.size == branches.size
-  proved require every id, own in own_leaves { own.id == id }
-  claim result.size == branches.size and is_linked(result, homes) and adds_up(result, homes, root)
-  claim every id, own in own_leaves { result[id].contenders()[0] == own }
-  claim every id, shares in result { has_children(shares, branches, id) }
-
-  var totals = copy own_leaves, shares = List<Shares>()
-  for id, branch in reverse branches {
-    invariant totals.size == branches.size and shares.size == branches.size - id
-    invariant every b in id..branches.size {
-      is_built(shares[branches.size - 1 - b], b, branches[b], own_leaves[b], totals)
-    }
-
-    contenders = [own_leaves[id]] + branch.children.values().map(child => totals[child])
-    totals[id] = combined(id, branch.weight, contenders)
-    shares.push(Shares.new(contenders))
-  }
-
-  shares.reverse()
-  prove every b, branch in branches { is_built(shares[b], b, branch, own_leaves[b], totals) }
-  shares
-}
-
-// A branch as its parent sees it, which is as all of the leaves below it.
-fn combined(id: Size, weight: Weight, parts: [Contender]) -> Contender {
-  claim result.id == id and result.weight == weight and is_total_of(result, parts)
-
-  var total = without_leaves(id, weight)
-  for part in parts {
-    total.seen += part.seen
-    total.unseen += part.unseen
-    total.precedence = min(total.precedence, part.precedence)
-  }
-
-  total
-}
-
-pub Picker<Item> is Iterator {
-  // Returns the next leaf, or none if there are no more.
-  fn next(edit self) -> Item? {
-    claim (result is none) == every queue in old @queues { queue.is_empty() }
-    claim if result is some(item) {
-      any id in 0..@queues.size { took_first(old @queues, @queues, id, item) }
-    } else {
-      identical(@queues, old @queues)
-    }
-
-    claim every id, shares in @shares { is_fair_change((old @shares)[id], shares) }
-    claim terminates
-
-    proof none_is_stranded(self)
-    var at: Size = root
-    loop {
-      invariant at < @shares.size and @shares.size == (old @shares).size
-      invariant is_linked(@shares, @homes) and adds_up(@shares, @homes, at)
-      invariant matches_queues(@shares, @queues)
-      invariant every id, shares in @shares { is_fair_change((old @shares)[id], shares) }
-      invariant every id in at..@shares.size { identical(@shares[id], (old @shares)[id]) }
-      invariant if at == root { identical(@shares, old @shares) }
-      decreases @shares.size - at
-
-      // Only the root can be exhausted here, since no pick descends into an exhausted branch.
-      chosen = try @shares[at].pick()
-      if chosen == at { break }
-      at = chosen
-    }
-
-    prove not @queues[at].is_empty()  // So the panic can't happen.
-    leaf = @queues[at].pop_front() else panic("a contender's unseen leaves are in its queue")
-    leaf.item
-  }
-}
-
-// Returns the next few leaves, or all that are left if there aren't that many.
-pub fn Picker.next_batch(edit self, count: Size) -> List<Item> {
-  var items = List<Item>()
-  while items.size < count and @next() is some(item) { items.push(item) }
-  items
-}
-
-// Returns the leaf that `next` would, along with the reasons for picking it.
-pub fn Picker.next_explained(edit self) -> (Item, Explanation)? {
-  why = try @explain_next()
-  (try @next(), why)
-}
-
-fn Picker.explain_next(self) -> Explanation? {
-  var at: Size = root, steps = List<Step>()
-  loop {
-    (chosen, step) = try @shares[at].explain(id => if id == at { none } else { @names[id] })
-    steps.push(step)
-    if chosen == at { return Explanation { steps, rank: @queues[at][0].rank } }
-    at = chosen
-  }
 }

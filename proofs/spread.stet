@@ -110,48 +110,6 @@ proof fn none_is_stranded<Item: Owned>(picker: Picker<Item>) {
   }
 }
 
-// Whether the only change is that a branch's first leaf, which holds this item, has gone.
-spec fn took_first<Item: Owned>(
-  before: [Deque<Leaf<Item>>],
-  after: [Deque<Leaf<Item>>],
-  id: Int,
-  item: Item,
-) -> Bool {
-  0 <= id < before.size
-    and after.size == before.size
-    and before[id].size > 0
-    and identical(before[id].items()[0].item, item)
-    and identical(after[id].items(), before[id].items()[1..])
-    and every other in 0..before.size { other == id or identical(after[other], before[other]) }
-}
-
-// Whether a branch was left alone, or gave one pick to the contender that was furthest behind.
-spec fn is_fair_change(before: Shares, after: Shares) -> Bool {
-  (identical(after, before)
-      or is_fair_pick(before.contenders(), after.contenders(), before.leader_at()))
-    and if is_even(before.contenders()) { is_even(after.contenders()) } else { true }
-}
-
-// A branch's own leaves that weren't seen, and the number that were.
-spec fn unseen_in<Item: Owned>(leaves: [Leaf<Item>], id: Int) -> [Leaf<Item>] {
-  leaves.filter(leaf => leaf.branch == id and not leaf.is_seen)
-}
-
-spec fn seen_in<Item: Owned>(leaves: [Leaf<Item>], id: Int) -> Int {
-  leaves.count(leaf => leaf.branch == id and leaf.is_seen)
-}
-
-// Whether a branch's other contenders are its children, with the weights that they were given.
-spec fn has_children(shares: Shares, branches: [Branch], id: Int) -> Bool {
-  parts = shares.contenders()
-  0 <= id < branches.size
-    and parts.size == branches[id].children.size + 1
-    and every at in 1..parts.size {
-      child = branches[id].children.values()[at - 1]
-      child < branches.size and parts[at].id == child and parts[at].weight == branches[child].weight
-    }
-}
-
 proof fn sorting_keeps_leaves<Item: Owned>(leaves: [Leaf<Item>], ranked: [Leaf<Item>], id: Int) {
   require is_permutation(ranked, leaves), ranked.sorted((a, b) => a.rank < b.rank)
   claim is_permutation(unseen_in(ranked, id), unseen_in(leaves, id))
