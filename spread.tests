@@ -82,6 +82,8 @@ test "the weight of the root, or of a branch with no leaves, makes no difference
   expect order(tree) == "a b a b"
 }
 
+test "a weight has to be at least 1" { expect Weight.of(each(0, -1)) is none and Weight.of(1) == 1 }
+
 test "seen leaves aren't yielded, and their branch waits for the others to catch up" {
   expect order(tree_of("a/1! a/2 a/3! b/1 b/2 b/3")) == "b/1 b/2 a/2 b/3"
   expect order(tree_of("a/1! b/1!")) == ""
@@ -98,6 +100,12 @@ test "a batch carries on from the last one" {
   expect picker.next() == "c/1"
   expect picker.next_batch(30) == ["a/2", "b/2"]
   expect picker.next_batch(30).is_empty()
+}
+
+test "a picker works in a loop" {
+  var files = List<Text>()
+  for file in tree_of("a/1 a/2 b/1").picker() { files.push(file) }
+  expect files == ["a/1", "b/1", "a/2"]
 }
 
 test "a tree can be changed and listed again while a picker is in use" {
@@ -140,6 +148,15 @@ test "each pick is explained in words" {
 
   expect picker.next() == "c/3"
   expect explained(edit picker) == "nothing"
+}
+
+test "a choice that's too close for the rounded numbers isn't explained as a tie" {
+  var tree = tree_of("a/1 b/1")
+  tree.set_weight(["a"], Int.max_value() - 1)
+  tree.set_weight(["b"], Int.max_value())
+  var picker = tree.picker()
+  (item, why) = picker.next_explained() else panic("the tree has leaves")
+  expect item == "b/1" and why.steps[0].reason is :furthest_behind(_)
 }
 
 unique type Ticket { number: Int }

@@ -1,4 +1,4 @@
-// Lists all the leaves of some large and lopsided trees. Each takes a second or two, and the wide
+// Lists all the leaves of some large and lopsided trees. Each takes a few seconds, and the wide
 // ones would take hours if a pick looked at every sibling.
 
 import spread { Tree, Weight }
@@ -42,10 +42,20 @@ fn list_all(title: Str, take tree: Tree<Int>, leaf_count: Size) {
   if picks != List.filled_by(leaf_count, n => n) { panic("a leaf was lost or repeated") }
 }
 
+fn explain_all(title: Str, take tree: Tree<Int>, leaf_count: Size) {
+  start = Clock.monotonic()
+  var picker = tree.picker(), count = 0
+  while picker.next_explained() is not none { count += 1 }
+  Console.print("{title}: {count} explanations in {(Clock.monotonic() - start).ms()} ms")
+  if count != leaf_count { panic("a leaf was lost or repeated") }
+}
+
 fn main() {
   list_all("four levels", bushy(), million)
   list_all("one branch", wide(1), million)
   list_all("a branch for each leaf", wide(million), million)
   list_all("100,000 different weights", wide_and_weighted(100_000), million)
   list_all("a million levels", deep(), 10)
+  explain_all("a branch for each leaf", wide(million), million)
+  explain_all("a million levels", deep(), 10)
 }
