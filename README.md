@@ -58,3 +58,26 @@ A pick starts at the root, and at each level descends into the sibling that's fu
 
 A pick doesn't look at every sibling, and depth needs no recursion. Listing all of a million leaves
 takes one to three seconds, even with a million siblings or 100,000 different weights.
+
+## What's proved
+- **Every unseen leaf comes exactly once.** A new picker holds just the unseen leaves. Each call of
+  `next` removes one and returns it, and it returns none only when there are none left.
+- **Sibling leaves come in rank order.**
+- **Each pick goes to the sibling that's furthest behind,** at every level, and never to one that
+  has run out or already has its share. The counts behind that choice are the true ones, including
+  the leaves that were seen before.
+- **With equal weights and nothing seen, siblings that still have leaves stay within one pick of
+  each other.**
+
+The proofs are checked for leaves of type Int, and cover the calls that return. Overflow is checked
+at run time, but it would take billions of leaves and branches, even with the largest weights.
+
+## What's only tested
+- A path leads to the right branch, and a weight is set on the right one.
+- Equal ranks keep their order, and a tie goes to the right sibling.
+- Asking for more never changes the picks already made, whether by `next_batch` or by a new picker
+  that has them as seen.
+- An explanation gives the real reasons, and `next_explained` picks what `next` would.
+
+The tests try these on generated trees, and compare the picks and explanations with a slow, plain
+version (tests/model.tests).
