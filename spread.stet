@@ -46,6 +46,8 @@ type Branch {
 type Leaf<Item: Owned> { item: Item, branch: Size, rank: Int, is_seen: Bool }
 
 pub fn Tree.new() -> Tree<Item> {
+  claim result.leaves.is_empty()
+
   Tree {
     branches: [Branch { name: "" }],
     leaves: [],
@@ -71,6 +73,8 @@ pub fn Tree.add(edit self, path: [Str], take item: Item, rank: Int = 0, is_seen:
 // Sets a branch's weight, which is 1 otherwise. The branch doesn't have to have any leaves. The
 // root has no siblings, so its weight makes no difference.
 pub fn Tree.set_weight(edit self, path: [Str], weight: Weight) {
+  claim identical(@leaves, old @leaves)
+
   branch = @find_or_add_branch(path)
   @branches[branch].weight = weight
 }
@@ -78,6 +82,8 @@ pub fn Tree.set_weight(edit self, path: [Str], weight: Weight) {
 // The leaves that are directly in a branch compete with its children together, as one more child.
 // This sets their weight, which is 1 otherwise.
 pub fn Tree.set_own_leaves_weight(edit self, path: [Str], weight: Weight) {
+  claim identical(@leaves, old @leaves)
+
   branch = @find_or_add_branch(path)
   @branches[branch].own_leaves_weight = weight
 }
