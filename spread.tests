@@ -82,6 +82,15 @@ test "the weight of the root, or of a branch with no leaves, makes no difference
   expect order(tree) == "a b a b"
 }
 
+test "the last weight that was set holds, whatever is added after it" {
+  var tree = tree_of("a/1 b/1")
+  tree.set_weight(["b"], 9)
+  tree.set_weight(["b"], 2)
+  tree.set_own_leaves_weight(["b"], 3)
+  for file in "a/2 b/x/1 b/2 b/3".words() { tree.add(folder_of(file), file) }
+  expect order(tree) == "b/1 a/1 b/2 b/x/1 a/2 b/3"
+}
+
 test "a weight has to be at least 1" { expect Weight.of(each(0, -1)) is none and Weight.of(1) == 1 }
 
 test "seen leaves aren't yielded, and their branch waits for the others to catch up" {

@@ -38,9 +38,9 @@ fn is_in(leaf: Leaf, branch: [Name], child: Name?) -> Bool {
 fn weight_of(sample: Sample, branch: [Name], child: Name?) -> Int {
   var place = copy branch
   if child is some(name) { place.push(name) }
-  latest =
-    sample.weightings.last_where(w => w.place == place and w.is_own_leaves == (child is none))
-  latest?.weight else 1
+  given = sample.weightings.filter(w => w.place == place and w.is_own_leaves == (child is none))
+  in_turn = given.sorted_by(weighting => sample.turn_of(weighting))
+  in_turn.last()?.weight else 1
 }
 
 // Returns the siblings that still have leaves, furthest behind first.

@@ -8,25 +8,38 @@ pub type Place = List<Name> where it.size <= 3
 pub type Small = Int where 1 <= it <= 5
 
 pub data Leaf { place: Place, rank: Small, is_seen: Bool }
-pub data Weighting { place: Place, is_own_leaves: Bool, weight: Small }
+
+// It's set once this many leaves have been added, or at the end if there aren't that many.
+pub data Weighting { place: Place, is_own_leaves: Bool, weight: Small, leaves_before: Size }
+
 pub data Sample { leaves: List<Leaf>, weightings: List<Weighting> }
 
 pub fn Sample.tree(self) -> Tree<Int> {
   var tree = Tree<Int>.new()
-  for weighting in @weightings {
-    path = weighting.place.map(name => name.name)
-    if weighting.is_own_leaves {
-      tree.set_own_leaves_weight(path, weighting.weight)
-    } else {
-      tree.set_weight(path, weighting.weight)
+  for item in 0..=@leaves.size {
+    for weighting in @weightings {
+      if @turn_of(weighting) == item { weighting.apply(edit tree) }
+    }
+
+    if @leaves.get(item) is some(leaf) {
+      tree.add(leaf.place.map(name => name.name), item, leaf.rank, leaf.is_seen)
     }
   }
 
-  for item, leaf in @leaves {
-    tree.add(leaf.place.map(name => name.name), item, leaf.rank, leaf.is_seen)
-  }
-
   tree
+}
+
+pub fn Sample.turn_of(self, weighting: Weighting) -> Int {
+  min(weighting.leaves_before, @leaves.size)
+}
+
+fn Weighting.apply(self, edit tree: Tree<Int>) {
+  path = @place.map(name => name.name)
+  if @is_own_leaves {
+    tree.set_own_leaves_weight(path, @weight)
+  } else {
+    tree.set_weight(path, @weight)
+  }
 }
 
 pub fn Sample.picks(self) -> List<Int> { @tree().picker().list() }
