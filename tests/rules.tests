@@ -1,13 +1,15 @@
 // The spec's promises, tested on what a caller gets.
 
-import ./samples { Leaf, Name, Place, Sample, Small }
+import ./samples { Place, Sample, Small, SmallSample }
 
-test "every unseen leaf is yielded exactly once, and no seen one is" (sample: Sample) {
+test "every unseen leaf is yielded exactly once, and no seen one is" (small: SmallSample) {
+  sample = small.sample()
   unseen = List.filled_by(sample.leaves.size, at => at).filter(at => not sample.leaves[at].is_seen)
   expect sample.picks().sorted() == unseen
 }
 
-test "sibling leaves keep their rank order" (sample: Sample) {
+test "sibling leaves keep their rank order" (small: SmallSample) {
+  sample = small.sample()
   picks = sample.picks()
   for at, later in picks {
     for earlier in picks[..at] {
@@ -19,27 +21,30 @@ test "sibling leaves keep their rank order" (sample: Sample) {
 }
 
 test "equal siblings that still have leaves are within one pick" (places: List<(Place, Small)>) {
-  var leaves = places.map(((place, rank)) => Leaf { place, rank, is_seen: false })
-  sample = Sample { leaves, weightings: [] }
+  leaves = places.map(((place, rank)) => (place, rank, false))
+  var sample = SmallSample { leaves, weightings: [] }.sample()
   for pick in sample.picks() {
-    leaves[pick].is_seen = true
-    place = leaves[pick].place
+    sample.leaves[pick].is_seen = true
+    place = sample.leaves[pick].place
     for depth in 0..=place.size {
-      counts = counts_of_open_siblings(leaves, place[..depth])
+      counts = counts_of_open_siblings(sample, place[..depth])
       expect counts.all(a => counts.all(b => a - b <= 1))
     }
   }
 }
 
-fn counts_of_open_siblings(leaves: [Leaf], branch: [Name]) -> List<Int> {
-  [none, some(Name.a), some(Name.b), some(Name.c)].filter_map(child => {
-    members = leaves.filter(leaf => leaf.is_under(branch) and leaf.place.get(branch.size) == child)
-    seen = members.count(leaf => leaf.is_seen)
+fn counts_of_open_siblings(sample: Sample, branch: [Text]) -> List<Int> {
+  sample.members_by_child(branch).filter_map((_, members) => {
+    seen = members.count(at => sample.leaves[at].is_seen)
     if seen < members.size { some(seen) } else { none }
   })
 }
 
-test "asking for more never changes the picks already made" (sample: Sample, sizes: List<Small>) {
+test "asking for more never changes the picks already made" (
+  small: SmallSample,
+  sizes: List<Small>,
+) {
+  sample = small.sample()
   var picker = sample.tree().picker(), picks = List<Int>(), asked = 0
   all = sample.picks()
   for size in sizes {
@@ -49,7 +54,10 @@ test "asking for more never changes the picks already made" (sample: Sample, siz
   }
 }
 
-test "a new picker carries on where an old one stopped, if its picks are seen" (sample: Sample) {
+test "a new picker carries on where an old one stopped, if its picks are seen" (
+  small: SmallSample,
+) {
+  sample = small.sample()
   picks = sample.picks()
   var later = copy sample
   for at, pick in picks {
