@@ -1,7 +1,7 @@
 // Lists all the leaves of some large and lopsided trees. Each takes a few seconds, and the wide
 // ones would take hours if a pick looked at every sibling.
 
-import spread { Tree, Weight }
+import spread { Explanation, Standing, Tree, Weight }
 
 const million = 1_000_000
 
@@ -23,9 +23,11 @@ fn wide(branch_count: Int) -> Tree<Int> {
 // No two weights are the same, so the branches keep overtaking each other.
 fn wide_and_weighted(branch_count: Int) -> Tree<Int> {
   var tree = wide(branch_count)
-  for n in 0..branch_count { tree.set_weight(["{n}"], Weight(1 + n * 7919 % 1_000_003)) }
+  for n in 0..branch_count { tree.set_weight(["{n}"], weight_of(n)) }
   tree
 }
+
+fn weight_of(branch: Int) -> Weight { Weight(1 + branch * 7919 % 1_000_003) }
 
 fn deep() -> Tree<Int> {
   var tree = Tree<Int>.new()
@@ -42,12 +44,83 @@ fn list_all(title: Str, take tree: Tree<Int>, leaf_count: Size) {
   if picks != List.filled_by(leaf_count, n => n) { panic("a leaf was lost or repeated") }
 }
 
-fn explain_all(title: Str, take tree: Tree<Int>, leaf_count: Size) {
+// `is_right` is given the number of earlier picks, the leaf and its explanation.
+fn explain_all(
+  title: Str,
+  take tree: Tree<Int>,
+  leaf_count: Size,
+  is_right: fn(Int, Int, Explanation) -> Bool,
+) {
   start = Clock.monotonic()
   var picker = tree.picker(), count = 0
-  while picker.next_explained() is not none { count += 1 }
+  while picker.next_explained() is some((item, why)) {
+    if not is_right(count, item, why) { panic("pick {count} was explained wrongly") }
+    count += 1
+  }
+
   Console.print("{title}: {count} explanations in {(Clock.monotonic() - start).ms()} ms")
   if count != leaf_count { panic("a leaf was lost or repeated") }
+}
+
+// With one leaf in each branch, each wins a tie with the one that was added after it.
+fn is_in_turn(count: Int, item: Int, why: Explanation) -> Bool {
+  step = why.steps[0]
+  has_reason = match step.reason {
+    :won_tie(rival) => rival.branch == "{count + 1}"
+    :only_one_left => count == million - 1
+    :furthest_behind(_) => false
+  }
+
+  has_reason
+    and item == count
+    and step.chosen.branch == "{count}"
+    and step.total_weight == million - count
+    and step.exhausted_count == count
+}
+
+// Whether an explanation names the two branches that a search of them all finds furthest behind.
+fn names_the_first_two(why: Explanation, seen: [Int], leaves_each: Int) -> Bool {
+  var picks = 1, weight = 0
+  for branch, count in seen {
+    if count == leaves_each { continue }
+    picks += count
+    weight += weight_of(branch)
+  }
+
+  // Each is how far a branch is ahead, and its number, which settles a tie.
+  var first = (Int.max_value(), 0), second = (Int.max_value(), 0)
+  for branch, count in seen {
+    if count == leaves_each { continue }
+    var entry = (count * weight - picks * weight_of(branch), branch)
+    if entry < first { swap(edit entry, edit first) }
+    if entry < second { second = entry }
+  }
+
+  step = why.steps[0]
+  step.total_weight == weight
+    and step.total_seen == picks - 1
+    and is_branch(step.chosen, first.1, seen)
+    and match step.reason {
+      :furthest_behind(rival) => first.0 < second.0 and is_branch(rival, second.1, seen)
+      :won_tie(rival) => first.0 == second.0 and is_branch(rival, second.1, seen)
+      :only_one_left => second.0 == Int.max_value()
+    }
+}
+
+fn is_branch(standing: Standing, branch: Int, seen: [Int]) -> Bool {
+  standing.branch == "{branch}"
+    and standing.weight == weight_of(branch)
+    and standing.seen == seen[branch]
+}
+
+// A search for every pick would take too long, so this checks one in a thousand.
+fn explain_weighted(title: Str, branch_count: Size) {
+  var seen = List.filled(branch_count, 0)
+  explain_all(title, wide_and_weighted(branch_count), million, (count, item, why) => {
+    is_right = count % 1000 != 0 or names_the_first_two(why, seen, million / branch_count)
+    seen[item % branch_count] += 1
+    is_right
+  })
 }
 
 fn main() {
@@ -56,6 +129,7 @@ fn main() {
   list_all("a branch for each leaf", wide(million), million)
   list_all("100,000 different weights", wide_and_weighted(100_000), million)
   list_all("a million levels", deep(), 10)
-  explain_all("a branch for each leaf", wide(million), million)
-  explain_all("a million levels", deep(), 10)
+  explain_all("a branch for each leaf", wide(million), million, is_in_turn)
+  explain_weighted("100,000 different weights", 100_000)
+  explain_all("a million levels", deep(), 10, (_, item, why) => why.path().size == million - item)
 }
