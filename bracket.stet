@@ -41,7 +41,18 @@ pub fn Bracket.winner(self) -> Contender {
 
 // Returns the best of the others, if there are any. It must have lost to the winner.
 pub fn Bracket.runner_up(self, pace: Pace) -> Contender? {
+  proved require @is_current(pace), pace.weight > 0
+  claim (result is none) == (@contenders().size == 1)
+  claim if result is some(second) {
+    (any at, other in @contenders() { at != @winner_at() and other == second })
+      and every at, other in @contenders() {
+        at == @winner_at() or not goes_before(other, second, pace)
+      }
+  }
+
   :game(game) = self else return none
+  proof winner_is_best(game.left, pace)
+  proof winner_is_best(game.right, pace)
   loser = if game.outcome.is_left { game.right.winner() } else { game.left.winner() }
   earlier = if game.outcome.is_left {
     game.left.runner_up(pace)

@@ -11,6 +11,7 @@ import ./explanation { Reason, Standing, Step }
 pub type Shares { bracket: Bracket, pace: Pace, exhausted_count: Int }
   claim @bracket.is_current(@pace)
   claim @pace.picks == open_seen(@contenders()) + 1 and @pace.weight == open_weight(@contenders())
+  claim @exhausted_count == run_out(@contenders())
 
 pub fn Shares.new(contenders: [Contender]) -> Shares {
   require contenders.size > 0
@@ -66,6 +67,15 @@ pub fn Shares.pick(edit self) -> Size? {
 
 // Returns the id that `pick` would return now, and the reasons for it.
 pub fn Shares.explain(self, name_of: fn(Size) -> Text?) -> (Size, Step)? {
+  claim (result is none) == every contender in @contenders() { contender.unseen == 0 }
+  claim if result is some((id, step)) {
+    id == @contenders()[@leader_at()].id
+      and is_furthest_behind(@contenders(), @leader_at())
+      and explains(step, @contenders(), @leader_at(), name_of)
+  }
+
+  proof winner_is_best(@bracket, @pace)
+  proof someone_is_behind(@contenders(), @pace)
   leader = @bracket.winner()
   if leader.is_exhausted() { return none }
 
@@ -109,6 +119,9 @@ pub spec fn open_weight(all: [Contender]) -> Int {
   all.sum(c => if c.unseen > 0 { c.weight } else { 0 })
 }
 
+// The number that had leaves, and have none left.
+pub spec fn run_out(all: [Contender]) -> Int { all.count(c => c.unseen == 0 and c.seen > 0) }
+
 // A contender's share of the picks so far and the coming one, less what it has had. It's multiplied
 // by the total weight, to keep it whole.
 pub spec fn shortfall(all: [Contender], at: Int) -> Int {
@@ -117,14 +130,59 @@ pub spec fn shortfall(all: [Contender], at: Int) -> Int {
   (open_seen(all) + 1) * all[at].weight - all[at].seen * open_weight(all)
 }
 
+// Whether the other contender has run out, is less far behind than this one, or doesn't win a tie.
+pub spec fn gives_way(all: [Contender], other: Int, at: Int) -> Bool {
+  require 0 <= other < all.size, 0 <= at < all.size
+
+  all[other].unseen == 0
+    or shortfall(all, other) < shortfall(all, at)
+    or (shortfall(all, other) == shortfall(all, at) and all[at].precedence <= all[other].precedence)
+}
+
 // Whether a contender still has leaves, and no other that does is further behind or wins a tie.
 pub spec fn is_furthest_behind(all: [Contender], at: Int) -> Bool {
-  0 <= at < all.size and all[at].unseen > 0 and every other in 0..all.size {
-    all[other].unseen == 0
-      or shortfall(all, other) < shortfall(all, at)
-      or (shortfall(all, other) == shortfall(all, at)
-        and all[at].precedence <= all[other].precedence)
-  }
+  0 <= at < all.size
+    and all[at].unseen > 0
+    and every other in 0..all.size { gives_way(all, other, at) }
+}
+
+// The same, leaving out the leader.
+pub spec fn is_runner_up(all: [Contender], at: Int, leader: Int) -> Bool {
+  0 <= at < all.size
+    and at != leader
+    and all[at].unseen > 0
+    and every other in 0..all.size { other == leader or gives_way(all, other, at) }
+}
+
+// Whether a step gives the true totals, the leader's standing and the runner-up's, and says rightly
+// whether they tied.
+pub spec fn explains(
+  step: Step,
+  all: [Contender],
+  leader: Int,
+  name_of: fn(Size) -> Text?,
+) -> Bool {
+  0 <= leader < all.size
+    and describes(step.chosen, all[leader], name_of(all[leader].id))
+    and step.total_weight == open_weight(all)
+    and step.total_seen == open_seen(all)
+    and step.exhausted_count == run_out(all)
+    and match step.reason {
+      :only_one_left => every at, other in all { at == leader or other.unseen == 0 }
+      :furthest_behind(standing) | :won_tie(standing) => any at, rival in all {
+        is_runner_up(all, at, leader)
+          and describes(standing, rival, name_of(rival.id))
+          and (step.reason is :won_tie(_)) == (shortfall(all, at) == shortfall(all, leader))
+      }
+    }
+}
+
+// This leaves out `behind`, which is rounded.
+pub spec fn describes(standing: Standing, contender: Contender, name: Text?) -> Bool {
+  standing.branch == name
+    and standing.weight == contender.weight
+    and standing.seen == contender.seen
+    and standing.unseen == contender.unseen
 }
 
 // Whether a pick went to the one that was furthest behind, and that one didn't already have its
