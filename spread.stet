@@ -33,7 +33,7 @@ pub type Tree<Item: Owned> {
   leaves: List<Leaf<Item>>,
   homes: ProofOnly<List<Home>>,
 }
-  claim is_tree(@branches, @homes)
+  claim is_tree(@branches, @homes) and has_paths(@branches, @homes)
   claim every leaf in @leaves { leaf.branch < @branches.size }
 
 type Branch {
@@ -47,11 +47,14 @@ type Leaf<Item: Owned> { item: Item, branch: Size, rank: Int, is_seen: Bool }
 
 pub fn Tree.new() -> Tree<Item> {
   claim result.leaves.is_empty()
+  claim every path: List<Text> {
+    result.weight_at(path) == 1 and result.own_leaves_weight_at(path) == 1
+  }
 
   Tree {
     branches: [Branch { name: "" }],
     leaves: [],
-    homes: proof_only([Home { parent: root, at: 0 }]),
+    homes: proof_only([Home { parent: root, at: 0, path: [] }]),
   }
 }
 
@@ -65,6 +68,8 @@ pub fn Tree.add(edit self, path: [Str], take item: Item, rank: Int = 0, is_seen:
     and identical(leaf.item, old item)
     and leaf.rank == rank
     and leaf.is_seen == is_seen
+    and @path_of(leaf.branch) == path
+  claim @keeps_branches_of(old self) and @has_weights_of(old self)
 
   branch = @find_or_add_branch(path)
   @leaves.push(Leaf { item, branch, rank, is_seen })
@@ -73,7 +78,11 @@ pub fn Tree.add(edit self, path: [Str], take item: Item, rank: Int = 0, is_seen:
 // Sets a branch's weight, which is 1 otherwise. The branch doesn't have to have any leaves. The
 // root has no siblings, so its weight makes no difference.
 pub fn Tree.set_weight(edit self, path: [Str], weight: Weight) {
-  claim identical(@leaves, old @leaves)
+  claim identical(@leaves, old @leaves) and @keeps_branches_of(old self)
+  claim every other: List<Text> {
+    @weight_at(other) == (if other == path { weight } else { (old self).weight_at(other) })
+      and @own_leaves_weight_at(other) == (old self).own_leaves_weight_at(other)
+  }
 
   branch = @find_or_add_branch(path)
   @branches[branch].weight = weight
@@ -82,15 +91,26 @@ pub fn Tree.set_weight(edit self, path: [Str], weight: Weight) {
 // The leaves that are directly in a branch compete with its children together, as one more child.
 // This sets their weight, which is 1 otherwise.
 pub fn Tree.set_own_leaves_weight(edit self, path: [Str], weight: Weight) {
-  claim identical(@leaves, old @leaves)
+  claim identical(@leaves, old @leaves) and @keeps_branches_of(old self)
+  claim every other: List<Text> {
+    @own_leaves_weight_at(other)
+        == (if other == path { weight } else { (old self).own_leaves_weight_at(other) })
+      and @weight_at(other) == (old self).weight_at(other)
+  }
 
   branch = @find_or_add_branch(path)
   @branches[branch].own_leaves_weight = weight
 }
 
 fn Tree.find_or_add_branch(edit self, path: [Str]) -> Size {
+  claim result < @branches.size and @path_of(result) == path
+  claim @keeps_branches_of(old self) and @has_weights_of(old self)
+
   var at: Size = root
-  for name in path {
+  for depth, name in path {
+    invariant at < @branches.size and @path_of(at) == path[..depth]
+    invariant @keeps_branches_of(old self) and @has_weights_of(old self)
+
     at = @branches[at].children.get(name) else @add_branch(at, name)
   }
 
@@ -99,10 +119,44 @@ fn Tree.find_or_add_branch(edit self, path: [Str]) -> Size {
 
 fn Tree.add_branch(edit self, parent: Size, name: Str) -> Size {
   proved require parent < @branches.size and not @branches[parent].children.has(name)
+  claim result < @branches.size and @path_of(result) == @path_of(parent) + [name]
+  claim @keeps_branches_of(old self) and @has_weights_of(old self)
 
+  spec path = @path_of(parent) + [name]
   id = @branches.size
   @branches[parent].children[name] = id
   @branches.push(Branch { name })
-  @homes = proof_only(@homes + [Home { parent, at: @branches[parent].children.size }])
+  @homes = proof_only(@homes + [Home { parent, at: @branches[parent].children.size, path }])
   id
+}
+
+// The claims above are written in terms of these definitions.
+
+// The names that lead from the root to a branch. No two branches have the same path.
+spec fn Tree.path_of(self, id: Int) -> [Text] {
+  require 0 <= id < @branches.size
+
+  @homes[id].path
+}
+
+spec fn Tree.branch_at(self, path: [Text]) -> Int? { @homes.find_where(home => home.path == path) }
+
+spec fn Tree.weight_at(self, path: [Text]) -> Int {
+  if @branch_at(path) is some(id) { @branches[id].weight } else { 1 }
+}
+
+spec fn Tree.own_leaves_weight_at(self, path: [Text]) -> Int {
+  if @branch_at(path) is some(id) { @branches[id].own_leaves_weight } else { 1 }
+}
+
+// Whether every branch is still at its path, so that no leaf has moved.
+spec fn Tree.keeps_branches_of(self, before: Tree<Item>) -> Bool {
+  before.homes.is_prefix_of(@homes)
+}
+
+spec fn Tree.has_weights_of(self, before: Tree<Item>) -> Bool {
+  every path: List<Text> {
+    @weight_at(path) == before.weight_at(path)
+      and @own_leaves_weight_at(path) == before.own_leaves_weight_at(path)
+  }
 }

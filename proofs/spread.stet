@@ -3,8 +3,8 @@
 part of spread
 
 // Where a branch competes: its parent, and its position among the parent's contenders. The parent's
-// own leaves are at 0. The root's Home means nothing.
-data Home { parent: Int, at: Int }
+// own leaves are at 0. Only the path means anything for the root.
+spec data Home { parent: Int, at: Int, path: List<Text> }
 
 // Whether each branch but the root is the child of exactly one, which comes before it.
 spec fn is_tree(branches: [Branch], homes: [Home]) -> Bool {
@@ -39,6 +39,21 @@ spec fn is_linked(shares: [Shares], homes: [Home]) -> Bool {
       0 <= home.parent < id
         and 1 <= home.at < shares[home.parent].contenders().size
         and shares[home.parent].contenders()[home.at].id == id
+    }
+}
+
+// Whether each branch's path is its parent's and then its name, which its parent finds it by.
+spec fn has_paths(branches: [Branch], homes: [Home]) -> Bool {
+  require is_tree(branches, homes)
+
+  homes[root].path.is_empty()
+    and (every id in 1..homes.size {
+      home = homes[id]
+      home.path == homes[home.parent].path + [branches[id].name]
+        and branches[home.parent].children.entry_list()[home.at - 1].key == branches[id].name
+    })
+    and every id in 0..homes.size {
+      every earlier in 0..id { homes[earlier].path != homes[id].path }
     }
 }
 
