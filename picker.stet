@@ -9,13 +9,14 @@ pub type Picker<Item: Owned> {
   shares: List<Shares>,
   queues: List<Deque<Leaf<Item>>>,  // Each branch's own leaves that are still to come, in order.
   names: List<Text>,
-  homes: ProofOnly<List<Home>>,
+  tree: ProofOnly<Tree<Item>>,  // The tree that it lists, with the picks so far marked as seen.
 }
-  claim is_linked(@shares, @homes) and adds_up(@shares, @homes, root)
-  claim matches_queues(@shares, @queues)
+  claim is_linked(@shares, @tree.homes) and adds_up(@shares, @tree.homes, root)
+  claim matches_queues(@shares, @queues) and are_queues_of(@queues, @tree)
 
 // Starts listing the leaves. Later changes to the tree don't affect the picker.
 pub fn Tree.picker(take self) -> Picker<Item> {
+  claim identical(result.tree, old self)
   claim result.queues.size == (old @branches).size
   claim every id, queue in result.queues {
     is_permutation(queue.items(), unseen_in(old @leaves, id))
@@ -35,10 +36,12 @@ pub fn Tree.picker(take self) -> Picker<Item> {
     }
   }
 
+  spec tree = self
   Tree { branches, leaves, homes } = take self
   var ranked = leaves
   ranked.sort_by_int(leaf => leaf.rank)
   spec in_order = ranked
+  proof stable_sort_is_ranked(tree, in_order)
 
   var queues = List.filled_by(branches.size, _ => Deque<Leaf<Item>>())
   var own_leaves = List<Contender>()
@@ -78,7 +81,7 @@ pub fn Tree.picker(take self) -> Picker<Item> {
     sorting_keeps_leaves(old @leaves, in_order, id)
   }
 
-  Picker { shares, queues, names: branches.map(branch => branch.name), homes }
+  Picker { shares, queues, names: branches.map(branch => branch.name), tree: proof_only(tree) }
 }
 
 fn without_leaves(id: Size, weight: Weight) -> Contender {
@@ -145,7 +148,7 @@ pub Picker<Item> is Iterator {
     var at: Size = root
     loop {
       invariant at < @shares.size and @shares.size == (old @shares).size
-      invariant is_linked(@shares, @homes) and adds_up(@shares, @homes, at)
+      invariant is_linked(@shares, @tree.homes) and adds_up(@shares, @tree.homes, at)
       invariant matches_queues(@shares, @queues)
       invariant every id, shares in @shares { is_fair_change((old @shares)[id], shares) }
       invariant every id in at..@shares.size { identical(@shares[id], (old @shares)[id]) }
@@ -153,13 +156,17 @@ pub Picker<Item> is Iterator {
       decreases @shares.size - at
 
       // Only the root can be exhausted here, since no pick descends into an exhausted branch.
+      spec before = @shares
       chosen = try @shares[at].pick()
+      proof pick_moves_down(before, @shares, @tree.homes, at)
       if chosen == at { break }
       at = chosen
     }
 
     prove not @queues[at].is_empty()  // So the panic can't happen.
     leaf = @queues[at].pop_front() else panic("a contender's unseen leaves are in its queue")
+    proof queues_move_up(old @queues, @queues, @tree, at, leaf.item)
+    @tree = proof_only(@tree.with_seen(@tree.order()[@tree.best_unseen(at) else 0]))
     leaf.item
   }
 }

@@ -6,9 +6,9 @@
 
 pub module
 
-part picker, proofs/spread
+part picker, listing, proofs/spread, proofs/listing
 
-import ./contender { Contender }
+import ./contender { Contender, is_pick_at }
 import ./explanation
 import ./shares { Shares, has_equal_weights, is_even, is_fair_pick }
 

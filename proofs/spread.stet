@@ -103,6 +103,20 @@ spec fn is_built(
     and is_total_of(totals[id], parts)
 }
 
+// Once a branch has counted a pick, it has reached the chosen child, or else it has arrived.
+proof fn pick_moves_down(before: [Shares], after: [Shares], homes: [Home], id: Int) {
+  require is_linked(before, homes), adds_up(before, homes, id), 0 <= id < before.size
+  require after.size == before.size, identical(after, before.with_item_at(id, after[id]))
+  require is_pick_at(before[id].contenders(), after[id].contenders(), before[id].leader_at())
+
+  spec chosen = before[id].contenders()[before[id].leader_at()].id
+  claim is_linked(after, homes)
+  claim adds_up(after, homes, if chosen == id { root } else { chosen })
+
+  prove all_seen(after[id].contenders()) == all_seen(before[id].contenders()) + 1
+  prove all_unseen(after[id].contenders()) == all_unseen(before[id].contenders()) - 1
+}
+
 // If the root's contenders are exhausted, then so are those of the first `count` branches, since
 // each is part of its parent's total.
 proof fn exhausted_from_the_top(shares: [Shares], homes: [Home], count: Int) {
@@ -119,7 +133,7 @@ proof fn none_is_stranded<Item: Owned>(picker: Picker<Item>) {
     every queue in picker.queues { queue.is_empty() }
   }
 
-  exhausted_from_the_top(picker.shares, picker.homes, picker.shares.size)
+  exhausted_from_the_top(picker.shares, picker.tree.homes, picker.shares.size)
   prove every id, queue in picker.queues {
     queue.size <= all_unseen(picker.shares[id].contenders())
   }
