@@ -37,9 +37,57 @@ spec fn Tree.ranked(self) -> [Leaf<Item>] {
   opaque
 
   claim result.size == @leaves.size
+  claim every leaf in result { leaf.branch < @branches.size }
   claim every place, leaf in result { identical(leaf, @leaves[@order()[place]]) }
 
   @order().map(number => @leaves[number])
+}
+
+// The siblings that compete for a branch's picks: its own leaves at 0, and then its children.
+spec fn Tree.siblings(self, id: Int) -> [Contender] {
+  opaque
+
+  require 0 <= id < @branches.size
+  claim result.size == @branches[id].children.size + 1
+  claim every at, sibling in result { sibling == @sibling(id, at) }
+
+  range_list(0, @branches[id].children.size + 1).map(at => @sibling(id, at))
+}
+
+// Its precedence is the place of its best leaf, seen or not.
+spec fn Tree.sibling(self, id: Int, at: Int) -> Contender {
+  require 0 <= id < @branches.size, 0 <= at <= @branches[id].children.size
+
+  branch = if at == 0 { id } else { @child(id, at) }
+  Contender {
+    id: branch,
+    weight: if at == 0 { @branches[id].own_leaves_weight } else { @branches[branch].weight },
+    seen: @ranked().count(leaf => @is_in(leaf.branch, id, at) and leaf.is_seen),
+    unseen: @ranked().count(leaf => @is_in(leaf.branch, id, at) and not leaf.is_seen),
+    precedence: @ranked().find_where(leaf => @is_in(leaf.branch, id, at)) else Int.max_value(),
+  }
+}
+
+spec fn Tree.child(self, id: Int, at: Int) -> Int {
+  require 0 <= id < @branches.size, 1 <= at <= @branches[id].children.size
+  claim id < result < @branches.size
+
+  @branches[id].children.values()[at - 1]
+}
+
+// Whether a branch's leaves belong to one of the siblings in the branch `id`.
+spec fn Tree.is_in(self, branch: Int, id: Int, at: Int) -> Bool {
+  require 0 <= id < @branches.size, 0 <= at <= @branches[id].children.size
+
+  if at == 0 { branch == id } else { @is_below(branch, @child(id, at)) }
+}
+
+// Whether a branch is the other one, or anywhere under it.
+spec fn Tree.is_below(self, branch: Int, other: Int) -> Bool {
+  opaque
+  0 <= branch < @branches.size
+    and 0 <= other < @branches.size
+    and @path_of(other).is_prefix_of(@path_of(branch))
 }
 
 // The place of the best of a branch's own leaves that hasn't been seen.

@@ -13,6 +13,7 @@ pub type Picker<Item: Owned> {
 }
   claim is_linked(@shares, @tree.homes) and adds_up(@shares, @tree.homes, root)
   claim matches_queues(@shares, @queues) and are_queues_of(@queues, @tree)
+  claim are_shares_of(@shares, @tree)
 
 // Starts listing the leaves. Later changes to the tree don't affect the picker.
 pub fn Tree.picker(take self) -> Picker<Item> {
@@ -58,6 +59,10 @@ pub fn Tree.picker(take self) -> Picker<Item> {
     invariant every b, own in own_leaves { own.weight == branches[b].own_leaves_weight }
     invariant every b, own in own_leaves { own.seen == seen_in(in_order[..place], b) }
     invariant every b, queue in queues { identical(queue.items(), unseen_in(in_order[..place], b)) }
+    invariant every b, own in own_leaves {
+      own.precedence
+        == (in_order[..place].find_where(other => other.branch == b) else Int.max_value())
+    }
 
     edit own = own_leaves[leaf.branch]
 
@@ -72,6 +77,14 @@ pub fn Tree.picker(take self) -> Picker<Item> {
   }
 
   shares = shares_of(branches, own_leaves, homes)
+  prove every id, queue in queues { identical(queue.items(), unseen_in(tree.ranked(), id)) }
+  prove every id, own in own_leaves { own == tree.sibling(id, 0) } by {
+    prove own.unseen == queues[id].items().size
+    prove own.unseen == unseen_in(tree.ranked(), id).size
+    own_leaves_are_counted(tree, id)
+  }
+
+  proof shares_are_true(shares, tree)
   proof none_seen_from_the_bottom(shares, homes, 0)
   prove every id in 0..branches.size {
     is_permutation(unseen_in(in_order, id), unseen_in(old @leaves, id))
@@ -119,10 +132,17 @@ fn shares_of(
 
 // A branch as its parent sees it, which is as all of the leaves below it.
 fn combined(id: Size, weight: Weight, parts: [Contender]) -> Contender {
+  proved require parts.size > 0
   claim result.id == id and result.weight == weight and is_total_of(result, parts)
 
   var total = without_leaves(id, weight)
-  for part in parts {
+  for at, part in parts {
+    invariant if at == 0 {
+      total.precedence == Int.max_value()
+    } else {
+      is_best_of(total.precedence, parts[..at])
+    }
+
     total.seen += part.seen
     total.unseen += part.unseen
     total.precedence = min(total.precedence, part.precedence)
@@ -152,6 +172,7 @@ pub Picker<Item> is Iterator {
       invariant matches_queues(@shares, @queues)
       invariant every id, shares in @shares { is_fair_change((old @shares)[id], shares) }
       invariant every id in at..@shares.size { identical(@shares[id], (old @shares)[id]) }
+      invariant is_counted_in(old @shares, @shares, -1)
       invariant if at == root { identical(@shares, old @shares) }
       decreases @shares.size - at
 
@@ -166,7 +187,9 @@ pub Picker<Item> is Iterator {
     prove not @queues[at].is_empty()  // So the panic can't happen.
     leaf = @queues[at].pop_front() else panic("a contender's unseen leaves are in its queue")
     proof queues_move_up(old @queues, @queues, @tree, at, leaf.item)
-    @tree = proof_only(@tree.with_seen(@tree.order()[@tree.best_unseen(at) else 0]))
+    spec place = @tree.best_unseen(at) else 0
+    proof shares_stay_true(old @shares, @shares, @tree, place)
+    @tree = proof_only(@tree.with_seen(@tree.order()[place]))
     leaf.item
   }
 }

@@ -61,7 +61,15 @@ spec fn all_seen(parts: [Contender]) -> Int { parts.sum(part => part.seen) }
 spec fn all_unseen(parts: [Contender]) -> Int { parts.sum(part => part.unseen) }
 
 spec fn is_total_of(total: Contender, parts: [Contender]) -> Bool {
-  total.seen == all_seen(parts) and total.unseen == all_unseen(parts)
+  total.seen == all_seen(parts)
+    and total.unseen == all_unseen(parts)
+    and is_best_of(total.precedence, parts)
+}
+
+spec fn is_best_of(precedence: Int, parts: [Contender]) -> Bool {
+  opaque
+  (every part in parts { precedence <= part.precedence })
+    and any part in parts { precedence == part.precedence }
 }
 
 // Whether each branch competes with the totals of its own contenders. A pick that's on its way down
@@ -74,6 +82,7 @@ spec fn adds_up(shares: [Shares], homes: [Home], reached: Int) -> Bool {
     pending = if id == reached { 1 } else { 0 }
     total.seen == all_seen(shares[id].contenders()) + pending
       and total.unseen == all_unseen(shares[id].contenders()) - pending
+      and is_best_of(total.precedence, shares[id].contenders())
   }
 }
 
@@ -115,6 +124,10 @@ proof fn pick_moves_down(before: [Shares], after: [Shares], homes: [Home], id: I
 
   prove all_seen(after[id].contenders()) == all_seen(before[id].contenders()) + 1
   prove all_unseen(after[id].contenders()) == all_unseen(before[id].contenders()) - 1
+  if id != root {
+    spec total = before[homes[id].parent].contenders()[homes[id].at]
+    prove is_best_of(total.precedence, after[id].contenders())
+  }
 }
 
 // If the root's contenders are exhausted, then so are those of the first `count` branches, since
