@@ -6,6 +6,65 @@
 
 part of spread
 
+// The items that a picker yields, in order.
+pub spec fn Tree.listing(self) -> [Item] {
+  opaque
+
+  claim result.size == @picks().size
+  claim every at, item in result { identical(item, @leaves[@picks()[at]].item) }
+
+  @picks().map(number => @leaves[number].item)
+}
+
+// Their numbers. Each pick counts as seen for the next.
+spec fn Tree.picks(self) -> [Int] {
+  opaque
+
+  claim every number in result { 0 <= number < @leaves.size }
+  decreases @leaves.count(leaf => not leaf.is_seen)
+
+  number = @next_pick() else return []
+  [number] + @with_seen(number).picks()
+}
+
+spec fn Tree.next_pick(self) -> Int? {
+  opaque
+
+  claim if result is some(number) { 0 <= number < @leaves.size and not @leaves[number].is_seen }
+
+  @order()[try @next_below(root)]
+}
+
+// Descends into the sibling that's furthest behind until that's a branch's own leaves, and returns
+// the place of the best of those.
+spec fn Tree.next_below(self, id: Int) -> Int? {
+  opaque
+
+  require 0 <= id < @branches.size
+  claim if result is some(place) { 0 <= place < @leaves.size and not @ranked()[place].is_seen }
+  decreases @branches.size - id
+
+  at = try @leader(id)
+  if at == 0 { @best_unseen(id) } else { @next_below(@child(id, at)) }
+}
+
+spec fn Tree.leader(self, id: Int) -> Int? {
+  opaque
+
+  require 0 <= id < @branches.size
+  claim if result is some(at) { is_furthest_behind(@siblings(id), at) }
+
+  range_list(0, @siblings(id).size).find_where(at => is_furthest_behind(@siblings(id), at))
+}
+
+// The tree once that many of its picks have been seen.
+spec fn Tree.after(self, count: Int) -> Tree<Item> {
+  opaque
+  if count <= 0 { return self }
+  before = @after(count - 1)
+  if before.next_pick() is some(number) { before.with_seen(number) } else { before }
+}
+
 // Every leaf's number. Lower ranks come first, and equal ones in the order they were added.
 spec fn by_rank(ranks: [Int]) -> [Int] {
   opaque

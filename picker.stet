@@ -17,7 +17,7 @@ pub type Picker<Item: Owned> {
 
 // Starts listing the leaves. Later changes to the tree don't affect the picker.
 pub fn Tree.picker(take self) -> Picker<Item> {
-  claim identical(result.tree, old self)
+  claim identical(result.tree, old self) and identical(result.remaining(), (old self).listing())
   claim result.queues.size == (old @branches).size
   claim every id, queue in result.queues {
     is_permutation(queue.items(), unseen_in(old @leaves, id))
@@ -154,6 +154,8 @@ fn combined(id: Size, weight: Weight, parts: [Contender]) -> Contender {
 pub Picker<Item> is Iterator {
   // Returns the next leaf, or none if there are no more.
   fn next(edit self) -> Item? {
+    claim is_next_of((old self).remaining(), result, @remaining())
+    claim identical(@tree, (old @tree).after(1))
     claim (result is none) == every queue in old @queues { queue.is_empty() }
     claim if result is some(item) {
       any id in 0..@queues.size { took_first(old @queues, @queues, id, item) }
@@ -165,6 +167,7 @@ pub Picker<Item> is Iterator {
     claim terminates
 
     proof none_is_stranded(self)
+    proof listing_moves_on(@tree)
     var at: Size = root
     loop {
       invariant at < @shares.size and @shares.size == (old @shares).size
@@ -173,6 +176,7 @@ pub Picker<Item> is Iterator {
       invariant every id, shares in @shares { is_fair_change((old @shares)[id], shares) }
       invariant every id in at..@shares.size { identical(@shares[id], (old @shares)[id]) }
       invariant is_counted_in(old @shares, @shares, -1)
+      invariant @tree.next_below(at) == @tree.next_below(root)
       invariant if at == root { identical(@shares, old @shares) }
       decreases @shares.size - at
 
@@ -180,6 +184,7 @@ pub Picker<Item> is Iterator {
       spec before = @shares
       chosen = try @shares[at].pick()
       proof pick_moves_down(before, @shares, @tree.homes, at)
+      proof descends_as_listed(old @shares, @tree, at)
       if chosen == at { break }
       at = chosen
     }
@@ -189,7 +194,8 @@ pub Picker<Item> is Iterator {
     proof queues_move_up(old @queues, @queues, @tree, at, leaf.item)
     spec place = @tree.best_unseen(at) else 0
     proof shares_stay_true(old @shares, @shares, @tree, place)
-    @tree = proof_only(@tree.with_seen(@tree.order()[place]))
+    prove @tree.next_pick() == @tree.order()[place]
+    @tree = proof_only(@tree.after(1))
     leaf.item
   }
 }
@@ -218,6 +224,15 @@ fn Picker.explain_next(self) -> Explanation? {
 }
 
 // The claims above are written in terms of these definitions.
+
+// The items that it has yet to yield, in order.
+pub spec fn Picker.remaining(self) -> [Item] { @tree.listing() }
+
+// Whether a call took the first item of a list and left the rest, or found the list empty.
+spec fn is_next_of<Item: Owned>(before: [Item], taken: Item?, after: [Item]) -> Bool {
+  item = taken else return before.is_empty() and after.is_empty()
+  identical(before, [item] + after)
+}
 
 // Whether the only change is that a branch's first leaf, which holds this item, has gone.
 spec fn took_first<Item: Owned>(

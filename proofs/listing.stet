@@ -270,3 +270,51 @@ proof fn shares_stay_true<Item: Owned>(
 
   shares_are_true(after, later)
 }
+
+// No two siblings share a best leaf, so the rules leave no choice.
+proof fn only_one_leads<Item: Owned>(tree: Tree<Item>, id: Int, at: Int) {
+  require 0 <= id < tree.branches.size, is_furthest_behind(tree.siblings(id), at)
+  claim tree.leader(id) == at
+
+  prove tree.leader(id) is not none
+
+  if tree.leader(id) is some(other) {
+    prove tree.sibling(id, at).precedence == tree.sibling(id, other).precedence
+    best_leaves_differ(tree, id, at, other)
+  }
+}
+
+proof fn best_leaves_differ<Item: Owned>(tree: Tree<Item>, id: Int, a: Int, b: Int) {
+  require 0 <= id < tree.branches.size
+  require 0 <= a < tree.siblings(id).size, 0 <= b < tree.siblings(id).size
+  require tree.sibling(id, a).unseen > 0
+  claim a == b or tree.sibling(id, a).precedence != tree.sibling(id, b).precedence
+
+  siblings_divide_leaves(tree, id)
+  prove tree.sibling(id, a).precedence < tree.ranked().size
+}
+
+proof fn descends_as_listed<Item: Owned>(shares: [Shares], tree: Tree<Item>, id: Int) {
+  require are_shares_of(shares, tree), 0 <= id < tree.branches.size, id < shares.size
+  require is_furthest_behind(shares[id].contenders(), shares[id].leader_at())
+
+  spec chosen = shares[id].contenders()[shares[id].leader_at()].id
+  claim tree.leader(id) == shares[id].leader_at()
+  claim id <= chosen < tree.branches.size
+  claim tree.next_below(id)
+    == if chosen == id { tree.best_unseen(id) } else { tree.next_below(chosen) }
+
+  only_one_leads(tree, id, shares[id].leader_at())
+}
+
+proof fn listing_moves_on<Item: Owned>(tree: Tree<Item>) {
+  claim if tree.next_pick() is some(number) {
+    identical(tree.after(1), tree.with_seen(number))
+      and tree.picks() == [number] + tree.after(1).picks()
+      and identical(tree.listing(), [tree.leaves[number].item] + tree.after(1).listing())
+  } else {
+    identical(tree.after(1), tree) and tree.picks().is_empty() and tree.listing().is_empty()
+  }
+
+  prove identical(tree.after(0), tree)
+}
