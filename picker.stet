@@ -202,8 +202,23 @@ pub Picker<Item> is Iterator {
 
 // Returns the next few leaves, or all that are left if there aren't that many.
 pub fn Picker.next_batch(edit self, count: Size) -> List<Item> {
+  claim result.size == min(count, (old self).remaining().size)
+  claim identical((old self).remaining(), result + @remaining())
+  claim identical(@tree, (old @tree).after(result.size))
+  claim stays_even(old @shares, @shares)
+  claim terminates
+
   var items = List<Item>()
-  while items.size < count and @next() is some(item) { items.push(item) }
+  while items.size < count {
+    invariant items.size <= count and identical((old self).remaining(), items + @remaining())
+    invariant identical(@tree, (old @tree).after(items.size))
+    invariant stays_even(old @shares, @shares)
+
+    proof one_after_another(old @tree, items.size)
+    proof listing_moves_on(@tree)
+    items.push(@next() else break)
+  }
+
   items
 }
 
@@ -254,6 +269,13 @@ spec fn is_fair_change(before: Shares, after: Shares) -> Bool {
   (identical(after, before)
       or is_fair_pick(before.contenders(), after.contenders(), before.leader_at()))
     and if is_even(before.contenders()) { is_even(after.contenders()) } else { true }
+}
+
+// Whether siblings of equal weight that were within one pick of each other still are.
+spec fn stays_even(before: [Shares], after: [Shares]) -> Bool {
+  after.size == before.size and every id, shares in after {
+    if is_even(before[id].contenders()) { is_even(shares.contenders()) }
+  }
 }
 
 // A branch's own leaves that weren't seen, and the number that were.

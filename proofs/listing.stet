@@ -318,3 +318,10 @@ proof fn listing_moves_on<Item: Owned>(tree: Tree<Item>) {
 
   prove identical(tree.after(0), tree)
 }
+
+proof fn one_after_another<Item: Owned>(tree: Tree<Item>, count: Int) {
+  require count >= 0
+  claim identical(tree.after(count + 1), tree.after(count).after(1))
+
+  listing_moves_on(tree.after(count))
+}
