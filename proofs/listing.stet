@@ -325,3 +325,17 @@ proof fn one_after_another<Item: Owned>(tree: Tree<Item>, count: Int) {
 
   listing_moves_on(tree.after(count))
 }
+
+proof fn first_picks_are_seen<Item: Owned>(tree: Tree<Item>, count: Int) {
+  require 0 <= count <= tree.picks().size
+  claim tree.after(count).picks() == tree.picks()[count..]
+  claim identical(tree.after(count).listing(), tree.listing()[count..])
+  claim tree.after(count).resumes(tree, count)
+
+  if count == 0 { return }
+  first_picks_are_seen(tree, count - 1)
+  one_after_another(tree, count - 1)
+  listing_moves_on(tree.after(count - 1))
+  prove tree.after(count - 1).next_pick() == tree.picks()[count - 1]
+  prove tree.picks()[..count] == tree.picks()[..count - 1] + [tree.picks()[count - 1]]
+}
