@@ -87,6 +87,42 @@ spec fn Tree.after(self, count: Int) -> Tree<Item> {
   if before.next_pick() is some(number) { before.with_seen(number) } else { before }
 }
 
+// Whether an explanation gives the next pick's rank and path, and the real reasons in each branch
+// on the way down to it.
+spec fn Tree.is_explained_by(self, why: Explanation) -> Bool {
+  number = @next_pick() else return false
+  leaf = @leaves[number]
+  why.rank == leaf.rank and @are_steps_to(why.steps, leaf.branch)
+}
+
+spec fn Tree.are_steps_to(self, steps: [Step], branch: Int) -> Bool {
+  opaque
+
+  require 0 <= branch < @branches.size
+
+  path = @path_of(branch)
+  steps.size == path.size + 1
+    and (every depth, step in steps { step.chosen.branch == path.get(depth) })
+    and every id in 0..@branches.size {
+      if @is_below(branch, id) {
+        steps.get(@path_of(id).size) is some(step) and @is_step_in(step, id)
+      }
+    }
+}
+
+spec fn Tree.is_step_in(self, step: Step, id: Int) -> Bool {
+  opaque
+
+  require 0 <= id < @branches.size
+
+  @leader(id) is some(at) and explains(step, @siblings(id), at, sibling => @name_in(id, sibling))
+}
+
+// A branch's own leaves have no name.
+spec fn Tree.name_in(self, id: Int, sibling: Int) -> Text? {
+  if sibling == id { none } else { @branches.get(sibling)?.name }
+}
+
 // Every leaf's number. Lower ranks come first, and equal ones in the order they were added.
 spec fn by_rank(ranks: [Int]) -> [Int] {
   opaque

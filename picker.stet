@@ -13,7 +13,7 @@ pub type Picker<Item: Owned> {
 }
   claim is_linked(@shares, @tree.homes) and adds_up(@shares, @tree.homes, root)
   claim matches_queues(@shares, @queues) and are_queues_of(@queues, @tree)
-  claim are_shares_of(@shares, @tree)
+  claim are_shares_of(@shares, @tree) and are_names_of(@names, @tree.branches)
 
 // Starts listing the leaves. Later changes to the tree don't affect the picker.
 pub fn Tree.picker(take self) -> Picker<Item> {
@@ -224,16 +224,39 @@ pub fn Picker.next_batch(edit self, count: Size) -> List<Item> {
 
 // Returns the leaf that `next` would, along with the reasons for picking it.
 pub fn Picker.next_explained(edit self) -> (Item, Explanation)? {
+  claim is_next_of((old self).remaining(), result?.0, @remaining())
+  claim identical(@tree, (old @tree).after(1))
+  claim if result is some((_, why)) { (old @tree).is_explained_by(why) }
+  claim stays_even(old @shares, @shares)
+  claim terminates
+
+  proof listing_moves_on(@tree)
   why = try @explain_next()
   (try @next(), why)
 }
 
 fn Picker.explain_next(self) -> Explanation? {
+  claim if result is some(why) { @tree.is_explained_by(why) } else { @tree.next_pick() is none }
+  claim terminates
+
   var at: Size = root, steps = List<Step>()
+  proof nothing_is_above_the_root(@tree)
   loop {
+    invariant at < @shares.size and @tree.next_below(at) == @tree.next_below(root)
+    invariant @tree.is_way_down(steps, at)
+    decreases @shares.size - at
+
+    proof none_listed_if_exhausted(@shares, @tree, at)
     (chosen, step) = try @shares[at].explain(id => if id == at { none } else { @names[id] })
+    proof descends_as_listed(@shares, @tree, at)
+    prove @tree.is_step_in(step, at)
+    proof one_more_step(@tree, steps, step, at, @shares[at].leader_at())
     steps.push(step)
-    if chosen == at { return Explanation { steps, rank: @queues[at][0].rank } }
+    if chosen == at {
+      proof queue_starts_with_best(@queues, @tree, at)
+      return Explanation { steps, rank: @queues[at][0].rank }
+    }
+
     at = chosen
   }
 }
