@@ -16,28 +16,6 @@ pub spec fn Tree.listing(self) -> [Item] {
   @picks().map(number => @leaves[number].item)
 }
 
-// A picker that has given `count` picks carries on as a new one would, if those are marked as seen.
-pub proof fn listing_resumes<Item: Owned>(tree: Tree<Item>, later: Tree<Item>, count: Int) {
-  require later.resumes(tree, count)
-  claim count <= tree.listing().size and identical(later.listing(), tree.listing()[count..])
-
-  first_picks_are_seen(tree, count)
-  prove identical(later.leaves, tree.after(count).leaves)
-  prove identical(later, tree.after(count))
-}
-
-// Whether this is the other tree, with its first few picks marked as seen.
-pub spec fn Tree.resumes(self, other: Tree<Item>, count: Int) -> Bool {
-  0 <= count <= other.picks().size
-    and identical(@branches, other.branches)
-    and identical(@homes, other.homes)
-    and @leaves.size == other.leaves.size
-    and every number, leaf in other.leaves {
-      is_seen = leaf.is_seen or other.picks()[..count].has(number)
-      identical(@leaves[number], Leaf { ..leaf, is_seen })
-    }
-}
-
 // Their numbers. Each pick counts as seen for the next.
 spec fn Tree.picks(self) -> [Int] {
   opaque

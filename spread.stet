@@ -6,11 +6,13 @@
 
 pub module
 
-part picker, listing, proofs/spread, proofs/listing, proofs/explaining
+part picker, listing, promises, proofs/spread, proofs/listing, proofs/explaining
 
 import ./contender { Contender, is_pick_at }
 import ./explanation
-import ./shares { Shares, explains, has_equal_weights, is_even, is_fair_pick, is_furthest_behind }
+import ./shares {
+  Shares, explains, gives_way, has_equal_weights, is_even, is_fair_pick, is_furthest_behind,
+}
 
 // A branch's id is its position in the list of branches, where it comes after its parent. The lists
 // are flat, so that a deep tree needs no deep recursion.

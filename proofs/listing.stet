@@ -339,3 +339,75 @@ proof fn first_picks_are_seen<Item: Owned>(tree: Tree<Item>, count: Int) {
   prove tree.after(count - 1).next_pick() == tree.picks()[count - 1]
   prove tree.picks()[..count] == tree.picks()[..count - 1] + [tree.picks()[count - 1]]
 }
+
+proof fn has_a_place<Item: Owned>(tree: Tree<Item>, number: Int) {
+  require 0 <= number < tree.leaves.size
+  claim tree.order().find(number) is some(place)
+    and identical(tree.ranked()[place], tree.leaves[number])
+
+  prove tree.order().count_of(number) == 1
+}
+
+proof fn comes_from_its_queue<Item: Owned>(tree: Tree<Item>, id: Int) {
+  require 0 <= id < tree.branches.size
+  claim if tree.next_below(id) is some(place) {
+    tree.best_unseen(tree.ranked()[place].branch) == place
+  }
+
+  decreases tree.branches.size - id
+
+  if tree.leader(id) is some(at) and at > 0 { comes_from_its_queue(tree, tree.child(id, at)) }
+}
+
+proof fn next_is_best<Item: Owned>(tree: Tree<Item>, first: Int, other: Int) {
+  require tree.next_pick() == first, 0 <= other < tree.leaves.size, other != first
+  require not tree.leaves[other].is_seen, tree.leaves[other].branch == tree.leaves[first].branch
+  claim comes_before(tree.ranks(), first, other)
+
+  comes_from_its_queue(tree, root)
+  has_a_place(tree, other)
+}
+
+// The one of the first few contenders that the others among them give way to.
+spec fn best_of_first(all: [Contender], count: Int) -> Int {
+  require 1 <= count <= all.size
+  claim 0 <= result < count
+  claim every other in 0..count {
+    all[other].unseen == 0 or (all[result].unseen > 0 and gives_way(all, other, result))
+  }
+
+  if count == 1 { return 0 }
+  best = best_of_first(all, count - 1)
+  if all[count - 1].unseen == 0 or (all[best].unseen > 0 and gives_way(all, count - 1, best)) {
+    best
+  } else {
+    count - 1
+  }
+}
+
+proof fn finds_a_leaf<Item: Owned>(tree: Tree<Item>, id: Int) {
+  require 0 <= id < tree.branches.size, all_unseen(tree.siblings(id)) > 0
+  claim tree.next_below(id) is not none
+  decreases tree.branches.size - id
+
+  spec at = best_of_first(tree.siblings(id), tree.siblings(id).size)
+  only_one_leads(tree, id, at)
+  if at > 0 {
+    child_is_total(tree, id, at)
+    finds_a_leaf(tree, tree.child(id, at))
+  }
+}
+
+proof fn ends_with_all_seen<Item: Owned>(tree: Tree<Item>) {
+  claim if tree.next_pick() is none {
+    every leaf in tree.leaves { leaf.is_seen }
+  }
+
+  if tree.leaves.find_where(leaf => not leaf.is_seen) is some(number) {
+    has_a_place(tree, number)
+    prove tree.is_below(tree.leaves[number].branch, root)
+    siblings_divide_leaves(tree, root)
+    siblings_add_up(tree, root, tree.siblings(root).size)
+    finds_a_leaf(tree, root)
+  }
+}
