@@ -118,6 +118,8 @@ fn play(left: Bracket, right: Bracket, pace: Pace) -> Outcome {
   loser = if is_left { right.winner() } else { left.winner() }
   earlier_games = sooner(left.expiry(), right.expiry())
   expiry = sooner(loser.catches_up(winner), earlier_games)
+
+  // So it expires no later than either of the games that led to it.
   proof no_later_in_turn(expiry, earlier_games, left.expiry())
   proof no_later_in_turn(expiry, earlier_games, right.expiry())
   Outcome { winner, is_left, expiry }

@@ -170,14 +170,12 @@ pub Picker<Item> is Iterator {
     proof listing_moves_on(@tree)
     var at: Size = root
     loop {
-      invariant at < @shares.size and @shares.size == (old @shares).size
       invariant is_linked(@shares, @tree.homes) and adds_up(@shares, @tree.homes, at)
       invariant matches_queues(@shares, @queues)
       invariant every id, shares in @shares { is_fair_change((old @shares)[id], shares) }
       invariant every id in at..@shares.size { identical(@shares[id], (old @shares)[id]) }
       invariant is_counted_in(old @shares, @shares, -1)
       invariant @tree.next_below(at) == @tree.next_below(root)
-      invariant if at == root { identical(@shares, old @shares) }
       decreases @shares.size - at
 
       // Only the root can be exhausted here, since no pick descends into an exhausted branch.
@@ -212,9 +210,7 @@ pub fn Picker.next_batch(edit self, count: Size) -> List<Item> {
   while items.size < count {
     invariant items.size <= count and identical((old self).remaining(), items + @remaining())
     invariant identical(@tree, (old @tree).after(items.size))
-    invariant stays_even(old @shares, @shares)
 
-    proof one_after_another(old @tree, items.size)
     proof listing_moves_on(@tree)
     items.push(@next() else break)
   }
@@ -230,7 +226,6 @@ pub fn Picker.next_explained(edit self) -> (Item, Explanation)? {
   claim stays_even(old @shares, @shares)
   claim terminates
 
-  proof listing_moves_on(@tree)
   why = try @explain_next()
   (try @next(), why)
 }

@@ -10,6 +10,7 @@ pub proof fn lists_unseen_once<Item: Owned>(tree: Tree<Item>) {
 
   decreases tree.picks().size
 
+  // A pick is unseen until it's made and seen afterward, and the picks only end when all are seen.
   listing_moves_on(tree)
   ends_with_all_seen(tree)
   if tree.next_pick() is not none { lists_unseen_once(tree.after(1)) }
@@ -25,7 +26,6 @@ pub proof fn lists_siblings_in_order<Item: Owned>(tree: Tree<Item>) {
 
   decreases tree.picks().size
 
-  listing_moves_on(tree)
   if tree.next_pick() is some(first) {
     lists_siblings_in_order(tree.after(1))
     lists_unseen_once(tree.after(1))
@@ -45,8 +45,6 @@ pub proof fn listing_resumes<Item: Owned>(tree: Tree<Item>, later: Tree<Item>, c
   claim count <= tree.listing().size and identical(later.listing(), tree.listing()[count..])
 
   first_picks_are_seen(tree, count)
-  prove identical(later.leaves, tree.after(count).leaves)
-  prove identical(later, tree.after(count))
 }
 
 // Whether this is the other tree, with its first few picks marked as seen.

@@ -68,6 +68,7 @@ proof fn lighter_falls_back(extra_weight: Int, extra_seen: Int, last: Pace, pace
   claim if gap_before <= 0 { gap <= 0 }
   claim if gap_before < 0 { gap < 0 }
 
+  // The pace has risen, which favors the heavier one.
   prove extra_weight * (pace.picks * last.weight - last.picks * pace.weight) <= 0
 }
 
@@ -91,7 +92,7 @@ proof fn still_loses(loser: Contender, winner: Contender, expiry: Pace?, last: P
   if extra_weight <= 0 {
     lighter_falls_back(extra_weight, extra_seen, last, pace)
   } else if expiry is some(limit) {
-    heavier_is_short(extra_weight, extra_seen, limit, pace)
+    heavier_is_short(extra_weight, extra_seen, limit, pace)  // It only catches up at the expiry.
   }
 }
 
@@ -102,6 +103,8 @@ proof fn stays_current(bracket: Bracket, last: Pace, pace: Pace) {
   if bracket is :game(game) and not has_expired(bracket.expiry(), pace) {
     loser = if game.outcome.is_left { game.right.winner() } else { game.left.winner() }
     still_loses(loser, game.outcome.winner, game.outcome.expiry, last, pace)
+
+    // The earlier games can't have expired either.
     expires_first(game.outcome.expiry, game.left.expiry(), pace)
     expires_first(game.outcome.expiry, game.right.expiry(), pace)
     stays_current(game.left, last, pace)

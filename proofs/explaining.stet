@@ -24,10 +24,6 @@ spec fn Tree.is_way_down(self, steps: [Step], branch: Int) -> Bool {
 
 proof fn nothing_is_above_the_root<Item: Owned>(tree: Tree<Item>) {
   claim tree.is_way_down([], root)
-
-  prove every id in 1..tree.branches.size { not tree.is_below(root, id) } by {
-    below_by_parent(tree, root, id)
-  }
 }
 
 proof fn one_more_step<Item: Owned>(tree: Tree<Item>, steps: [Step], step: Step, id: Int, at: Int) {
@@ -39,15 +35,10 @@ proof fn one_more_step<Item: Owned>(tree: Tree<Item>, steps: [Step], step: Step,
     tree.is_way_down(steps + [step], tree.child(id, at))
   }
 
-  prove step.chosen.branch == tree.name_in(id, tree.sibling(id, at).id)
-
   if at == 0 { return }
   spec child = tree.child(id, at)
-  prove tree.path_of(child) == tree.path_of(id) + [tree.branches[child].name]
   prove every other in 0..tree.branches.size {
     if other != child and tree.is_below(child, other) { tree.is_below(id, other) }
-  } by {
-    below_by_parent(tree, child, other)
   }
 }
 
@@ -66,8 +57,6 @@ proof fn queue_starts_with_best<Item: Owned>(
   require are_queues_of(queues, tree), 0 <= id < queues.size, queues[id].size > 0
   claim tree.best_unseen(id) is some(place)
     and identical(queues[id].items()[0], tree.ranked()[place])
-
-  prove unseen_in(tree.ranked(), id).size > 0
 
   if tree.best_unseen(id) is some(place) { queue_moves_up(tree.ranked(), place, id) }
 }

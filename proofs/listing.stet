@@ -26,8 +26,6 @@ proof fn seeing_keeps_order<Item: Owned>(tree: Tree<Item>, place: Int) {
     after.ranked(),
     tree.ranked().with_item_at(place, Leaf { ..tree.ranked()[place], is_seen: true }),
   )
-
-  prove after.ranks() == tree.ranks()
 }
 
 proof fn queue_moves_up<Item: Owned>(ranked: [Leaf<Item>], place: Int, id: Int) {
@@ -68,14 +66,6 @@ proof fn queues_move_up<Item: Owned>(
   }
 }
 
-proof fn below_by_parent<Item: Owned>(tree: Tree<Item>, branch: Int, id: Int) {
-  require 0 <= branch < tree.branches.size, 0 <= id < tree.branches.size
-  claim tree.is_below(branch, id)
-    == (branch == id or (branch != root and tree.is_below(tree.homes[branch].parent, id)))
-
-  prove if branch != id { tree.path_of(branch) != tree.path_of(id) }
-}
-
 // Which of the siblings in `id` a branch belongs to, found by climbing from it, or -1 if none.
 spec fn position_in(homes: [Home], branch: Int, id: Int) -> Int {
   decreases max(branch, 0)
@@ -97,7 +87,6 @@ proof fn below_has_position<Item: Owned>(tree: Tree<Item>, branch: Int, id: Int)
   claim if tree.is_below(branch, id) { id <= branch }
   decreases branch
 
-  below_by_parent(tree, branch, id)
   if branch != root { below_has_position(tree, tree.homes[branch].parent, id) }
 }
 
@@ -107,9 +96,7 @@ proof fn is_in_at_position<Item: Owned>(tree: Tree<Item>, branch: Int, id: Int, 
   claim tree.is_in(branch, id, at) == (position_in(tree.homes, branch, id) == at)
   decreases branch
 
-  below_has_position(tree, branch, id)
   if at == 0 { return }
-  below_by_parent(tree, branch, tree.child(id, at))
   if branch != root { is_in_at_position(tree, tree.homes[branch].parent, id, at) }
 }
 
@@ -276,12 +263,7 @@ proof fn only_one_leads<Item: Owned>(tree: Tree<Item>, id: Int, at: Int) {
   require 0 <= id < tree.branches.size, is_furthest_behind(tree.siblings(id), at)
   claim tree.leader(id) == at
 
-  prove tree.leader(id) is not none
-
-  if tree.leader(id) is some(other) {
-    prove tree.sibling(id, at).precedence == tree.sibling(id, other).precedence
-    best_leaves_differ(tree, id, at, other)
-  }
+  if tree.leader(id) is some(other) { best_leaves_differ(tree, id, at, other) }
 }
 
 proof fn best_leaves_differ<Item: Owned>(tree: Tree<Item>, id: Int, a: Int, b: Int) {
@@ -291,7 +273,6 @@ proof fn best_leaves_differ<Item: Owned>(tree: Tree<Item>, id: Int, a: Int, b: I
   claim a == b or tree.sibling(id, a).precedence != tree.sibling(id, b).precedence
 
   siblings_divide_leaves(tree, id)
-  prove tree.sibling(id, a).precedence < tree.ranked().size
 }
 
 proof fn descends_as_listed<Item: Owned>(shares: [Shares], tree: Tree<Item>, id: Int) {
@@ -315,15 +296,11 @@ proof fn listing_moves_on<Item: Owned>(tree: Tree<Item>) {
   } else {
     identical(tree.after(1), tree) and tree.picks().is_empty() and tree.listing().is_empty()
   }
-
-  prove identical(tree.after(0), tree)
 }
 
 proof fn one_after_another<Item: Owned>(tree: Tree<Item>, count: Int) {
   require count >= 0
   claim identical(tree.after(count + 1), tree.after(count).after(1))
-
-  listing_moves_on(tree.after(count))
 }
 
 proof fn first_picks_are_seen<Item: Owned>(tree: Tree<Item>, count: Int) {
