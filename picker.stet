@@ -189,6 +189,8 @@ pub Picker<Item> is Iterator {
 
     prove not @queues[at].is_empty()  // So the panic can't happen.
     leaf = @queues[at].pop_front() else panic("a contender's unseen leaves are in its queue")
+
+    // It's the tree's next pick, and the queues and the counts are right for the tree that follows.
     proof queues_move_up(old @queues, @queues, @tree, at, leaf.item)
     spec place = @tree.best_unseen(at) else 0
     proof shares_stay_true(old @shares, @shares, @tree, place)

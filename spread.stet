@@ -6,7 +6,8 @@
 
 pub module
 
-part picker, listing, promises, proofs/spread, proofs/listing, proofs/explaining
+part picker, listing, promises
+part proofs/spread, proofs/queues, proofs/siblings, proofs/listing, proofs/explaining
 
 import ./contender { Contender, is_pick_at }
 import ./explanation
