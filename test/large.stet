@@ -38,7 +38,9 @@ fn deep() -> Tree<Int> {
 
 fn list_all(title: Str, take tree: Tree<Int>, leaf_count: Size) {
   start = Clock.monotonic()
-  var picks = tree.picker().list()
+  var picker = tree.picker()
+  var picks = picker.next_batch(leaf_count / 2)
+  picks.append((take picker).list())
   Console.print("{title}: {picks.size} picks in {(Clock.monotonic() - start).ms()} ms")
   picks.sort()
   if picks != List.filled_by(leaf_count, n => n) { panic("a leaf was lost or repeated") }

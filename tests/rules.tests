@@ -1,6 +1,6 @@
 // The spec's promises, tested on what a caller gets.
 
-import ./samples { Place, Sample, Small, SmallSample }
+import ./samples { Place, Sample, Small, SmallSample, wide_sample }
 
 test "every unseen leaf is yielded exactly once, and no seen one is" (small: SmallSample) {
   sample = small.sample()
@@ -64,4 +64,33 @@ test "a new picker carries on where an old one stopped, if its picks are seen" (
     later.leaves[pick].is_seen = true
     expect later.picks() == picks[at + 1..]
   }
+}
+
+type Call = next | next_batch(Small) | next_explained | start_again
+
+// The proof of carrying on is about a tree whose branches were made in the same order, and here
+// they may not be.
+test "any mix of calls and new pickers gives the same list" (seed: u32, calls: List<Call>) {
+  var sample = wide_sample(seed, most_weight: 3)
+  all = sample.picks()
+  var picker = sample.tree().picker(), picks = List<Int>()
+  for call in calls {
+    match call {
+      :next => if picker.next() is some(item) { picks.push(item) }
+      :next_batch(size) => picks.append(picker.next_batch(size))
+      :next_explained => if picker.next_explained() is some((item, _)) { picks.push(item) }
+      :start_again => {
+        for pick in picks { sample.leaves[pick].is_seen = true }
+        picker = with_weights_first(sample).tree().picker()
+      }
+    }
+  }
+
+  expect picks + (take picker).list() == all
+}
+
+fn with_weights_first(sample: Sample) -> Sample {
+  var weightings = sample.weightings.sorted_by(weighting => sample.turn_of(weighting))
+  for edit weighting in weightings { weighting.leaves_before = 0 }
+  Sample { ..sample, weightings }
 }
