@@ -115,6 +115,22 @@ spec fn are_shares_of<Item: Owned>(shares: [Shares], tree: Tree<Item>) -> Bool {
     and every id in 0..shares.size { shares[id].contenders() == tree.siblings(id) }
 }
 
+// A child's contender has no choice of counts. This leaves out the type of the leaves, so that the
+// proof is as quick for a user's type as for Int.
+proof fn total_is_settled(shares: [Shares], homes: [Home], id: Int, at: Int, total: Contender) {
+  require is_linked(shares, homes), adds_up(shares, homes, root)
+  require 0 <= id < shares.size, 1 <= at < shares[id].contenders().size
+
+  spec child = shares[id].contenders()[at]
+
+  require total.id == child.id, total.weight == child.weight
+  require is_total_of(total, shares[child.id].contenders())
+
+  claim child == total
+
+  prove is_total_of(child, shares[child.id].contenders())
+}
+
 proof fn true_from_the_bottom<Item: Owned>(shares: [Shares], tree: Tree<Item>, id: Int) {
   require is_linked(shares, tree.homes), adds_up(shares, tree.homes, root)
   require is_grounded(shares, tree), 0 <= id < shares.size
@@ -126,7 +142,7 @@ proof fn true_from_the_bottom<Item: Owned>(shares: [Shares], tree: Tree<Item>, i
   } by {
     true_from_the_bottom(shares, tree, tree.child(id, at))
     child_is_total(tree, id, at)
-    prove is_total_of(shares[id].contenders()[at], shares[tree.child(id, at)].contenders())
+    total_is_settled(shares, tree.homes, id, at, tree.sibling(id, at))
   }
 }
 
