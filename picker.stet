@@ -40,7 +40,9 @@ pub fn Tree.picker(take self) -> Picker<Item> {
   spec tree = self
   Tree { branches, leaves, homes } = take self
   var ranked = leaves
-  ranked.sort_by_int(leaf => leaf.rank)
+
+  // `sort_by_int` is a little faster, but can't be proved stable for every Item (see proved.stet).
+  ranked.sort_by(leaf => leaf.rank)
   spec in_order = ranked
   proof stable_sort_is_ranked(tree, in_order)
 

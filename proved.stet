@@ -1,5 +1,5 @@
-// Promises that span several calls. Each function makes the calls, and is proved to return true for
-// any arguments. There's no `pub module` line, so the package's users can't import this.
+// Promises that span several calls. Each function makes the calls, and its claim is proved for any
+// arguments. There's no `pub module` line, so the package's users can't import this.
 
 import ./spread { Tree, listing_resumes }
 
@@ -21,4 +21,17 @@ pub fn new_picker_carries_on(tree: Tree<Int>, later: Tree<Int>, count: Size, mor
   var old_picker = tree.picker(), new_picker = later.picker()
   _ = old_picker.next_batch(count)
   new_picker.next_batch(more) == old_picker.next_batch(more)
+}
+
+// A user's release proves the picker again for their own type of leaf, and fails if it can't. This
+// type has the parts that have been hardest for those proofs.
+pub unique type Awkward { name: Text, score: F64, note: ProofOnly<Int> }
+
+pub fn lists_any_type(take tree: Tree<Awkward>, count: Size) -> List<Awkward> {
+  claim result.is_prefix_of((old tree).listing())
+
+  var picker = tree.picker()
+  var items = picker.next_batch(count)
+  if take picker.next_explained() is some((item, _)) { items.push(item) }
+  items
 }
