@@ -60,24 +60,42 @@ A pick doesn't look at every sibling, and depth needs no recursion. Listing all 
 takes one to three seconds, even with a million siblings or 100,000 different weights.
 
 ## What's proved
-- **Every unseen leaf comes exactly once.** A new picker holds just the unseen leaves. Each call of
-  `next` removes one and returns it, and it returns none only when there are none left.
-- **Sibling leaves come in rank order.**
+listing.stet defines a tree's whole list by the rules above, slowly and plainly, from the tree alone.
+Your own claims can name it as `tree.listing()`, and what's left of it as `picker.remaining()`.
+
+- **The tree holds what you gave it.** `add` puts a leaf in the branch that its path names, and
+  changes no other leaf and no weight. A weight is 1 until it's set, and setting one changes no
+  other weight and no leaf.
+- **A picker yields exactly that list,** by any mix of `next`, `next_batch` and `next_explained`.
+  A batch is short, or a call returns none, only when the list has ended. So **asking for more never
+  changes the picks already made.**
+- **Every unseen leaf comes exactly once,** and no seen one does.
+- **Sibling leaves come in rank order,** and equal ranks in the order that they were added.
 - **Each pick goes to the sibling that's furthest behind,** at every level, and never to one that
   has run out or already has its share. The counts behind that choice are the true ones, including
-  the leaves that were seen before.
+  the leaves that were seen before. A tie goes to the sibling that holds the best leaf.
 - **With equal weights and nothing seen, siblings that still have leaves stay within one pick of
   each other.**
+- **A new picker carries on where an old one stopped,** if its tree is the same but for those picks
+  being marked as seen.
+- **An explanation gives the real reasons.** It has the leaf's rank, and a step for each level. Each
+  step has the true totals, the names, weights and counts of the chosen sibling and the runner-up,
+  and whether they tied.
 
-The proofs are checked for leaves of type Int, and cover the calls that return. Overflow is checked
-at run time, but it would take billions of leaves and branches, even with the largest weights.
+### Where the proofs stop
+- They cover the calls that return. Overflow and indexes are checked at run time, but an overflow
+  would take billions of leaves and branches, even with the largest weights.
+- They're checked here for leaves of type Int, and the picker's also for Text and for a record that
+  can't be copied. Your program's `stet prove` checks what it relies on again, for your type. That
+  takes some seconds for each type.
+- For carrying on, "the same tree" also means that its branches were created in the same order.
 
 ## What's only tested
-- A path leads to the right branch, and a weight is set on the right one.
-- Equal ranks keep their order, and a tie goes to the right sibling.
-- Asking for more never changes the picks already made, whether by `next_batch` or by a new picker
-  that has them as seen.
-- An explanation gives the real reasons, and `next_explained` picks what `next` would.
-
-The tests try these on generated trees, and compare the picks and explanations with a slow, plain
-version (tests/model.tests).
+- Building a tree again, with its picks marked as seen, gives one that carries on the list, even if
+  its branches are created in another order.
+- An explanation's rounded `behind`, its `path()`, and its wording.
+- That listing.stet says what this page does. The tests compare the picks and explanations with a
+  separate plain version (tests/model.tests), on generated trees with up to 40 siblings and weights
+  of any size.
+- That large trees finish. test/large.stet lists a million leaves, among up to a million siblings,
+  and a tree that's a million levels deep. It checks their explanations too, but sets no time limit.
