@@ -60,8 +60,8 @@ A pick doesn't look at every sibling, and depth needs no recursion. Listing all 
 takes one to three seconds, even with a million siblings or 100,000 different weights.
 
 ## What's proved
-listing.stet defines a tree's whole list by the rules above, slowly and plainly, from the tree alone.
-Your own claims can name it as `tree.listing()`, and what's left of it as `picker.remaining()`.
+listing.stet defines a tree's whole list by the rules above, from the tree alone. Your own claims
+can name it as `tree.listing()`, and what's left of it as `picker.remaining()`.
 
 - **The tree holds what you gave it.** `add` puts a leaf in the branch that its path names, and
   changes no other leaf and no weight. A weight is 1 until it's set, and setting one changes no
@@ -98,4 +98,5 @@ Your own claims can name it as `tree.listing()`, and what's left of it as `picke
   separate plain version (tests/model.tests), on generated trees with up to 40 siblings and weights
   of any size.
 - That large trees finish. test/large.stet lists a million leaves, among up to a million siblings,
-  and a tree that's a million levels deep. It checks their explanations too, but sets no time limit.
+  and a tree that's a million levels deep. It checks explanations in the widest and deepest, and
+  prints its times but sets no limit on them.
