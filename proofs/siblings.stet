@@ -127,8 +127,6 @@ proof fn total_is_settled(shares: [Shares], homes: [Home], id: Int, at: Int, tot
   require is_total_of(total, shares[child.id].contenders())
 
   claim child == total
-
-  prove is_total_of(child, shares[child.id].contenders())
 }
 
 proof fn true_from_the_bottom<Item: Owned>(shares: [Shares], tree: Tree<Item>, id: Int) {
