@@ -159,6 +159,15 @@ test "each pick is explained in words" {
   expect explained(edit picker) == "nothing"
 }
 
+test "a tie between equal ranks is explained by the order in which they were added" {
+  var picker = tree_of("a/1 b/1").picker()
+  expect explained(edit picker) == """
+    a/1
+    a: 0.50 behind (weight 1 of 2, seen 0 of 0); won a tie with b, whose best leaf has the same rank but was added later
+    rank 0: first of 1 leaf left
+    """
+}
+
 test "a choice that's too close for the rounded numbers isn't explained as a tie" {
   var tree = tree_of("a/1 b/1")
   tree.set_weight(["a"], Int.max_value() - 1)
