@@ -1,6 +1,6 @@
 // A slow, plain version of the spec. It keeps no totals, and counts the leaves again at every step.
 
-import spread { Standing, Step }
+import spread { Explanation, Standing, Step }
 import ./samples { Sample, SmallSample, wide_sample }
 
 // A child of a branch, or else the branch's own leaves.
@@ -43,9 +43,12 @@ fn by_lag(siblings: [Sibling]) -> List<Sibling> {
   open = siblings.filter(sibling => not sibling.unseen.is_empty())
   picks = open.sum(sibling => sibling.seen) + 1
   weight = total_weight(open)
+  open.sorted_by(sibling => (-lag(sibling, picks, weight), sibling.best))
+}
 
-  // A share is picks * sibling.weight / weight, and multiplying through keeps it whole.
-  open.sorted_by(sibling => (sibling.seen * weight - picks * i128(sibling.weight), sibling.best))
+// A share is picks * sibling.weight / weight, and multiplying through keeps it whole.
+fn lag(sibling: Sibling, picks: Int, weight: i128) -> i128 {
+  picks * i128(sibling.weight) - sibling.seen * weight
 }
 
 fn total_weight(siblings: [Sibling]) -> i128 {
@@ -96,7 +99,9 @@ fn expect_explanations(sample: Sample) {
     expect item == expected and why.rank == leaf.rank
     expect why.path() == leaf.place
     expect why.steps.size == leaf.place.size + 1
-    for depth, step in why.steps { expect_step(step, siblings_in(so_far, leaf.place[..depth])) }
+    levels = List.filled_by(why.steps.size, depth => siblings_in(so_far, leaf.place[..depth]))
+    for depth, step in why.steps { expect_step(step, levels[depth]) }
+    expect_true_words(why, levels, leaf.rank)
     so_far.leaves[expected].is_seen = true
   }
 
@@ -124,4 +129,53 @@ fn expect_standing(standing: Standing, sibling: Sibling, step: Step) {
   expect standing.seen == sibling.seen and standing.unseen == sibling.unseen.size
   share = F64(step.total_seen + 1) * F64(sibling.weight) / F64(step.total_weight)
   expect (standing.behind - (share - F64(sibling.seen))).abs() < 1e-9
+}
+
+// Reads a printed explanation as its user would, and checks each thing that it says. `levels` has
+// the siblings in each branch on the way down.
+fn expect_true_words(why: Explanation, levels: [List<Sibling>], rank: Int) {
+  text = "{why}"
+  lines = text.lines()
+
+  // Own leaves that never had a sibling need no line.
+  own_level = levels[levels.size - 1]
+  expect lines.size == levels.size + (if own_level.size > 1 { 1 } else { 0 })
+  for depth, line in lines[..lines.size - 1] { expect_true_line(line, levels[depth]) }
+  left = by_lag(own_level)[0].unseen.size
+  expect lines[lines.size - 1].starts_with("rank {rank}: first of {left} lea")
+}
+
+fn expect_true_line(line: Str, siblings: [Sibling]) {
+  open = by_lag(siblings)
+  chosen = open[0]
+  run_out = siblings.size - open.size
+  expect line.starts_with("{name_of(chosen)}: ")
+  expect line.ends_with("had run out") == (run_out > 0)
+  expect line.contains("; {run_out} sibling") == (run_out > 0)
+  expect line.contains("the only one") == (open.size == 1)
+  rival = open.get(1) else return
+
+  seen = open.sum(sibling => sibling.seen)
+  weight = total_weight(open)
+  ours = lag(chosen, seen + 1, weight)
+  theirs = lag(rival, seen + 1, weight)
+  expect line.contains("(weight {chosen.weight} of {weight}, seen {chosen.seen} of {seen})")
+  expect_lag_after(line, "{name_of(chosen)}: ", F64(ours) / F64(weight))
+
+  is_tie = ours == theirs
+  expect line.contains("won a tie with {name_of(rival)}") == is_tie
+  expect line.contains("by rank") == (is_tie and chosen.best.0 < rival.best.0)
+  expect line.contains("added later") == (is_tie and chosen.best.0 == rival.best.0)
+  expect line.contains("next was") == not is_tie
+  if not is_tie {
+    expect_lag_after(line, "next was {name_of(rival)}, ", F64(theirs) / F64(weight))
+  }
+}
+
+fn name_of(sibling: Sibling) -> Str { sibling.child else "(own leaves)" }
+
+fn expect_lag_after(line: Str, lead: Str, behind: F64) {
+  words = (line.cut_text(lead).1 else panic("`{line}` lacks `{lead}`")).words().list()
+  expect words[0].to_float() is some(size) and (size - behind.abs()).abs() <= 0.005 + 1e-9
+  expect words[1].starts_with(if behind < 0.0 { "ahead" } else { "behind" })
 }
