@@ -79,8 +79,8 @@ can name it as `tree.listing()`, and what's left of it as `picker.remaining()`.
 - **A new picker carries on where an old one stopped,** if its tree is the same but for those picks
   being marked as seen.
 - **An explanation gives the real reasons.** It has the leaf's rank, and a step for each level. Each
-  step has the true totals, the names, weights and counts of the chosen sibling and the runner-up,
-  and whether they tied.
+  step has the true totals, the names, weights, counts and best ranks of the chosen sibling and the
+  runner-up, and whether they tied.
 
 ### Where the proofs stop
 - They cover the calls that return. Overflow and indexes are checked at run time, but an overflow

@@ -16,7 +16,7 @@ pub data Step {
 
 pub type Reason =
   | furthest_behind(Standing)  // This holds the runner-up.
-  | won_tie(Standing)  // This holds one that was as far behind, but whose best leaf ranks later.
+  | won_tie(Standing)  // This holds one that was as far behind, but whose best leaf comes later.
   | only_one_left
 
 // How one sibling stood.
@@ -25,6 +25,10 @@ pub data Standing {
   weight: Int,
   seen: Int,  // Its leaves that were seen before, or had been picked since.
   unseen: Int,
+
+  // The lowest rank of its leaves, seen or not. This settles a tie, and if it's equal too, the leaf
+  // that was added first does.
+  best_rank: Int,
 
   // Its share, which is (total_seen + 1) * weight / total_weight, less what it had seen. It's
   // negative for one that's ahead. This is rounded, but the choice is made exactly.
@@ -58,6 +62,10 @@ pub Step is Shown {
 
     why = match @reason {
       :furthest_behind(runner_up) => "{lag}; next was {runner_up.label()}, {runner_up.lag()}"
+      :won_tie(runner_up) if @chosen.best_rank == runner_up.best_rank => {
+        "{lag}; won a tie with {runner_up.label()}, "
+          + "whose best leaf has the same rank but was added later"
+      }
       :won_tie(runner_up) => "{lag}; won a tie with {runner_up.label()} by rank"
       :only_one_left => "the only one with leaves left"
     }

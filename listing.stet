@@ -93,7 +93,8 @@ spec fn Tree.is_step_in(self, step: Step, id: Int) -> Bool {
 
   require 0 <= id < @branches.size
 
-  @leader(id) is some(at) and explains(step, @siblings(id), at, sibling => @name_in(id, sibling))
+  @leader(id) is some(at)
+    and explains(step, @siblings(id), at, @ranks_in_order(), sibling => @name_in(id, sibling))
 }
 
 // A branch's own leaves have no name.
@@ -137,6 +138,8 @@ spec fn Tree.ranked(self) -> [Leaf<Item>] {
 
   @order().map(number => @leaves[number])
 }
+
+spec fn Tree.ranks_in_order(self) -> [Int] { @ranked().map(leaf => leaf.rank) }
 
 // The siblings that compete for a branch's picks: its own leaves at 0, and then its children.
 spec fn Tree.siblings(self, id: Int) -> [Contender] {

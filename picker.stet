@@ -9,11 +9,13 @@ pub type Picker<Item: Owned> {
   shares: List<Shares>,
   queues: List<Deque<Leaf<Item>>>,  // Each branch's own leaves that are still to come, in order.
   names: List<Text>,
+  ranks: List<Int>,  // Every leaf's rank, in order. A contender's precedence is a position here.
   tree: ProofOnly<Tree<Item>>,  // The tree that it lists, with the picks so far marked as seen.
 }
   claim is_linked(@shares, @tree.homes) and adds_up(@shares, @tree.homes, root)
   claim matches_queues(@shares, @queues) and are_queues_of(@queues, @tree)
   claim are_shares_of(@shares, @tree) and are_names_of(@names, @tree.branches)
+  claim @ranks == @tree.ranks_in_order()
 
 // Starts listing the leaves. Later changes to the tree don't affect the picker.
 pub fn Tree.picker(take self) -> Picker<Item> {
@@ -45,6 +47,7 @@ pub fn Tree.picker(take self) -> Picker<Item> {
   ranked.sort_by(leaf => leaf.rank)
   spec in_order = ranked
   proof stable_sort_is_ranked(tree, in_order)
+  ranks = ranked.map(leaf => leaf.rank)
 
   var queues = List.filled_by(branches.size, _ => Deque<Leaf<Item>>())
   var own_leaves = List<Contender>()
@@ -96,7 +99,8 @@ pub fn Tree.picker(take self) -> Picker<Item> {
     sorting_keeps_leaves(old @leaves, in_order, id)
   }
 
-  Picker { shares, queues, names: branches.map(branch => branch.name), tree: proof_only(tree) }
+  names = branches.map(branch => branch.name)
+  Picker { shares, queues, names, ranks, tree: proof_only(tree) }
 }
 
 fn without_leaves(id: Size, weight: Weight) -> Contender {
@@ -246,7 +250,7 @@ fn Picker.explain_next(self) -> Explanation? {
     decreases @shares.size - at
 
     proof none_listed_if_exhausted(@shares, @tree, at)
-    (chosen, step) = try @shares[at].explain(id => if id == at { none } else { @names[id] })
+    (chosen, step) = try @shares[at].explain(@ranks, id => if id == at { none } else { @names[id] })
     proof descends_as_listed(@shares, @tree, at)
     prove @tree.is_step_in(step, at)
     proof one_more_step(@tree, steps, step, at, @shares[at].leader_at())

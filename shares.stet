@@ -65,13 +65,14 @@ pub fn Shares.pick(edit self) -> Size? {
   leader.id
 }
 
-// Returns the id that `pick` would return now, and the reasons for it.
-pub fn Shares.explain(self, name_of: fn(Size) -> Text?) -> (Size, Step)? {
+// Returns the id that `pick` would return now, and the reasons for it. `ranks` has the rank that
+// each precedence stands for.
+pub fn Shares.explain(self, ranks: [Int], name_of: fn(Size) -> Text?) -> (Size, Step)? {
   claim (result is none) == every contender in @contenders() { contender.unseen == 0 }
   claim if result is some((id, step)) {
     id == @contenders()[@leader_at()].id
       and is_furthest_behind(@contenders(), @leader_at())
-      and explains(step, @contenders(), @leader_at(), name_of)
+      and explains(step, @contenders(), @leader_at(), ranks, name_of)
   }
 
   proof winner_is_best(@bracket, @pace)
@@ -81,13 +82,13 @@ pub fn Shares.explain(self, name_of: fn(Size) -> Text?) -> (Size, Step)? {
 
   var reason = Reason.only_one_left
   if @bracket.runner_up(@pace) is some(rival) and not rival.is_exhausted() {
-    standing = @standing(rival, name_of(rival.id))
+    standing = @standing(rival, ranks, name_of(rival.id))
     is_tie = rival.lag(@pace) == leader.lag(@pace)
     reason = if is_tie { :won_tie(standing) } else { :furthest_behind(standing) }
   }
 
   step = Step {
-    chosen: @standing(leader, name_of(leader.id)),
+    chosen: @standing(leader, ranks, name_of(leader.id)),
     reason,
     total_weight: @pace.weight,
     total_seen: @pace.picks - 1,
@@ -97,12 +98,13 @@ pub fn Shares.explain(self, name_of: fn(Size) -> Text?) -> (Size, Step)? {
   (leader.id, step)
 }
 
-fn Shares.standing(self, contender: Contender, take branch: Text?) -> Standing {
+fn Shares.standing(self, contender: Contender, ranks: [Int], take branch: Text?) -> Standing {
   Standing {
     branch,
     weight: contender.weight,
     seen: contender.seen,
     unseen: contender.unseen,
+    best_rank: ranks[contender.precedence],
     behind: F64(contender.lag(@pace)) / F64(@pace.weight),
   }
 }
@@ -160,10 +162,11 @@ pub spec fn explains(
   step: Step,
   all: [Contender],
   leader: Int,
+  ranks: [Int],
   name_of: fn(Size) -> Text?,
 ) -> Bool {
   0 <= leader < all.size
-    and describes(step.chosen, all[leader], name_of(all[leader].id))
+    and describes(step.chosen, all[leader], ranks, name_of(all[leader].id))
     and step.total_weight == open_weight(all)
     and step.total_seen == open_seen(all)
     and step.exhausted_count == run_out(all)
@@ -171,18 +174,19 @@ pub spec fn explains(
       :only_one_left => every at, other in all { at == leader or other.unseen == 0 }
       :furthest_behind(standing) | :won_tie(standing) => any at, rival in all {
         is_runner_up(all, at, leader)
-          and describes(standing, rival, name_of(rival.id))
+          and describes(standing, rival, ranks, name_of(rival.id))
           and (step.reason is :won_tie(_)) == (shortfall(all, at) == shortfall(all, leader))
       }
     }
 }
 
 // This leaves out `behind`, which is rounded.
-pub spec fn describes(standing: Standing, contender: Contender, name: Text?) -> Bool {
+pub spec fn describes(standing: Standing, contender: Contender, ranks: [Int], name: Text?) -> Bool {
   standing.branch == name
     and standing.weight == contender.weight
     and standing.seen == contender.seen
     and standing.unseen == contender.unseen
+    and standing.best_rank == ranks.get(contender.precedence)
 }
 
 // Whether a pick went to the one that was furthest behind, and that one didn't already have its

@@ -145,7 +145,7 @@ test "each pick is explained in words" {
   expect picker.next() == "a/y/2"
   expect explained(edit picker) == """
     b/1
-    b: 1.00 behind (weight 1 of 3, seen 0 of 2); won a tie with (own leaves) by rank; 1 sibling had run out
+    b: 1.00 behind (weight 1 of 3, seen 0 of 2); won a tie with (own leaves), whose best leaf has the same rank but was added later; 1 sibling had run out
     rank 0: first of 1 leaf left
     """
 
@@ -166,6 +166,20 @@ test "a tie between equal ranks is explained by the order in which they were add
     a: 0.50 behind (weight 1 of 2, seen 0 of 0); won a tie with b, whose best leaf has the same rank but was added later
     rank 0: first of 1 leaf left
     """
+}
+
+test "a tie that's won by rank gives both sides' best ranks, even of seen leaves" {
+  var tree = Tree<Text>.new()
+  tree.add(["b"], "b/1", rank: 3, is_seen: true)
+  tree.add(["b"], "b/2", rank: 2)
+  tree.add(["a"], "a/1", rank: 1, is_seen: true)
+  tree.add(["a"], "a/2", rank: 9)
+  var picker = tree.picker()
+  (item, why) = picker.next_explained() else panic("the tree has leaves")
+  step = why.steps[0]
+  expect item == "a/2" and step.chosen.best_rank == 1
+  expect step.reason is :won_tie(rival) and rival.best_rank == 2
+  expect "{step}" == "a: 0.50 behind (weight 1 of 2, seen 1 of 2); won a tie with b by rank"
 }
 
 test "a choice that's too close for the rounded numbers isn't explained as a tie" {

@@ -127,6 +127,7 @@ fn expect_standing(standing: Standing, sibling: Sibling, step: Step) {
   expect standing.branch == sibling.child
   expect standing.weight == sibling.weight
   expect standing.seen == sibling.seen and standing.unseen == sibling.unseen.size
+  expect standing.best_rank == sibling.best.0
   share = F64(step.total_seen + 1) * F64(sibling.weight) / F64(step.total_weight)
   expect (standing.behind - (share - F64(sibling.seen))).abs() < 1e-9
 }
