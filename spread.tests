@@ -182,6 +182,27 @@ test "a tie that's won by rank gives both sides' best ranks, even of seen leaves
   expect "{step}" == "a: 0.50 behind (weight 1 of 2, seen 1 of 2); won a tie with b by rank"
 }
 
+test "a name that could be misread is quoted in an explanation" {
+  (name, shown) = each(
+    ("(own leaves)", `"(own leaves)"`),
+    ("", `""`),
+    ("x\nrank 0: first of 1 leaf left", `"x\u{a}rank 0: first of 1 leaf left"`),
+    ("\u{1b}[2K", `"\u{1b}[2K"`),
+    ("shirts, tops", `"shirts, tops"`),
+    ("café au lait", "café au lait"),
+  )
+
+  var tree = Tree<Text>.new()
+  tree.add([name], "inside", rank: 1)
+  tree.add([], "loose", rank: 2)
+  var picker = tree.picker()
+  expect explained(edit picker) == """
+    inside
+    {shown}: 0.50 behind (weight 1 of 2, seen 0 of 0); won a tie with (own leaves) by rank
+    rank 1: first of 1 leaf left
+    """
+}
+
 test "a choice that's too close for the rounded numbers isn't explained as a tie" {
   var tree = tree_of("a/1 b/1")
   tree.set_weight(["a"], Int.max_value() - 1)
