@@ -1,0 +1,100 @@
+// Whatever its branches are called, a printed explanation tells its reader which they are, and a
+// name can't pass for any of the words around it.
+
+import spread { Tree }
+
+// A name is made of any text, of the explanation's own words, and of what upsets a terminal.
+type Piece = any_text(Text) | any_char(Char) | awkward(u8)
+type Pieces = List<Piece> where it.size <= 4
+
+const awkward: List<Text> = [
+  "(own leaves)",
+  " by rank",
+  ": ",
+  "; ",
+  ", ",
+  " ",
+  "\"",
+  "\\",
+  "\\u\{a}",
+  "\n",
+  "\r",
+  "\u{1b}",
+  "\u{85}",
+  "\u{2028}",
+  "\u{202e}",
+]
+
+fn name_of(pieces: Pieces) -> Text {
+  parts = pieces.map(piece => match piece {
+    :any_text(text) => text
+    :any_char(char) => "{char}"
+    :awkward(n) => awkward[Int(n) % awkward.size]
+  })
+
+  parts.join("")
+}
+
+type Win = by_weight | by_rank | by_order
+
+// Explains a pick from the first of two branches.
+fn explanation(first: Str, second: Str, win: Win) -> Text {
+  var tree = Tree<Int>.new()
+  tree.add([first], 1)
+  tree.add([second], 2, rank: if win is :by_rank { 1 } else { 0 })
+  if win is :by_weight { tree.set_weight([first], 2) }
+  var picker = tree.picker()
+  (_, why) = picker.next_explained() else panic("the tree has leaves")
+  "{why}"
+}
+
+test "any names can be read back from an explanation" (first: Pieces, second: Pieces, win: Win) {
+  expect_readable(name_of(first), name_of(second), win)
+}
+
+test "each awkward name can be read back from an explanation" {
+  name = awkward[each(0..awkward.size)]
+  expect_readable(name, "plain", each(Win.all))
+  expect_readable("plain", name, each(Win.all))
+}
+
+fn expect_readable(first: Str, second: Str, win: Win) {
+  if first == second { return }
+
+  // Everything but the names is as it would be with plain ones.
+  plain = explanation("FIRST", "SECOND", win)
+  (between, after) = plain.trim_prefix("FIRST").cut_text("SECOND")
+  text = explanation(first, second, win)
+  names = text.strip_suffix(after else panic("it names both")) else panic("the end has changed")
+  (shown_first, shown_second) = names.cut_text(between)
+  expect read_name(shown_first) == first
+  expect shown_second is some(shown) and read_name(shown) == second
+}
+
+// Returns none if a reader couldn't tell that this is one branch's name, and where it ends.
+fn read_name(shown: Str) -> Text? {
+  if shown.chars.any(char => char.is_unsafe_to_print()) { return none }
+  if shown.strip_prefix("\"") is some(rest) { return unescape(try rest.strip_suffix("\"")) }
+  if shown.is_empty() or shown != shown.trim() or shown == "(own leaves)" { return none }
+  if shown.chars.any(char => char is ':' | ';' | ',' | '"') { return none }
+  Text(shown)
+}
+
+// Reads the inside of a string that's written as in Stet.
+fn unescape(inside: Str) -> Text? {
+  var name = "", rest = inside
+  while rest.next_char() is some(char) {
+    if char == '"' { return none }
+    if char != '\\' {
+      name.push_char(char)
+    } else if rest.strip_prefix("u\{") is some(code) {
+      (digits, after) = code.cut('}')
+      name.push_char(try Char.of(u32(try digits.parse_digits(16))))
+      rest = try after
+    } else {
+      name.push_char(try rest.next_char())
+    }
+  }
+
+  name
+}
