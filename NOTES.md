@@ -18,3 +18,9 @@
    one pick apart.
 5. Asking for more never changes the picks that I already have.
 6. An explanation gives the real reason for its pick, and asking for one changes no pick.
+
+## Other rules
+- A printed explanation puts a branch's name in quotes if it's empty, is `(own leaves)`, starts or
+  ends with a space, or has any of `: ; , "` or a character that's unsafe to print. Inside them,
+  that character is written as in `\u{1b}`, and `"` and `\` get a backslash. In the explanation's
+  data, names are just as I gave them.

@@ -75,7 +75,35 @@ pub Step is Shown {
   }
 }
 
-fn Standing.label(self) -> Str { @branch else "(own leaves)" }
+const own_leaves_label = "(own leaves)"
+
+fn Standing.label(self) -> Text {
+  name = @branch else return own_leaves_label
+  if is_easily_misread(name) { quoted(name) } else { name }
+}
+
+// A name may be any text, and may come from someone who wants to mislead the reader.
+fn is_easily_misread(name: Str) -> Bool {
+  name.is_empty()
+    or name != name.trim()
+    or name == own_leaves_label
+    or name.chars.any(char => char is ':' | ';' | ',' | '"' or char.is_unsafe_to_print())
+}
+
+// `json.quote` won't do, since it lets direction marks and some control characters through.
+fn quoted(name: Str) -> Text {
+  var inside = ""
+  for char in name.chars {
+    if char.is_unsafe_to_print() {
+      inside.add("\\u\{{Int(char).hex(1)}}")
+    } else {
+      if char is '"' | '\\' { inside.push('\\') }
+      inside.push_char(char)
+    }
+  }
+
+  "\"{inside}\""
+}
 
 fn Standing.lag(self) -> Text {
   "{@behind.abs().to_fixed(2)} {if @behind < 0.0 { "ahead" } else { "behind" }}"
