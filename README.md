@@ -78,9 +78,9 @@ can name it as `tree.listing()`, and what's left of it as `picker.remaining()`.
   each other.**
 - **A new picker carries on where an old one stopped,** if its tree is the same but for those picks
   being marked as seen.
-- **An explanation gives the real reasons.** It has the leaf's rank, and a step for each level. Each
-  step has the true totals, the names, weights, counts and best ranks of the chosen sibling and the
-  runner-up, and whether they tied.
+- **An explanation gives the real reasons.** It has the leaf's rank and `path()`, and a step for
+  each level. Each step has the true totals, the names, weights, counts and best ranks of the chosen
+  sibling and the runner-up, and whether they tied.
 
 ### Where the proofs stop
 - They cover the calls that return. Overflow and indexes are checked at run time, but an overflow
@@ -93,7 +93,8 @@ can name it as `tree.listing()`, and what's left of it as `picker.remaining()`.
 ## What's only tested
 - Building a tree again, with its picks marked as seen, gives one that carries on the list, even if
   its branches are created in another order.
-- An explanation's rounded `behind`, its `path()`, and its wording.
+- An explanation's rounded `behind`, and its wording. What it prints is checked against the plain
+  version below, and any branch's name has to read back from it (tests/names.tests).
 - That listing.stet says what this page does. The tests compare the picks and explanations with a
   separate plain version (tests/model.tests), on generated trees with up to 40 siblings and weights
   of any size.

@@ -70,7 +70,9 @@ spec fn Tree.after(self, count: Int) -> Tree<Item> {
 spec fn Tree.is_explained_by(self, why: Explanation) -> Bool {
   number = @next_pick() else return false
   leaf = @leaves[number]
-  why.rank == leaf.rank and @are_steps_to(why.steps, leaf.branch)
+  why.rank == leaf.rank
+    and why.path() == @path_of(leaf.branch)
+    and @are_steps_to(why.steps, leaf.branch)
 }
 
 spec fn Tree.are_steps_to(self, steps: [Step], branch: Int) -> Bool {

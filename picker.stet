@@ -257,6 +257,7 @@ fn Picker.explain_next(self) -> Explanation? {
     steps.push(step)
     if chosen == at {
       proof queue_starts_with_best(@queues, @tree, at)
+      proof steps_spell_path(@tree, steps, at)
       return Explanation { steps, rank: @queues[at][0].rank }
     }
 
