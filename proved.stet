@@ -29,6 +29,7 @@ pub unique type Awkward { name: Text, score: F64, note: ProofOnly<Int> }
 
 pub fn lists_any_type(take tree: Tree<Awkward>, count: Size) -> List<Awkward> {
   claim result.is_prefix_of((old tree).listing())
+  claim result.size == min(count + 1, (old tree).listing().size)
 
   var picker = tree.picker()
   var items = picker.next_batch(count)
