@@ -99,5 +99,5 @@ can name it as `tree.listing()`, and what's left of it as `picker.remaining()`.
   separate plain version (tests/model.tests), on generated trees with up to 40 siblings and weights
   of any size.
 - That large trees finish. test/large.stet lists a million leaves, among up to a million siblings,
-  and a tree that's a million levels deep. It checks explanations in the widest and deepest, and
-  prints its times but sets no limit on them.
+  and a tree that's a million levels deep. It checks explanations in the widest and deepest. Its one
+  limit on time is 10 seconds for the first 10,000 picks among a million siblings.

@@ -36,6 +36,19 @@ fn deep() -> Tree<Int> {
   tree
 }
 
+// These take well under a second, and minutes if a pick looks at every sibling. Without this limit,
+// that mistake would only show as a script that never ends.
+fn pick_first_quickly(title: Str, take tree: Tree<Int>) {
+  var picker = tree.picker()
+  start = Clock.monotonic()
+  for count in 0..10_000 {
+    _ = picker.next_explained()
+    if Clock.monotonic() - start > 10s { panic("{title}: only {count} picks in 10 seconds") }
+  }
+
+  Console.print("{title}: the first 10,000 picks in {(Clock.monotonic() - start).ms()} ms")
+}
+
 fn list_all(title: Str, take tree: Tree<Int>, leaf_count: Size) {
   start = Clock.monotonic()
   var picker = tree.picker()
@@ -126,6 +139,8 @@ fn explain_weighted(title: Str, branch_count: Size) {
 }
 
 fn main() {
+  pick_first_quickly("a branch for each leaf", wide(million))
+  pick_first_quickly("a weight for each leaf", wide_and_weighted(million))
   list_all("four levels", bushy(), million)
   list_all("one branch", wide(1), million)
   list_all("a branch for each leaf", wide(million), million)
