@@ -8,6 +8,10 @@
   ratio, a branch with half of the weight and a hundred light siblings would get either nearly all
   of the first thirty picks or nearly none.
 - **Can a weight be 0?** Here it can't. It would suggest "never", and every unseen leaf has to come.
+- **What settles a tie between equal ranks?** Here it's the order in which the leaves were added. So
+  a tree that's built again from an unordered source, with no ranks, is as well spread but may not
+  carry on the same list. Going by name would avoid that between branches, but would always favor
+  those early in the alphabet.
 
 ## Rules that must always hold
 1. I get every leaf that I haven't seen exactly once, and none that I have seen.

@@ -33,7 +33,7 @@ demo/main.stet does the same for a code review.
 
 | Call | What it does |
 |-|-|
-| `tree.add(path, item, rank: 0, is_seen: false)` | Adds a leaf of any type, and any branches that are missing. The root's path is `[]`. |
+| `tree.add(path, item, rank: 0, is_seen: false)` | Adds a leaf, and any branches that are missing. The root's path is `[]`. An item can be of any type that holds no borrow and isn't `must finish`. |
 | `tree.set_weight(path, weight)` | Gives a branch a weight other than 1. It's a whole number from 1 up. For one from outside, `Weight.of(n)` returns none if it isn't. |
 | `tree.set_own_leaves_weight(path, weight)` | Does the same for the leaves that are directly in a branch. |
 | `tree.picker()` | Starts a listing, which later changes to the tree don't affect. |
@@ -49,15 +49,16 @@ A pick starts at the root, and at each level descends into the sibling that's fu
 
 - **Seen leaves** are those marked `is_seen` and those picked so far, anywhere below a branch. To
   carry on in a later session, build the same tree and mark the earlier picks as seen. You get the
-  rest of the same list.
+  rest of the same list, so long as leaves of equal rank are added in the same order as before.
 - **A sibling that has run out** is left out of both totals, so the others share its turns by their
   weights.
 - **A branch's own leaves** compete together, as one more sibling of its children. They come lowest
   rank first, and equal ranks come in the order that they were added.
 - **A tie** goes to the sibling that holds the best leaf by that same order, seen or not.
 
-A pick doesn't look at every sibling, and depth needs no recursion. Listing all of a million leaves
-takes one to three seconds, even with a million siblings or 100,000 different weights.
+On average a pick looks at few of the siblings, and depth needs no recursion. Listing all of a
+million leaves takes one to three seconds, even with a million siblings or 100,000 different
+weights.
 
 ## What's proved
 listing.stet defines a tree's whole list by the rules above, from the tree alone. Your own claims
@@ -88,11 +89,12 @@ can name it as `tree.listing()`, and what's left of it as `picker.remaining()`.
 - They're checked here for leaves of type Int, and the picker's also for Text and for a record that
   can't be copied. Your program's `stet prove` checks what it relies on again, for your type. That
   takes some seconds for each type.
-- For carrying on, "the same tree" also means that its branches were created in the same order.
+- For carrying on, "the same tree" also means that its leaves were added, and its branches created,
+  in the same order.
 
 ## What's only tested
-- Building a tree again, with its picks marked as seen, gives one that carries on the list, even if
-  its branches are created in another order.
+- Building a tree again, with its picks marked as seen, gives one that carries on the list. The tests
+  add the leaves in the same order, but may create the branches in another by setting weights first.
 - An explanation's rounded `behind`, and its wording. What it prints is checked against the plain
   version below, and any branch's name has to read back from it (tests/names.tests).
 - That listing.stet says what this page does. The tests compare the picks and explanations with a
