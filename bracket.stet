@@ -121,7 +121,7 @@ fn play(left: Bracket, right: Bracket, pace: Pace) -> Outcome {
 
   // So it expires no later than either of the games that led to it.
   proof no_later_in_turn(expiry, earlier_games, left.expiry())
-  proof no_later_in_turn(expiry, earlier_games, right.expiry())
+  proof no_later_in_turn(expiry, earlier_games, right.expiry())  // And likewise on the right.
   Outcome { winner, is_left, expiry }
 }
 

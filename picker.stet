@@ -178,6 +178,8 @@ pub Picker<Item> is Iterator {
     loop {
       invariant is_linked(@shares, @tree.homes) and adds_up(@shares, @tree.homes, at)
       invariant matches_queues(@shares, @queues)
+
+      // Each branch on the way down has made one fair pick, and the rest are untouched.
       invariant every id, shares in @shares { is_fair_change((old @shares)[id], shares) }
       invariant every id in at..@shares.size { identical(@shares[id], (old @shares)[id]) }
       invariant is_counted_in(old @shares, @shares, -1)

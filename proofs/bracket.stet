@@ -47,6 +47,7 @@ proof fn no_later_in_turn(a: Pace?, b: Pace?, c: Pace?) {
   claim is_no_later(a, c)
 
   if a is some(x) and b is some(y) and c is some(z) {
+    // Expiries are compared as fractions.
     fractions_in_turn(x.picks, x.weight, y.picks, y.weight, z.picks, z.weight)
   }
 }
@@ -56,6 +57,7 @@ proof fn expires_first(a: Pace?, b: Pace?, pace: Pace) {
   claim if has_expired(b, pace) { has_expired(a, pace) }
 
   if a is some(x) and b is some(y) {
+    // The pace has reached b, which is no sooner than a.
     fractions_in_turn(x.picks, x.weight, y.picks, y.weight, pace.picks, pace.weight)
   }
 }
@@ -78,6 +80,7 @@ proof fn heavier_is_short(extra_weight: Int, extra_seen: Int, limit: Pace, pace:
   require pace.picks * limit.weight < limit.picks * pace.weight
   claim extra_weight * pace.picks < extra_seen * pace.weight
 
+  // Its extra weight has earned it less at this pace than it would at the limit.
   prove extra_weight * pace.picks * limit.weight < extra_weight * limit.picks * pace.weight
 }
 
@@ -106,7 +109,7 @@ proof fn stays_current(bracket: Bracket, last: Pace, pace: Pace) {
 
     // The earlier games can't have expired either.
     expires_first(game.outcome.expiry, game.left.expiry(), pace)
-    expires_first(game.outcome.expiry, game.right.expiry(), pace)
+    expires_first(game.outcome.expiry, game.right.expiry(), pace)  // And likewise on the right.
     stays_current(game.left, last, pace)
     stays_current(game.right, last, pace)
   }

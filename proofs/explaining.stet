@@ -45,15 +45,6 @@ proof fn one_more_step<Item: Owned>(tree: Tree<Item>, steps: [Step], step: Step,
 proof fn steps_spell_path<Item: Owned>(tree: Tree<Item>, steps: [Step], id: Int) {
   require 0 <= id < tree.branches.size, tree.are_steps_to(steps, id)
   claim steps.filter_map(step => step.chosen.branch) == tree.path_of(id)
-
-  names_spell_path(steps, tree.path_of(id))
-}
-
-proof fn names_spell_path(steps: [Step], path: [Text]) {
-  require every depth, step in steps { step.chosen.branch == path.get(depth) }
-  claim steps.filter_map(step => step.chosen.branch) == path[..min(steps.size, path.size)]
-
-  if steps.size > 0 { names_spell_path(steps[..steps.size - 1], path) }
 }
 
 proof fn none_listed_if_exhausted<Item: Owned>(shares: [Shares], tree: Tree<Item>, id: Int) {
