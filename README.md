@@ -93,8 +93,9 @@ can name it as `tree.listing()`, and what's left of it as `picker.remaining()`.
   in the same order.
 
 ## What's only tested
-- Building a tree again, with its picks marked as seen, gives one that carries on the list. The tests
-  add the leaves in the same order, but may create the branches in another by setting weights first.
+- Building a tree again, with its picks marked as seen, gives one that carries on the list. The
+  tests add the leaves in the same order, but may create the branches in another by setting weights
+  first.
 - An explanation's rounded `behind`, and its wording. What it prints is checked against the plain
   version below, and any branch's name has to read back from it (tests/names.tests).
 - That listing.stet says what this page does. The tests compare the picks and explanations with a
