@@ -141,7 +141,10 @@ spec fn Tree.ranked(self) -> [Leaf<Item>] {
   @order().map(number => @leaves[number])
 }
 
-spec fn Tree.ranks_in_order(self) -> [Int] { @ranked().map(leaf => leaf.rank) }
+spec fn Tree.ranks_in_order(self) -> [Int] {
+  opaque
+  @ranked().map(leaf => leaf.rank)
+}
 
 // The siblings that compete for a branch's picks: its own leaves at 0, and then its children.
 spec fn Tree.siblings(self, id: Int) -> [Contender] {

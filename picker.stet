@@ -172,6 +172,8 @@ pub Picker<Item> is Iterator {
     claim every id, shares in @shares { is_fair_change((old @shares)[id], shares) }
     claim terminates
 
+    // This is proved again for each user's type of leaf, which can time out without these steps.
+    proof ends_with_the_root(@shares, @tree)
     proof none_is_stranded(self)
     proof listing_moves_on(@tree)
     var at: Size = root
@@ -187,6 +189,7 @@ pub Picker<Item> is Iterator {
       decreases @shares.size - at
 
       // Only the root can be exhausted here, since no pick descends into an exhausted branch.
+      prove at == root or any part in @shares[at].contenders() { part.unseen > 0 }
       spec before = @shares
       chosen = try @shares[at].pick()
       proof pick_moves_down(before, @shares, @tree.homes, at)
@@ -202,6 +205,7 @@ pub Picker<Item> is Iterator {
     proof queues_move_up(old @queues, @queues, @tree, at, leaf.item)
     spec place = @tree.best_unseen(at) else 0
     proof shares_stay_true(old @shares, @shares, @tree, place)
+    proof seeing_keeps_order(@tree, place)  // So the ranks stay as they are.
     prove @tree.next_pick() == @tree.order()[place]
     @tree = proof_only(@tree.after(1))
     leaf.item

@@ -21,7 +21,7 @@ proof fn seeing_keeps_order<Item: Owned>(tree: Tree<Item>, place: Int) {
   require 0 <= place < tree.leaves.size
 
   spec after = tree.with_seen(tree.order()[place])
-  claim after.order() == tree.order()
+  claim after.order() == tree.order() and after.ranks_in_order() == tree.ranks_in_order()
   claim identical(
     after.ranked(),
     tree.ranked().with_item_at(place, Leaf { ..tree.ranked()[place], is_seen: true }),
