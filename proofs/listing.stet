@@ -45,8 +45,6 @@ proof fn listing_moves_on<Item: Owned>(tree: Tree<Item>) {
 proof fn ends_with_the_root<Item: Owned>(shares: [Shares], tree: Tree<Item>) {
   require are_shares_of(shares, tree), shares.size > 0
   claim if every part in shares[root].contenders() { part.unseen == 0 } { tree.next_pick() is none }
-
-  none_listed_if_exhausted(shares, tree, root)
 }
 
 proof fn one_after_another<Item: Owned>(tree: Tree<Item>, count: Int) {
