@@ -1,29 +1,38 @@
 # Notes
 
 ## Open questions about the spec
-- **What is a leaf's share when it sits beside branches,** as a file does beside folders? Here a
-  branch's own leaves compete together, as one more branch. If each had a share of its own, a
-  folder of thirty loose files could fill a reviewer's whole list.
-- **Is "furthest behind" a difference or a ratio?** Here it's a difference, counted in picks. By
-  ratio, a branch with half of the weight and a hundred light siblings would get either nearly all
-  of the first thirty picks or nearly none.
-- **Can a weight be 0?** Here it can't. It would suggest "never", and every unseen leaf has to come.
-- **What settles a tie between equal ranks?** Here it's the order in which the leaves were added. So
-  a tree that's built again from an unordered source, with no ranks, is as well spread but may not
-  carry on the same list. Going by name would avoid that between branches, but would always favor
-  those early in the alphabet.
+None.
 
 ## Rules that must always hold
 1. I get every leaf that I haven't seen exactly once, and none that I have seen.
 2. The leaves of one branch come in rank order.
 3. At every level, my next pick comes from the branch that's furthest behind its share, counting
-   what I'd already seen. A branch that has run out leaves its turns to its siblings.
-4. With equal weights and nothing seen, sibling branches that still have leaves are never more than
-   one pick apart.
-5. Asking for more never changes the picks that I already have.
+   what I'd already seen and what it carries of its past picks. A branch that has run out leaves its
+   turns to its siblings.
+4. With equal weights, nothing seen and no past picks, sibling branches that still have leaves are
+   never more than one pick apart.
+5. Asking for more never changes the picks that I already have. The same tree, past picks and rate,
+   with my picks so far marked as seen, gives the rest of the same list.
 6. An explanation gives the real reason for its pick, and asking for one changes no pick.
+7. History never shuts a branch out. With equal weights and no leaf marked as seen, whatever the
+   past picks, no sibling that still has leaves has had more than (rate + 1) * (n + 1) picks while
+   another that still has leaves has had n.
 
 ## Other rules
+- A branch's own leaves compete together, as one more sibling of its children.
+- "Behind" is a difference, counted in picks, and not a ratio.
+- A weight is at least 1.
+- Equal ranks go by the order in which the leaves were added. A seen leaf can win its branch a tie.
+- I can add 0 to 1,000,000,000 past picks at a time, at any path. They add up, also beyond that
+  limit, and count for the branch's own leaves, the branch and every branch above. They're never
+  yielded and settle no tie, and a branch with only past picks neither competes nor has run out.
+- A tree has one catch-up rate, from 1 to 100, which is 1 until it's set.
+- Among the siblings that hold any leaf, seen or not, the level is the least of their past picks /
+  weight. A sibling's excess is its past picks less level * its weight, rounded down. Both stay
+  fixed through a listing. It carries the lesser of its excess and rate * (its seen leaves + 1).
+- A printed explanation has two decimals. Its brackets end with what's carried if the siblings that
+  still have leaves carry anything. "The only one with leaves left" has no brackets, so there only
+  the data says what's carried.
 - A printed explanation puts a branch's name in quotes if it's empty, is `(own leaves)`, starts or
   ends with a space, or has any of `: ; , "` or a character that's unsafe to print. Inside them,
   that character is written as in `\u{1b}`, and `"` and `\` get a backslash. In the explanation's
