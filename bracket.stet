@@ -7,7 +7,7 @@
 
 part proofs/bracket
 
-import ./contender { Contender, Pace, goes_before, is_pick_at }
+import ./contender { Contender, Pace, goes_before, had_by, is_pick_at }
 
 pub type Bracket = seat(Contender) | game(Game)
 

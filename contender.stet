@@ -1,6 +1,8 @@
 // The rule that says which of two siblings is further behind its share.
 
 pub type Weight = Int where it >= 1
+pub type CatchUpRate = Int where 1 <= it <= 100
+pub type PastTotal = Int where it >= 0
 
 // One of the siblings that compete for a branch's picks.
 pub data Contender {
@@ -9,6 +11,10 @@ pub data Contender {
   seen: Size,  // Its leaves that were seen before, or have been picked since.
   unseen: Size,
   precedence: Int,  // The lower one wins a tie.
+
+  // The past picks that it has to make up for, and how many more of them count with each pick.
+  excess: PastTotal = 0,
+  rate: CatchUpRate = 1,
 }
 
 // An exact fraction: how many picks each unit of weight is due. A contender's share is its weight
@@ -19,8 +25,18 @@ pub fn Pace.is_below(self, other: Pace) -> Bool { @picks * other.weight < other.
 
 pub fn Contender.is_exhausted(self) -> Bool { @unseen == 0 }
 
+// The part of its excess that counts once it has this many seen leaves.
+pub fn Contender.carried_at(self, seen: Size) -> Int { min(@excess, @rate * (seen + 1)) }
+
+pub fn Contender.carried(self) -> Int { @carried_at(@seen) }
+
+// The picks that are counted against its share.
+fn Contender.counted(self) -> Int { @seen + @carried() }
+
 // How far it's behind its share. This is multiplied by the pace's weight, to keep it whole.
-pub fn Contender.lag(self, pace: Pace) -> i128 { i128(@weight) * pace.picks - @seen * pace.weight }
+pub fn Contender.lag(self, pace: Pace) -> i128 {
+  i128(@weight) * pace.picks - @counted() * pace.weight
+}
 
 // Whether this contender should get a pick before the other one does.
 pub fn Contender.beats(self, other: Contender, pace: Pace) -> Bool {
@@ -36,14 +52,20 @@ pub fn Contender.beats(self, other: Contender, pace: Pace) -> Bool {
 // neither gets a pick. Only a heavier one's share grows fast enough for that to happen.
 pub fn Contender.catches_up(self, winner: Contender) -> Pace? {
   if @is_exhausted() or @weight <= winner.weight { return none }
-  Pace { picks: @seen - winner.seen, weight: @weight - winner.weight }
+  Pace { picks: @counted() - winner.counted(), weight: @weight - winner.weight }
 }
 
 // The claims are written in terms of these definitions, whose arithmetic is exact.
 
-// A contender's share less what it has seen, times the total weight.
+pub spec fn carried_by(contender: Contender) -> Int {
+  min(contender.excess, contender.rate * (contender.seen + 1))
+}
+
+pub spec fn had_by(contender: Contender) -> Int { contender.seen + carried_by(contender) }
+
+// A contender's share less what it has had, times the total weight.
 pub spec fn behind(contender: Contender, pace: Pace) -> Int {
-  contender.weight * pace.picks - contender.seen * pace.weight
+  contender.weight * pace.picks - had_by(contender) * pace.weight
 }
 
 pub spec fn goes_before(a: Contender, b: Contender, pace: Pace) -> Bool {
@@ -60,7 +82,9 @@ pub spec fn is_pick_at(before: [Contender], after: [Contender], at: Int) -> Bool
     and after == before.with_item_at(at, after[at])
     and after[at].seen == before[at].seen + 1
     and after[at].unseen == before[at].unseen - 1
-    and after[at].id == before[at].id
-    and after[at].weight == before[at].weight
-    and after[at].precedence == before[at].precedence
+    and has_only_new_counts(before[at], after[at])
+}
+
+pub spec fn has_only_new_counts(before: Contender, after: Contender) -> Bool {
+  after == Contender { ..before, seen: after.seen, unseen: after.unseen }
 }

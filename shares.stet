@@ -4,30 +4,32 @@
 // never been there. That's how an exhausted one's turns go to the others, by their weights.
 
 import ./bracket { Bracket, can_follow, winner_is_best }
-import ./contender { Contender, Pace, behind, goes_before, is_pick_at }
+import ./contender { Contender, Pace, behind, carried_by, goes_before, had_by, is_pick_at }
 import ./explanation { Reason, Standing, Step }
 
-// The pace counts the coming pick, so that somebody is always behind.
-pub type Shares { bracket: Bracket, pace: Pace, exhausted_count: Int }
+// The pace counts what's carried, and also the coming pick, so that somebody is always behind.
+pub type Shares { bracket: Bracket, pace: Pace, carried: Int, exhausted_count: Int }
   claim @bracket.is_current(@pace)
-  claim @pace.picks == open_seen(@contenders()) + 1 and @pace.weight == open_weight(@contenders())
+  claim @pace.picks == open_seen(@contenders()) + @carried + 1
+  claim @pace.weight == open_weight(@contenders()) and @carried == open_carried(@contenders())
   claim @exhausted_count == run_out(@contenders())
 
 pub fn Shares.new(contenders: [Contender]) -> Shares {
   require contenders.size > 0
   claim result.contenders() == contenders
 
-  var pace = Pace { picks: 1, weight: 0 }
+  var pace = Pace { picks: 1, weight: 0 }, carried = 0
   for contender in contenders {
     if not contender.is_exhausted() {
-      pace.picks += contender.seen
+      carried += contender.carried()
+      pace.picks += contender.seen + contender.carried()
       pace.weight += contender.weight
     }
   }
 
   // One that never had a leaf hasn't run out.
   exhausted_count = contenders.count(contender => contender.is_exhausted() and contender.seen > 0)
-  Shares { bracket: Bracket.new(contenders, pace), pace, exhausted_count }
+  Shares { bracket: Bracket.new(contenders, pace), pace, carried, exhausted_count }
 }
 
 // Gives a pick to the contender that's furthest behind, and returns its id. Returns none if they're
@@ -54,9 +56,12 @@ pub fn Shares.pick(edit self) -> Size? {
   // the leader has had less than its share.
   spec last_pace = @pace
   if leader.unseen > 1 {
-    @pace.picks += 1
+    newly_carried = leader.carried_at(leader.seen + 1) - leader.carried()
+    @carried += newly_carried
+    @pace.picks += 1 + newly_carried
   } else {
-    @pace.picks -= leader.seen
+    @carried -= leader.carried()
+    @pace.picks -= leader.seen + leader.carried()
     @pace.weight -= leader.weight
     @exhausted_count += 1
   }
@@ -91,7 +96,7 @@ pub fn Shares.explain(self, ranks: [Int], name_of: fn(Size) -> Text?) -> (Size, 
     chosen: @standing(leader, ranks, name_of(leader.id)),
     reason,
     total_weight: @pace.weight,
-    total_seen: @pace.picks - 1,
+    total_seen: @pace.picks - @carried - 1,
     exhausted_count: @exhausted_count,
   }
 
@@ -117,6 +122,10 @@ pub spec fn open_seen(all: [Contender]) -> Int {
   all.sum(c => if c.unseen > 0 { c.seen } else { 0 })
 }
 
+pub spec fn open_carried(all: [Contender]) -> Int {
+  all.sum(c => if c.unseen > 0 { carried_by(c) } else { 0 })
+}
+
 pub spec fn open_weight(all: [Contender]) -> Int {
   all.sum(c => if c.unseen > 0 { c.weight } else { 0 })
 }
@@ -129,7 +138,7 @@ pub spec fn run_out(all: [Contender]) -> Int { all.count(c => c.unseen == 0 and 
 pub spec fn shortfall(all: [Contender], at: Int) -> Int {
   require 0 <= at < all.size
 
-  (open_seen(all) + 1) * all[at].weight - all[at].seen * open_weight(all)
+  (open_seen(all) + open_carried(all) + 1) * all[at].weight - had_by(all[at]) * open_weight(all)
 }
 
 // Whether the other contender has run out, is less far behind than this one, or doesn't win a tie.
@@ -217,7 +226,7 @@ proof fn someone_is_behind(all: [Contender], pace: Pace) {
   claim open_weight(all) >= 0
   claim (open_weight(all) == 0) == every c in all { c.unseen == 0 }
   claim if every c in all { c.unseen == 0 or behind(c, pace) <= 0 } {
-    open_weight(all) * pace.picks <= open_seen(all) * pace.weight
+    open_weight(all) * pace.picks <= (open_seen(all) + open_carried(all)) * pace.weight
   }
 
   if all.size > 0 { someone_is_behind(all[..all.size - 1], pace) }

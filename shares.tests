@@ -1,19 +1,25 @@
 import random
-import ./contender { Weight }
+import ./contender { CatchUpRate, Weight }
 
-// Each sibling is its weight, its seen leaves and its unseen leaves. Earlier ones win ties.
-fn shares_of(siblings: [(Weight, Size, Size)]) -> Shares {
+// Each sibling is its weight, its seen leaves and its unseen leaves. Earlier ones win ties. The
+// first few may have an excess.
+fn shares_of(
+  siblings: [(Weight, Size, Size)],
+  excesses: [Size] = [],
+  rate: CatchUpRate = 1,
+) -> Shares {
   var contenders = List<Contender>()
   for id, (weight, seen, unseen) in siblings {
-    contenders.push(Contender { id, weight, seen, unseen, precedence: id })
+    excess = excesses.get(id) else 0
+    contenders.push(Contender { id, weight, seen, unseen, precedence: id, excess, rate })
   }
 
   Shares.new(contenders)
 }
 
 // Spells out every pick, with "a" for the first sibling, "b" for the second, and so on.
-fn turns(siblings: [(Weight, Size, Size)]) -> Text {
-  var shares = shares_of(siblings), letters = ""
+fn turns(siblings: [(Weight, Size, Size)], excesses: [Size] = [], rate: CatchUpRate = 1) -> Text {
+  var shares = shares_of(siblings, excesses, rate), letters = ""
   while shares.pick() is some(id) { letters.push_char(Char(u8(97 + id))) }
   letters
 }
@@ -31,6 +37,15 @@ test "an exhausted sibling's turns go to the others, by their weights" {
   expect turns([(2, 0, 4), (1, 0, 2), (9, 50, 0)]) == "abaaba"
 }
 
+test "an excess is made up for gradually, and sooner at a higher rate" {
+  expect turns([(1, 0, 5), (1, 0, 8)], excesses: [3]) == "babbabbababab"
+  expect turns([(1, 0, 5), (1, 0, 8)], excesses: [3], rate: 3) == "bbbababababab"
+}
+
+test "an exhausted sibling's excess is left out" {
+  expect turns([(9, 1, 0), (2, 0, 4), (1, 0, 2)], excesses: [50], rate: 50) == "bcbbcb"
+}
+
 test "there's no pick if nobody has a leaf" {
   expect turns([(1, 0, 0)]) == "" and turns([(1, 4, 0), (2, 0, 0)]) == ""
 }
@@ -46,16 +61,17 @@ test "half of the weight gets half of an opening stretch, among many light sibli
 }
 
 // The position of the sibling that's furthest behind, found by looking at each one.
-fn furthest_behind(siblings: [(Weight, Size, Size)]) -> Int? {
+fn furthest_behind(siblings: [(Weight, Size, Size)], excesses: [Size], rate: Int) -> Int? {
   var open = List<(Int, i128, i128)>(), picks: i128 = 1, total_weight: i128 = 0
   for at, (weight, seen, unseen) in siblings {
     if unseen == 0 { continue }
-    open.push((at, weight, seen))
-    picks += seen
+    had = seen + min(excesses[at], rate * (seen + 1))
+    open.push((at, weight, had))
+    picks += had
     total_weight += weight
   }
 
-  open.min_by(((_, weight, seen)) => seen * total_weight - picks * weight)?.0
+  open.min_by(((_, weight, had)) => had * total_weight - picks * weight)?.0
 }
 
 test "many siblings get the turns that a search of them all would give" (seed: u32) {
@@ -66,8 +82,10 @@ test "many siblings get the turns that a search of them all would give" (seed: u
     siblings.push((Weight(1 + rng.below(most_weight)), Size(rng.below(9)), Size(rng.below(20))))
   }
 
-  var shares = shares_of(siblings)
-  while furthest_behind(siblings) is some(at) {
+  (most_excess, rate) = each((0, 1), (9, 1), (40, 3), (2000, 100))
+  excesses = List.filled_by(siblings.size, _ => Size(rng.between(0, most_excess)))
+  var shares = shares_of(siblings, excesses, rate)
+  while furthest_behind(siblings, excesses, rate) is some(at) {
     expect shares.pick() == at
     siblings[at].1 += 1
     siblings[at].2 -= 1

@@ -24,7 +24,8 @@ spec fn is_expiry(expiry: Pace?) -> Bool {
 spec fn expires_in_time(expiry: Pace?, loser: Contender, winner: Contender) -> Bool {
   if loser.unseen == 0 or loser.weight <= winner.weight { return true }
   expiry is some(pace)
-    and pace.picks * (loser.weight - winner.weight) <= (loser.seen - winner.seen) * pace.weight
+    and pace.picks * (loser.weight - winner.weight)
+      <= (had_by(loser) - had_by(winner)) * pace.weight
 }
 
 spec fn is_no_later(a: Pace?, b: Pace?) -> Bool {
@@ -62,11 +63,11 @@ proof fn expires_first(a: Pace?, b: Pace?, pace: Pace) {
   }
 }
 
-proof fn lighter_falls_back(extra_weight: Int, extra_seen: Int, last: Pace, pace: Pace) {
+proof fn lighter_falls_back(extra_weight: Int, extra_had: Int, last: Pace, pace: Pace) {
   require extra_weight <= 0, can_follow(last, pace), pace.weight > 0
 
-  spec gap_before = extra_weight * last.picks - extra_seen * last.weight
-  spec gap = extra_weight * pace.picks - extra_seen * pace.weight
+  spec gap_before = extra_weight * last.picks - extra_had * last.weight
+  spec gap = extra_weight * pace.picks - extra_had * pace.weight
   claim if gap_before <= 0 { gap <= 0 }
   claim if gap_before < 0 { gap < 0 }
 
@@ -74,11 +75,11 @@ proof fn lighter_falls_back(extra_weight: Int, extra_seen: Int, last: Pace, pace
   prove extra_weight * (pace.picks * last.weight - last.picks * pace.weight) <= 0
 }
 
-proof fn heavier_is_short(extra_weight: Int, extra_seen: Int, limit: Pace, pace: Pace) {
+proof fn heavier_is_short(extra_weight: Int, extra_had: Int, limit: Pace, pace: Pace) {
   require extra_weight > 0, limit.weight > 0, pace.weight > 0
-  require limit.picks * extra_weight <= extra_seen * limit.weight
+  require limit.picks * extra_weight <= extra_had * limit.weight
   require pace.picks * limit.weight < limit.picks * pace.weight
-  claim extra_weight * pace.picks < extra_seen * pace.weight
+  claim extra_weight * pace.picks < extra_had * pace.weight
 
   // Its extra weight has earned it less at this pace than it would at the limit.
   prove extra_weight * pace.picks * limit.weight < extra_weight * limit.picks * pace.weight
@@ -91,11 +92,11 @@ proof fn still_loses(loser: Contender, winner: Contender, expiry: Pace?, last: P
 
   if pace.weight == 0 or loser.unseen == 0 { return }
   extra_weight = loser.weight - winner.weight
-  extra_seen = loser.seen - winner.seen
+  extra_had = had_by(loser) - had_by(winner)
   if extra_weight <= 0 {
-    lighter_falls_back(extra_weight, extra_seen, last, pace)
+    lighter_falls_back(extra_weight, extra_had, last, pace)
   } else if expiry is some(limit) {
-    heavier_is_short(extra_weight, extra_seen, limit, pace)  // It only catches up at the expiry.
+    heavier_is_short(extra_weight, extra_had, limit, pace)  // It only catches up at the expiry.
   }
 }
 
