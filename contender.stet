@@ -11,8 +11,10 @@ pub data Contender {
   seen: Size,  // Its leaves that were seen before, or have been picked since.
   unseen: Size,
   precedence: Int,  // The lower one wins a tie.
+  past_picks: PastTotal = 0,
 
-  // The past picks that it has to make up for, and how many more of them count with each pick.
+  // How many of those it has to make up for, and how many more of them count with each pick. Its
+  // excess depends on its siblings, so these are set last (history.stet).
   excess: PastTotal = 0,
   rate: CatchUpRate = 1,
 }
@@ -24,6 +26,7 @@ pub data Pace { picks: Int, weight: i128 }
 pub fn Pace.is_below(self, other: Pace) -> Bool { @picks * other.weight < other.picks * @weight }
 
 pub fn Contender.is_exhausted(self) -> Bool { @unseen == 0 }
+pub fn Contender.holds_leaves(self) -> Bool { @seen > 0 or @unseen > 0 }
 
 // The part of its excess that counts once it has this many seen leaves.
 pub fn Contender.carried_at(self, seen: Size) -> Int { min(@excess, @rate * (seen + 1)) }

@@ -40,7 +40,7 @@ pub fn Tree.picker(take self) -> Picker<Item> {
   }
 
   spec tree = self
-  Tree { branches, leaves, homes } = take self
+  Tree { branches, leaves, rate, homes } = take self
   var ranked = leaves
 
   // `sort_by_int` is a little faster, but can't be proved stable for every Item (see proved.stet).
@@ -53,9 +53,11 @@ pub fn Tree.picker(take self) -> Picker<Item> {
   var own_leaves = List<Contender>()
   for id, branch in branches {
     invariant own_leaves.size == id
-    invariant every b, own in own_leaves { own == without_leaves(b, branches[b].own_leaves_weight) }
+    invariant every b, own in own_leaves {
+      own == without_leaves(b, branches[b].own_leaves_weight, branches[b].own_leaves_past_picks)
+    }
 
-    own_leaves.push(without_leaves(id, branch.own_leaves_weight))
+    own_leaves.push(without_leaves(id, branch.own_leaves_weight, branch.own_leaves_past_picks))
   }
 
   for place, leaf in take ranked {
@@ -81,7 +83,7 @@ pub fn Tree.picker(take self) -> Picker<Item> {
     }
   }
 
-  shares = shares_of(branches, own_leaves, homes)
+  shares = shares_of(branches, own_leaves, rate, homes)
   prove every id, queue in queues { identical(queue.items(), unseen_in(tree.ranked(), id)) }
   prove every id, own in own_leaves { own == tree.sibling(id, 0) } by {
     prove own.unseen == queues[id].items().size
@@ -103,14 +105,15 @@ pub fn Tree.picker(take self) -> Picker<Item> {
   Picker { shares, queues, names, ranks, tree: proof_only(tree) }
 }
 
-fn without_leaves(id: Size, weight: Weight) -> Contender {
-  Contender { id, weight, seen: 0, unseen: 0, precedence: Int.max_value() }
+fn without_leaves(id: Size, weight: Weight, past_picks: PastTotal) -> Contender {
+  Contender { id, weight, seen: 0, unseen: 0, precedence: Int.max_value(), past_picks }
 }
 
 // Works from the last branch to the first, so that a branch's children are added up before it is.
 fn shares_of(
   branches: [Branch],
   own_leaves: [Contender],
+  rate: CatchUpRate,
   homes: ProofOnly<List<Home>>,
 ) -> List<Shares> {
   proved require is_tree(branches, homes), own_leaves.size == branches.size
@@ -126,8 +129,9 @@ fn shares_of(
       is_built(shares[branches.size - 1 - b], b, branches[b], own_leaves[b], totals)
     }
 
-    contenders = [own_leaves[id]] + branch.children.values().map(child => totals[child])
-    totals[id] = combined(id, branch.weight, contenders)
+    var contenders = [own_leaves[id]] + branch.children.values().map(child => totals[child])
+    totals[id] = combined(id, branch, contenders)
+    set_excesses(edit contenders, rate)
     shares.push(Shares.new(contenders))
   }
 
@@ -137,11 +141,11 @@ fn shares_of(
 }
 
 // A branch as its parent sees it, which is as all of the leaves below it.
-fn combined(id: Size, weight: Weight, parts: [Contender]) -> Contender {
+fn combined(id: Size, branch: Branch, parts: [Contender]) -> Contender {
   proved require parts.size > 0
-  claim result.id == id and result.weight == weight and is_total_of(result, parts)
+  claim result.id == id and result.weight == branch.weight and is_total_of(result, parts)
 
-  var total = without_leaves(id, weight)
+  var total = without_leaves(id, branch.weight, branch.past_picks)
   for at, part in parts {
     invariant if at == 0 {
       total.precedence == Int.max_value()

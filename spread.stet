@@ -9,8 +9,9 @@ pub module
 part picker, listing, promises
 part proofs/spread, proofs/queues, proofs/siblings, proofs/listing, proofs/explaining
 
-import ./contender { Contender, is_pick_at }
+import ./contender { Contender, PastTotal, is_pick_at }
 import ./explanation
+import ./history { set_excesses }
 import ./shares {
   Shares, explains, gives_way, has_equal_weights, is_even, is_fair_pick, is_furthest_behind,
 }
@@ -23,6 +24,12 @@ const root = 0
 // It's a whole number from 1 up.
 pub type Weight = contender.Weight
 
+// The number of past picks that one call can add.
+pub type PastPicks = Int where 0 <= it <= 1_000_000_000
+
+// How many more of a branch's past picks count against it with each new pick, from 1 to 100.
+pub type CatchUpRate = contender.CatchUpRate
+
 // Why a leaf was picked. It has a Step for each level, and can be printed.
 pub type Explanation = explanation.Explanation
 pub type Step = explanation.Step
@@ -34,6 +41,7 @@ pub type Standing = explanation.Standing
 pub type Tree<Item: Owned> {
   branches: List<Branch>,
   leaves: List<Leaf<Item>>,
+  rate: CatchUpRate,
   homes: ProofOnly<List<Home>>,
 }
   claim is_tree(@branches, @homes) and has_paths(@branches, @homes)
@@ -43,6 +51,8 @@ type Branch {
   name: Text,
   weight: Weight = 1,
   own_leaves_weight: Weight = 1,
+  past_picks: PastTotal = 0,  // Those at its own path, and anywhere below it.
+  own_leaves_past_picks: PastTotal = 0,
   children: Map<Text, Size> = Map(),
 }
 
@@ -57,6 +67,7 @@ pub fn Tree.new() -> Tree<Item> {
   Tree {
     branches: [Branch { name: "" }],
     leaves: [],
+    rate: 1,
     homes: proof_only([Home { parent: root, at: 0, path: [] }]),
   }
 }
@@ -104,6 +115,24 @@ pub fn Tree.set_own_leaves_weight(edit self, path: [Str], weight: Weight) {
   branch = @find_or_add_branch(path)
   @branches[branch].own_leaves_weight = weight
 }
+
+// Adds to the picks that a path had on earlier visits. They count for the branch's own leaves, for
+// the branch and for every branch above, but only gradually, so that they tilt a list without
+// taking it over. The branch doesn't have to have any leaves.
+pub fn Tree.add_past_picks(edit self, path: [Str], count: PastPicks) {
+  var at: Size = root
+  @branches[at].past_picks += count
+  for name in path {
+    at = @branches[at].children.get(name) else @add_branch(at, name)
+    @branches[at].past_picks += count
+  }
+
+  @branches[at].own_leaves_past_picks += count
+}
+
+// Sets how quickly past picks are made up for, which is 1 otherwise. Between equal siblings, one
+// with many more past picks gets one turn for every `rate + 1` of the other's.
+pub fn Tree.set_catch_up_rate(edit self, rate: CatchUpRate) { @rate = rate }
 
 fn Tree.find_or_add_branch(edit self, path: [Str]) -> Size {
   claim result < @branches.size and @path_of(result) == path
