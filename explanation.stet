@@ -11,6 +11,7 @@ pub data Step {
   reason: Reason,
   total_weight: i128,
   total_seen: Int,
+  total_carried: Int = 0,
   exhausted_count: Int,  // The siblings whose leaves had all been seen or picked.
 }
 
@@ -25,13 +26,17 @@ pub data Standing {
   weight: Int,
   seen: Int,  // Its leaves that were seen before, or had been picked since.
   unseen: Int,
+  past_picks: Int = 0,
+  excess: Int = 0,   // Those of its past picks that it has to make up for.
+  carried: Int = 0,  // The part of its excess that counted for this pick.
 
   // The lowest rank of its leaves, seen or not. This settles a tie, and if it's equal too, the leaf
   // that was added first does.
   best_rank: Int,
 
-  // Its share, which is (total_seen + 1) * weight / total_weight, less what it had seen. It's
-  // negative for one that's ahead. This is rounded, but the choice is made exactly.
+  // Its share, which is (total_seen + total_carried + 1) * weight / total_weight, less what it had
+  // seen and carried. It's negative for one that's ahead. This is rounded, but the choice is made
+  // exactly.
   behind: F64,
 }
 
@@ -57,8 +62,14 @@ pub Explanation is Shown {
 
 pub Step is Shown {
   fn text(self) -> Text {
+    carried = if @total_carried > 0 {
+      ", carried {@chosen.carried} of {@total_carried}"
+    } else {
+      ""
+    }
+
     lag = "{@chosen.lag()} (weight {@chosen.weight} of {@total_weight}, "
-      + "seen {@chosen.seen} of {@total_seen})"
+      + "seen {@chosen.seen} of {@total_seen}{carried})"
 
     why = match @reason {
       :furthest_behind(runner_up) => "{lag}; next was {runner_up.label()}, {runner_up.lag()}"

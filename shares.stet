@@ -97,6 +97,7 @@ pub fn Shares.explain(self, ranks: [Int], name_of: fn(Size) -> Text?) -> (Size, 
     reason,
     total_weight: @pace.weight,
     total_seen: @pace.picks - @carried - 1,
+    total_carried: @carried,
     exhausted_count: @exhausted_count,
   }
 
@@ -109,6 +110,9 @@ fn Shares.standing(self, contender: Contender, ranks: [Int], take branch: Text?)
     weight: contender.weight,
     seen: contender.seen,
     unseen: contender.unseen,
+    past_picks: contender.past_picks,
+    excess: contender.excess,
+    carried: contender.carried(),
     best_rank: ranks[contender.precedence],
     behind: F64(contender.lag(@pace)) / F64(@pace.weight),
   }
@@ -178,6 +182,7 @@ pub spec fn explains(
     and describes(step.chosen, all[leader], ranks, name_of(all[leader].id))
     and step.total_weight == open_weight(all)
     and step.total_seen == open_seen(all)
+    and step.total_carried == open_carried(all)
     and step.exhausted_count == run_out(all)
     and match step.reason {
       :only_one_left => every at, other in all { at == leader or other.unseen == 0 }
@@ -195,6 +200,9 @@ pub spec fn describes(standing: Standing, contender: Contender, ranks: [Int], na
     and standing.weight == contender.weight
     and standing.seen == contender.seen
     and standing.unseen == contender.unseen
+    and standing.past_picks == contender.past_picks
+    and standing.excess == contender.excess
+    and standing.carried == carried_by(contender)
     and standing.best_rank == ranks.get(contender.precedence)
 }
 

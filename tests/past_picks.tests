@@ -1,6 +1,6 @@
 // Worked examples of lists that make up for past picks.
 
-import spread { CatchUpRate, PastPicks, Tree }
+import spread { CatchUpRate, Explanation, PastPicks, Tree }
 
 // Each branch is its path and its number of leaves. They're named by its initial and their rank.
 fn tree_of(branches: [(Str, Int)], seen: Str = "") -> Tree<Text> {
@@ -130,4 +130,57 @@ test "the largest weights, counts and rate work together" {
   tree.set_catch_up_rate(100)
   for _ in 0..each(1, 1000) { tree.add_past_picks(["a"], 1_000_000_000) }
   expect order(tree) == "b1 b2 b3 b4 a1 a2 a3 a4"
+}
+
+fn explanations(tree: Tree<Text>) -> List<Explanation> {
+  var picker = tree.picker(), all = List<Explanation>()
+  while picker.next_explained() is some((_, why)) { all.push(why) }
+  all
+}
+
+fn printed(tree: Tree<Text>) -> List<Text> { explanations(tree).map(why => "{why}") }
+
+test "an explanation says what's carried" {
+  why = explanations(shop(socks: 40, hats: 0))[2]
+  expect "{why}" == """
+    hats: 1.50 behind (weight 1 of 2, seen 1 of 2, carried 0 of 2); next was socks, 0.50 ahead
+    rank 2: first of 99 leaves left
+    """
+
+  step = why.steps[0]
+  expect step.total_seen == 2 and step.total_carried == 2
+  expect step.reason is :furthest_behind(socks)
+    and (socks.past_picks, socks.excess, socks.carried, socks.seen) == (40, 40, 2, 1)
+}
+
+test "past picks that are in proportion print just as none do, at any rate" {
+  var tree = shop(socks: 100, hats: 100)
+  tree.set_catch_up_rate(each(1, 100))
+  expect printed(tree) == printed(tree_of([("socks", 100), ("hats", 100)]))
+}
+
+test "an excess is what's above the level, which is rounded down" {
+  step = explanations(weighted_shop())[0].steps[0]
+  expect (step.chosen.past_picks, step.chosen.excess) == (10, 0)
+  expect step.reason is :furthest_behind(hats) and (hats.past_picks, hats.excess) == (9, 3)
+}
+
+test "a branch with only past picks hasn't run out, and carries nothing" {
+  var tree = tree_of([("a", 2), ("b", 2)])
+  tree.add_past_picks(["gone"], 5)
+  expect printed(tree) == printed(tree_of([("a", 2), ("b", 2)]))
+}
+
+test "what a sibling carried goes when it runs out" {
+  var tree = tree_of([("a", 1), ("b", 3), ("c", 3)], seen: "a1")
+  tree.add_past_picks(["a"], 5)
+  expect printed(tree)[0].starts_with("b: 0.50 behind (weight 1 of 2, seen 0 of 0); won a tie")
+}
+
+test "the only one left has no brackets, but its data says what it carries" {
+  var tree = tree_of([("a", 1), ("b", 1)])
+  tree.add_past_picks(["b"], 5)
+  step = explanations(tree)[1].steps[0]
+  expect "{step}" == "b: the only one with leaves left; 1 sibling had run out"
+  expect step.chosen.carried == 1 and step.total_carried == 1
 }
