@@ -1,7 +1,7 @@
 // A slow, plain version of the spec. It keeps no totals, and counts the leaves again at every step.
 
 import spread { Explanation, Standing, Step }
-import ./samples { Sample, SmallSample, wide_sample }
+import ./samples { History, Sample, SmallSample, wide_sample }
 
 // A child of a branch, or else the branch's own leaves.
 data Sibling {
@@ -10,6 +10,9 @@ data Sibling {
   seen: Int,
   unseen: List<Int>,  // Best first.
   best: (Int, Int),   // The rank and position of its best leaf.
+  past_picks: Int,
+  excess: Int = 0,
+  carried: Int = 0,
 }
 
 // Returns the siblings in a branch that have any leaves, seen or not.
@@ -24,10 +27,25 @@ fn siblings_in(sample: Sample, branch: [Text]) -> List<Sibling> {
       seen: members.count(at => sample.leaves[at].is_seen),
       unseen: members.filter(at => not sample.leaves[at].is_seen),
       best: (sample.leaves[best].rank, best),
+      past_picks: past_picks_of(sample, branch, child),
     })
   }
 
+  // The least of the levels is also the least once each is multiplied by a weight and rounded down.
+  levels = siblings.map(sibling => (i128(sibling.past_picks), sibling.weight))
+  for edit sibling in siblings {
+    due = levels.map(((picks, weight)) => picks * sibling.weight / weight).min()
+    sibling.excess = sibling.past_picks - Int(due else panic("it has a level itself"))
+    sibling.carried = min(sibling.excess, sample.rate * (sibling.seen + 1))
+  }
+
   siblings
+}
+
+fn past_picks_of(sample: Sample, branch: [Text], child: Text?) -> Int {
+  sample.visits
+    .filter(v => v.place.first_items(branch.size) == branch and v.place.get(branch.size) == child)
+    .sum(visit => Int(visit.count))
 }
 
 fn weight_of(sample: Sample, branch: [Text], child: Text?) -> Int {
@@ -41,14 +59,14 @@ fn weight_of(sample: Sample, branch: [Text], child: Text?) -> Int {
 // Returns the siblings that still have leaves, furthest behind first.
 fn by_lag(siblings: [Sibling]) -> List<Sibling> {
   open = siblings.filter(sibling => not sibling.unseen.is_empty())
-  picks = open.sum(sibling => sibling.seen) + 1
+  picks = open.sum(sibling => sibling.seen + sibling.carried) + 1
   weight = total_weight(open)
   open.sorted_by(sibling => (-lag(sibling, picks, weight), sibling.best))
 }
 
 // A share is picks * sibling.weight / weight, and multiplying through keeps it whole.
 fn lag(sibling: Sibling, picks: Int, weight: i128) -> i128 {
-  picks * i128(sibling.weight) - sibling.seen * weight
+  picks * i128(sibling.weight) - (sibling.seen + sibling.carried) * weight
 }
 
 fn total_weight(siblings: [Sibling]) -> i128 {
@@ -77,6 +95,24 @@ test "each explanation gives the plain version's reasons" (small: SmallSample) {
 test "picks and explanations are the plain version's among many siblings too" (seed: u32) {
   // Small weights make for ties, and large ones for near misses.
   sample = wide_sample(seed, most_weight: each(3, 1000, Int.max_value()))
+  expect_picks(sample)
+  expect_explanations(sample)
+}
+
+test "picks and explanations are the plain version's with past picks too" (
+  small: SmallSample,
+  history: History,
+) {
+  sample = small.sample().with_history(history)
+  expect_picks(sample)
+  expect_explanations(sample)
+}
+
+test "they're the plain version's with past picks among many siblings too" (seed: u32) {
+  (most_weight, most, rate) =
+    each((1, 4, 1), (3, 20, 2), (1000, 1000, 30), (Int.max_value(), 1_000_000_000, 100))
+
+  sample = wide_sample(seed, most_weight).with_visits(seed, most, rate)
   expect_picks(sample)
   expect_explanations(sample)
 }
@@ -112,6 +148,7 @@ fn expect_step(step: Step, siblings: [Sibling]) {
   open = by_lag(siblings)
   expect step.total_weight == total_weight(open)
   expect step.total_seen == open.sum(sibling => sibling.seen)
+  expect step.total_carried == open.sum(sibling => sibling.carried)
   expect step.exhausted_count == siblings.size - open.size
   expect_standing(step.chosen, open[0], step)
   match step.reason {
@@ -128,8 +165,11 @@ fn expect_standing(standing: Standing, sibling: Sibling, step: Step) {
   expect standing.weight == sibling.weight
   expect standing.seen == sibling.seen and standing.unseen == sibling.unseen.size
   expect standing.best_rank == sibling.best.0
-  share = F64(step.total_seen + 1) * F64(sibling.weight) / F64(step.total_weight)
-  expect (standing.behind - (share - F64(sibling.seen))).abs() < 1e-9
+  expect standing.past_picks == sibling.past_picks
+  expect standing.excess == sibling.excess and standing.carried == sibling.carried
+  picks = step.total_seen + step.total_carried + 1
+  share = F64(picks) * F64(sibling.weight) / F64(step.total_weight)
+  expect (standing.behind - (share - F64(sibling.seen + sibling.carried))).abs() < 1e-9
 }
 
 // Reads a printed explanation as its user would, and checks each thing that it says. `levels` has
@@ -158,9 +198,11 @@ fn expect_true_line(line: Str, siblings: [Sibling]) {
 
   seen = open.sum(sibling => sibling.seen)
   weight = total_weight(open)
-  ours = lag(chosen, seen + 1, weight)
-  theirs = lag(rival, seen + 1, weight)
-  expect line.contains("(weight {chosen.weight} of {weight}, seen {chosen.seen} of {seen})")
+  carried = open.sum(sibling => sibling.carried)
+  ours = lag(chosen, seen + carried + 1, weight)
+  theirs = lag(rival, seen + carried + 1, weight)
+  end = if carried > 0 { ", carried {chosen.carried} of {carried})" } else { ")" }
+  expect line.contains("(weight {chosen.weight} of {weight}, seen {chosen.seen} of {seen}{end}")
   expect_lag_after(line, "{name_of(chosen)}: ", F64(ours) / F64(weight))
 
   is_tie = ours == theirs

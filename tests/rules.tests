@@ -1,15 +1,19 @@
 // The spec's promises, tested on what a caller gets.
 
-import ./samples { Place, Sample, Small, SmallSample, wide_sample }
+import spread { CatchUpRate }
+import ./samples { History, Place, Sample, Small, SmallSample, Visit, wide_sample }
 
-test "every unseen leaf is yielded exactly once, and no seen one is" (small: SmallSample) {
-  sample = small.sample()
+test "every unseen leaf is yielded exactly once, and no seen one is" (
+  small: SmallSample,
+  history: History,
+) {
+  sample = each(small.sample(), small.sample().with_history(history))
   unseen = List.filled_by(sample.leaves.size, at => at).filter(at => not sample.leaves[at].is_seen)
   expect sample.picks().sorted() == unseen
 }
 
-test "sibling leaves keep their rank order" (small: SmallSample) {
-  sample = small.sample()
+test "sibling leaves keep their rank order" (small: SmallSample, history: History) {
+  sample = each(small.sample(), small.sample().with_history(history))
   picks = sample.picks()
   for at, later in picks {
     for earlier in picks[..at] {
@@ -33,6 +37,23 @@ test "equal siblings that still have leaves are within one pick" (places: List<(
   }
 }
 
+test "history never shuts a branch out" (places: List<(Place, Small)>, history: History) {
+  leaves = places.map(((place, rank)) => (place, rank, false))
+  var sample = SmallSample { leaves, weightings: [] }.sample().with_history(history)
+  for pick in sample.picks() {
+    sample.leaves[pick].is_seen = true
+    place = sample.leaves[pick].place
+    for depth in 0..=place.size {
+      counts = counts_of_open_siblings(sample, place[..depth])
+      expect counts.all(most => counts.all(n => most <= (sample.rate + 1) * (n + 1)))
+    }
+  }
+}
+
+test "with no past picks, the rate changes no pick" (small: SmallSample, rate: CatchUpRate) {
+  expect Sample { ..small.sample(), rate }.picks() == small.sample().picks()
+}
+
 fn counts_of_open_siblings(sample: Sample, branch: [Text]) -> List<Int> {
   sample.members_by_child(branch).filter_map((_, members) => {
     seen = members.count(at => sample.leaves[at].is_seen)
@@ -42,9 +63,10 @@ fn counts_of_open_siblings(sample: Sample, branch: [Text]) -> List<Int> {
 
 test "asking for more never changes the picks already made" (
   small: SmallSample,
+  history: History,
   sizes: List<Small>,
 ) {
-  sample = small.sample()
+  sample = each(small.sample(), small.sample().with_history(history))
   var picker = sample.tree().picker(), picks = List<Int>(), asked = 0
   all = sample.picks()
   for size in sizes {
@@ -56,8 +78,9 @@ test "asking for more never changes the picks already made" (
 
 test "a new picker carries on where an old one stopped, if its picks are seen" (
   small: SmallSample,
+  history: History,
 ) {
-  sample = small.sample()
+  sample = each(small.sample(), small.sample().with_history(history))
   picks = sample.picks()
   var later = copy sample
   for at, pick in picks {
@@ -72,6 +95,7 @@ type Call = next | next_batch(Small) | next_explained | start_again
 // they may not be.
 test "any mix of calls and new pickers gives the same list" (seed: u32, calls: List<Call>) {
   var sample = wide_sample(seed, most_weight: 3)
+  if each(false, true) { sample = sample.with_visits(seed, most: 9, rate: 2) }
   all = sample.picks()
   var picker = sample.tree().picker(), picks = List<Int>()
   for call in calls {
@@ -81,7 +105,7 @@ test "any mix of calls and new pickers gives the same list" (seed: u32, calls: L
       :next_explained => if picker.next_explained() is some((item, _)) { picks.push(item) }
       :start_again => {
         for pick in picks { sample.leaves[pick].is_seen = true }
-        picker = with_weights_first(sample).tree().picker()
+        picker = with_leaves_last(sample).tree().picker()
       }
     }
   }
@@ -89,8 +113,9 @@ test "any mix of calls and new pickers gives the same list" (seed: u32, calls: L
   expect picks + (take picker).list() == all
 }
 
-fn with_weights_first(sample: Sample) -> Sample {
+fn with_leaves_last(sample: Sample) -> Sample {
   var weightings = sample.weightings.sorted_by(weighting => sample.turn_of(weighting))
   for edit weighting in weightings { weighting.leaves_before = 0 }
-  Sample { ..sample, weightings }
+  visits = sample.visits.reversed().map(visit => Visit { ..visit, leaves_before: 0 })
+  Sample { ..sample, weightings, visits }
 }

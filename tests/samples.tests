@@ -1,13 +1,22 @@
 // Trees for the tests to generate. A leaf's item is its position in the sample.
 
 import random
-import spread { Tree, Weight }
+import spread { CatchUpRate, PastPicks, Tree, Weight }
 
-pub data Sample { leaves: List<Leaf>, weightings: List<Weighting> }
+pub data Sample {
+  leaves: List<Leaf>,
+  weightings: List<Weighting>,
+  visits: List<Visit> = [],
+  rate: CatchUpRate = 1,
+}
+
 pub data Leaf { place: List<Text>, rank: Int, is_seen: Bool }
 
 // It's set once this many leaves have been added, or at the end if there aren't that many.
 pub data Weighting { place: List<Text>, is_own_leaves: Bool, weight: Weight, leaves_before: Int }
+
+// Some past picks, which are added at a turn as a weight is.
+pub data Visit { place: List<Text>, count: PastPicks, leaves_before: Int }
 
 // With only three names and three levels, leaves often share a branch.
 pub type Name = a | b | c
@@ -27,6 +36,44 @@ pub fn SmallSample.sample(self) -> Sample {
       Weighting { place: names(place), is_own_leaves, weight, leaves_before }
     }),
   }
+}
+
+// Small counts are made up for before a short list ends, and low rates take several picks to do it.
+pub type SmallCount = few(Small) | any_count(PastPicks)
+pub type SmallRate = low(Small) | any_rate(CatchUpRate)
+pub data History { visits: List<(Place, SmallCount, Size)>, rate: SmallRate }
+
+pub fn Sample.with_history(self, history: History) -> Sample {
+  visits = history.visits.map(((place, count, leaves_before)) => Visit {
+    place: names(place),
+    count: match count {
+      :few(n) => n
+      :any_count(n) => n
+    },
+    leaves_before,
+  })
+
+  Sample {
+    ..self,
+    visits,
+    rate: match history.rate {
+      :low(n) => n
+      :any_rate(n) => n
+    },
+  }
+}
+
+// Gives past picks to most of the places that have leaves, and to some that have none.
+pub fn Sample.with_visits(self, seed: u32, most: PastPicks, rate: CatchUpRate) -> Sample {
+  var rng = random.new(seed), visits = List<Visit>()
+  for leaf in @leaves {
+    var place = copy leaf.place
+    if rng.chance(0.1) { place.push("gone") }
+    count = PastPicks(rng.between(0, most))
+    visits.push(Visit { place, count, leaves_before: rng.below(@leaves.size + 1) })
+  }
+
+  Sample { ..self, visits, rate }
 }
 
 fn names(place: Place) -> List<Text> { place.map(name => Text(name.name)) }
@@ -57,9 +104,16 @@ pub fn wide_sample(seed: u32, most_weight: Int) -> Sample {
 
 pub fn Sample.tree(self) -> Tree<Int> {
   var tree = Tree<Int>.new()
+  if @rate != 1 { tree.set_catch_up_rate(@rate) }
   for item in 0..=@leaves.size {
     for weighting in @weightings {
       if @turn_of(weighting) == item { weighting.apply(edit tree) }
+    }
+
+    for visit in @visits {
+      if min(visit.leaves_before, @leaves.size) == item {
+        tree.add_past_picks(visit.place.map(name => name[..]), visit.count)
+      }
     }
 
     if @leaves.get(item) is some(leaf) {
