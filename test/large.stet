@@ -1,7 +1,7 @@
 // Lists all the leaves of some large and lopsided trees. Each takes a few seconds, and the wide
 // ones would take hours if a pick looked at every sibling.
 
-import spread { Explanation, Standing, Tree, Weight }
+import spread { CatchUpRate, Explanation, PastPicks, Standing, Tree, Weight }
 
 const million = 1_000_000
 
@@ -28,6 +28,31 @@ fn wide_and_weighted(branch_count: Int) -> Tree<Int> {
 }
 
 fn weight_of(branch: Int) -> Weight { Weight(1 + branch * 7919 % 1_000_003) }
+
+// Few branches have the same past picks, and the first has none.
+fn with_past_picks(take tree: Tree<Int>, branch_count: Int, rate: CatchUpRate) -> Tree<Int> {
+  for n in 0..branch_count { tree.add_past_picks(["{n}"], PastPicks(n * 104_729 % 1009)) }
+  tree.set_catch_up_rate(rate)
+  tree
+}
+
+// Each branch gets as much as one call can add, and the weights are the largest.
+fn wide_and_extreme() -> Tree<Int> {
+  var tree = wide(million)
+  for n in 0..million {
+    tree.set_weight(["{n}"], Int.max_value() - n)
+    if n > 0 { tree.add_past_picks(["{n}"], 1_000_000_000) }
+  }
+
+  tree.set_catch_up_rate(100)
+  tree
+}
+
+fn deep_with_past_picks() -> Tree<Int> {
+  var tree = deep()
+  tree.add_past_picks(List.filled(million, "down"), 1_000_000_000)
+  tree
+}
 
 fn deep() -> Tree<Int> {
   var tree = Tree<Int>.new()
@@ -93,6 +118,14 @@ fn is_in_turn(count: Int, item: Int, why: Explanation) -> Bool {
     and step.exhausted_count == count
 }
 
+// All but the first branch carry the rate, so they come by weight.
+fn is_heaviest_first(count: Int, item: Int, why: Explanation) -> Bool {
+  step = why.steps[0]
+  item == count
+    and step.chosen.carried == (if count == 0 { 0 } else { 100 })
+    and step.total_carried == 100 * (million - max(count, 1))
+}
+
 // Whether an explanation names the two branches that a search of them all finds furthest behind.
 fn names_the_first_two(why: Explanation, seen: [Int], leaves_each: Int) -> Bool {
   var picks = 1, weight = 0
@@ -149,4 +182,18 @@ fn main() {
   explain_all("a branch for each leaf", wide(million), million, is_in_turn)
   explain_weighted("100,000 different weights", 100_000)
   explain_all("a million levels", deep(), 10, (_, item, why) => why.path().size == million - item)
+
+  pick_first_quickly("past picks for each leaf", with_past_picks(wide(million), million, 100))
+  list_all(
+    "a weight and past picks for each leaf",
+    with_past_picks(wide_and_weighted(million), million, 100),
+    million,
+  )
+  list_all(
+    "100,000 weights, with past picks",
+    with_past_picks(wide_and_weighted(100_000), 100_000, 3),
+    million,
+  )
+  explain_all("the largest numbers", wide_and_extreme(), million, is_heaviest_first)
+  list_all("a million levels, with past picks", deep_with_past_picks(), 10)
 }
