@@ -7,7 +7,7 @@
 
 part proofs/bracket
 
-import ./contender { Contender, Pace, goes_before, had_by, is_pick_at }
+import ./contender { Contender, Pace, Score, goes_before, had_by, is_pick_at, is_score_of }
 
 pub type Bracket = seat(Contender) | game(Game)
 
@@ -15,7 +15,7 @@ type Game { left: Bracket, right: Bracket, outcome: Outcome }
 
 // The outcome stands, along with those of the games that led to it, while the pace is below the
 // expiry. With no expiry, it stands at any higher pace.
-type Outcome { winner: Contender, is_left: Bool, expiry: Pace? }
+type Outcome { winner: Score, is_left: Bool, expiry: Pace? }
 
 pub fn Bracket.new(contenders: [Contender], pace: Pace) -> Bracket {
   require contenders.size > 0
@@ -35,6 +35,14 @@ pub fn Bracket.new(contenders: [Contender], pace: Pace) -> Bracket {
 pub fn Bracket.winner(self) -> Contender {
   match self {
     :seat(contender) => contender
+    :game(game) => if game.outcome.is_left { game.left.winner() } else { game.right.winner() }
+  }
+}
+
+// The winner's score, which is at hand without going down to its seat.
+fn Bracket.score(self) -> Score {
+  match self {
+    :seat(contender) => contender.score()
     :game(game) => game.outcome.winner
   }
 }
@@ -53,14 +61,18 @@ pub fn Bracket.runner_up(self, pace: Pace) -> Contender? {
   :game(game) = self else return none
   proof winner_is_best(game.left, pace)
   proof winner_is_best(game.right, pace)
-  loser = if game.outcome.is_left { game.right.winner() } else { game.left.winner() }
+  losers = if game.outcome.is_left { game.right } else { game.left }
   earlier = if game.outcome.is_left {
     game.left.runner_up(pace)
   } else {
     game.right.runner_up(pace)
   }
 
-  if earlier is some(rival) and rival.beats(loser, pace) { rival } else { loser }
+  if earlier is some(rival) and rival.score().beats(losers.score(), pace) {
+    rival
+  } else {
+    losers.winner()
+  }
 }
 
 fn Bracket.expiry(self) -> Pace? {
@@ -109,13 +121,13 @@ fn Bracket.advance(edit self, pace: Pace, last_pace: ProofOnly<Pace>) {
   game.outcome = play(game.left, game.right, pace)
 }
 
-fn play(left: Bracket, right: Bracket, pace: Pace) -> Outcome {
+inline fn play(left: Bracket, right: Bracket, pace: Pace) -> Outcome {
   proved require left.is_current(pace), right.is_current(pace)
   claim result.is_current(left, right, pace)
 
-  is_left = not right.winner().beats(left.winner(), pace)
-  winner = if is_left { left.winner() } else { right.winner() }
-  loser = if is_left { right.winner() } else { left.winner() }
+  is_left = not right.score().beats(left.score(), pace)
+  winner = if is_left { left.score() } else { right.score() }
+  loser = if is_left { right.score() } else { left.score() }
   earlier_games = sooner(left.expiry(), right.expiry())
   expiry = sooner(loser.catches_up(winner), earlier_games)
 

@@ -33,29 +33,43 @@ pub fn Contender.carried_at(self, seen: Size) -> Int { min(@excess, @rate * (see
 
 pub fn Contender.carried(self) -> Int { @carried_at(@seen) }
 
-// The picks that are counted against its share.
-fn Contender.counted(self) -> Int { @seen + @carried() }
-
-// How far it's behind its share. This is multiplied by the pace's weight, to keep it whole.
-pub fn Contender.lag(self, pace: Pace) -> i128 {
-  i128(@weight) * pace.picks - @counted() * pace.weight
+// All that it takes to compare a contender with another. A bracket copies these for every game that
+// it plays, so picks get slower if they grow.
+pub data Score {
+  weight: Weight,
+  had: Int,  // Its seen leaves, and what it carries.
+  precedence: Int,
+  is_exhausted: Bool,
 }
 
-// Whether this contender should get a pick before the other one does.
-pub fn Contender.beats(self, other: Contender, pace: Pace) -> Bool {
-  claim result == goes_before(self, other, pace)
+pub fn Contender.score(self) -> Score {
+  had = @seen + @carried()
+  Score { weight: @weight, had, precedence: @precedence, is_exhausted: @is_exhausted() }
+}
 
-  if @is_exhausted() or other.is_exhausted() { return not @is_exhausted() }
-  lag = @lag(pace)
-  other_lag = other.lag(pace)
-  if lag == other_lag { @precedence < other.precedence } else { lag > other_lag }
+// How far it's behind its share. This is multiplied by the pace's weight, to keep it whole.
+pub fn Score.lag(self, pace: Pace) -> i128 { i128(@weight) * pace.picks - @had * pace.weight }
+
+// Whether this contender should get a pick before the other one does.
+pub fn Score.beats(self, other: Score, pace: Pace) -> Bool {
+  claim every a: Contender {
+    every b: Contender {
+      if is_score_of(self, a) and is_score_of(other, b) { result == goes_before(a, b, pace) }
+    }
+  }
+
+  if @is_exhausted or other.is_exhausted { return not @is_exhausted }
+
+  // This is the difference of their lags, with half as many products.
+  lead = i128(@weight - other.weight) * pace.picks - (@had - other.had) * pace.weight
+  if lead == 0 { @precedence < other.precedence } else { lead > 0 }
 }
 
 // Returns the pace at which this contender would be as far behind as one that beats it now, if
 // neither gets a pick. Only a heavier one's share grows fast enough for that to happen.
-pub fn Contender.catches_up(self, winner: Contender) -> Pace? {
-  if @is_exhausted() or @weight <= winner.weight { return none }
-  Pace { picks: @counted() - winner.counted(), weight: @weight - winner.weight }
+pub fn Score.catches_up(self, winner: Score) -> Pace? {
+  if @is_exhausted or @weight <= winner.weight { return none }
+  Pace { picks: @had - winner.had, weight: @weight - winner.weight }
 }
 
 // The claims are written in terms of these definitions, whose arithmetic is exact.
@@ -65,6 +79,13 @@ pub spec fn carried_by(contender: Contender) -> Int {
 }
 
 pub spec fn had_by(contender: Contender) -> Int { contender.seen + carried_by(contender) }
+
+pub spec fn is_score_of(score: Score, contender: Contender) -> Bool {
+  score.weight == contender.weight
+    and score.had == had_by(contender)
+    and score.precedence == contender.precedence
+    and score.is_exhausted == (contender.unseen == 0)
+}
 
 // A contender's share less what it has had, times the total weight.
 pub spec fn behind(contender: Contender, pace: Pace) -> Int {

@@ -88,7 +88,7 @@ pub fn Shares.explain(self, ranks: [Int], name_of: fn(Size) -> Text?) -> (Size, 
   var reason = Reason.only_one_left
   if @bracket.runner_up(@pace) is some(rival) and not rival.is_exhausted() {
     standing = @standing(rival, ranks, name_of(rival.id))
-    is_tie = rival.lag(@pace) == leader.lag(@pace)
+    is_tie = rival.score().lag(@pace) == leader.score().lag(@pace)
     reason = if is_tie { :won_tie(standing) } else { :furthest_behind(standing) }
   }
 
@@ -114,7 +114,7 @@ fn Shares.standing(self, contender: Contender, ranks: [Int], take branch: Text?)
     excess: contender.excess,
     carried: contender.carried(),
     best_rank: ranks[contender.precedence],
-    behind: F64(contender.lag(@pace)) / F64(@pace.weight),
+    behind: F64(contender.score().lag(@pace)) / F64(@pace.weight),
   }
 }
 

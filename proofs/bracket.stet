@@ -4,10 +4,11 @@ part of bracket
 
 spec fn Outcome.is_current(self, left: Bracket, right: Bracket, pace: Pace) -> Bool {
   loser = if @is_left { right.winner() } else { left.winner() }
-  @winner == (if @is_left { left.winner() } else { right.winner() })
-    and loses(loser, @winner, pace)
+  winner = if @is_left { left.winner() } else { right.winner() }
+  is_score_of(@winner, winner)
+    and loses(loser, winner, pace)
     and is_expiry(@expiry)
-    and expires_in_time(@expiry, loser, @winner)
+    and expires_in_time(@expiry, loser, winner)
     and is_no_later(@expiry, left.expiry())
     and is_no_later(@expiry, right.expiry())
 }
@@ -106,7 +107,7 @@ proof fn stays_current(bracket: Bracket, last: Pace, pace: Pace) {
 
   if bracket is :game(game) and not has_expired(bracket.expiry(), pace) {
     loser = if game.outcome.is_left { game.right.winner() } else { game.left.winner() }
-    still_loses(loser, game.outcome.winner, game.outcome.expiry, last, pace)
+    still_loses(loser, bracket.winner(), game.outcome.expiry, last, pace)
 
     // The earlier games can't have expired either.
     expires_first(game.outcome.expiry, game.left.expiry(), pace)
