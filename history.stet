@@ -27,7 +27,7 @@ fn level_of(siblings: [Contender]) -> Pace? {
 }
 
 fn excess_over(level: Pace?, sibling: Contender) -> Int {
-  if not sibling.holds_leaves() { return 0 }
+  if sibling.past_picks == 0 or not sibling.holds_leaves() { return 0 }
   pace = level else panic("there's a level if any sibling holds a leaf")
   sibling.past_picks - Int(pace.picks * i128(sibling.weight) / pace.weight)
 }

@@ -51,6 +51,7 @@ pub fn Tree.picker(take self) -> Picker<Item> {
 
   var queues = List.filled_by(branches.size, _ => Deque<Leaf<Item>>())
   var own_leaves = List<Contender>()
+  own_leaves.reserve(branches.size)
   for id, branch in branches {
     invariant own_leaves.size == id
     invariant every b, own in own_leaves {
@@ -83,9 +84,10 @@ pub fn Tree.picker(take self) -> Picker<Item> {
     }
   }
 
+  spec own_counts = own_leaves
   shares = shares_of(branches, own_leaves, rate, homes)
   prove every id, queue in queues { identical(queue.items(), unseen_in(tree.ranked(), id)) }
-  prove every id, own in own_leaves { own == tree.sibling(id, 0) } by {
+  prove every id, own in own_counts { own == tree.sibling(id, 0) } by {
     prove own.unseen == queues[id].items().size
     prove own.unseen == unseen_in(tree.ranked(), id).size
     own_leaves_are_counted(tree, id)
@@ -112,31 +114,37 @@ fn without_leaves(id: Size, weight: Weight, past_picks: PastTotal) -> Contender 
 // Works from the last branch to the first, so that a branch's children are added up before it is.
 fn shares_of(
   branches: [Branch],
-  own_leaves: [Contender],
+  take own_leaves: List<Contender>,
   rate: CatchUpRate,
   homes: ProofOnly<List<Home>>,
 ) -> List<Shares> {
   proved require is_tree(branches, homes), own_leaves.size == branches.size
   proved require every id, own in own_leaves { own.id == id }
   claim result.size == branches.size and is_linked(result, homes) and adds_up(result, homes, root)
-  claim every id, own in own_leaves { result[id].contenders()[0] == own }
+  claim every id, own in old own_leaves { result[id].contenders()[0] == own }
   claim every id, shares in result { has_children(shares, branches, id) }
 
-  var totals = copy own_leaves, shares = List<Shares>()
+  // Each branch's total takes the place of its own leaves.
+  spec own_counts = own_leaves
+  var totals = own_leaves, shares = List<Shares>(), contenders = List<Contender>()
+  shares.reserve(branches.size)
   for id, branch in reverse branches {
     invariant totals.size == branches.size and shares.size == branches.size - id
+    invariant every b in 0..id { totals[b] == own_counts[b] }
     invariant every b in id..branches.size {
-      is_built(shares[branches.size - 1 - b], b, branches[b], own_leaves[b], totals)
+      is_built(shares[branches.size - 1 - b], b, branches[b], own_counts[b], totals)
     }
 
-    var contenders = [own_leaves[id]] + branch.children.values().map(child => totals[child])
+    contenders.clear()
+    contenders.push(totals[id])
+    for _, child in branch.children { contenders.push(totals[child]) }
     totals[id] = combined(id, branch, contenders)
     set_excesses(edit contenders, rate)
     shares.push(Shares.new(contenders))
   }
 
   shares.reverse()
-  prove every b, branch in branches { is_built(shares[b], b, branch, own_leaves[b], totals) }
+  prove every b, branch in branches { is_built(shares[b], b, branch, own_counts[b], totals) }
   shares
 }
 
