@@ -3,10 +3,14 @@
 // Past picks that are in proportion to the weights need no making up for. So the sibling with the
 // fewest for its weight sets a level, and only what's above that level is an excess.
 
-import ./contender { CatchUpRate, Contender, Pace }
+part proofs/history
+
+import ./contender { CatchUpRate, Contender, Pace, has_only_new_counts }
 
 // Gives each of a branch's contenders its excess, and the rate at which it will carry that.
 pub fn set_excesses(edit siblings: List<Contender>, rate: CatchUpRate) {
+  claim siblings == with_excesses(old siblings, rate)
+
   level = level_of(siblings)
   for edit sibling in siblings {
     sibling.excess = excess_over(level, sibling)
@@ -16,8 +20,12 @@ pub fn set_excesses(edit siblings: List<Contender>, rate: CatchUpRate) {
 
 // Those that have run out count too. Otherwise a list that's resumed would have another level.
 fn level_of(siblings: [Contender]) -> Pace? {
+  claim result == level_in(siblings)
+
   var least: Pace? = none
-  for sibling in siblings {
+  for at, sibling in siblings {
+    invariant least == level_in(siblings[..at])
+
     if not sibling.holds_leaves() { continue }
     own = Pace { picks: sibling.past_picks, weight: sibling.weight }
     least = if least is some(earlier) and not own.is_below(earlier) { earlier } else { own }
@@ -30,4 +38,58 @@ fn excess_over(level: Pace?, sibling: Contender) -> Int {
   if sibling.past_picks == 0 or not sibling.holds_leaves() { return 0 }
   pace = level else panic("there's a level if any sibling holds a leaf")
   sibling.past_picks - Int(pace.picks * i128(sibling.weight) / pace.weight)
+}
+
+// The claims are written in terms of these definitions, whose arithmetic is exact.
+
+pub spec fn has_a_leaf(sibling: Contender) -> Bool { sibling.seen + sibling.unseen > 0 }
+
+// The least past picks over weight, of the siblings that hold any leaf.
+pub spec fn level_in(all: [Contender]) -> Pace? {
+  opaque
+
+  claim if result is some(level) {
+    level.picks >= 0
+      and level.weight > 0
+      and (any c in all {
+        has_a_leaf(c) and c.past_picks == level.picks and c.weight == level.weight
+      })
+      and every c in all {
+        if has_a_leaf(c) { level.picks * c.weight <= c.past_picks * level.weight }
+      }
+  } else {
+    every c in all { not has_a_leaf(c) }
+  }
+
+  last = all.last() else return none
+  earlier = level_in(all[..all.size - 1])
+  if not has_a_leaf(last) { return earlier }
+  own = Pace { picks: last.past_picks, weight: last.weight }
+  level = earlier else return own
+  if level.picks * own.weight <= own.picks * level.weight { level } else { own }
+}
+
+pub spec fn excess_at(all: [Contender], at: Int) -> Int {
+  opaque
+
+  require 0 <= at < all.size
+  claim 0 <= result <= all[at].past_picks
+
+  sibling = all[at]
+  if level_in(all) is some(level) and has_a_leaf(sibling) {
+    sibling.past_picks - level.picks * sibling.weight / level.weight
+  } else {
+    0
+  }
+}
+
+pub spec fn with_excesses(all: [Contender], rate: CatchUpRate) -> [Contender] {
+  opaque
+
+  claim result.size == all.size
+  claim every at, c in result {
+    c == Contender { ..all[at], excess: excess_at(all, at), rate }
+  }
+
+  range_list(0, all.size).map(at => Contender { ..all[at], excess: excess_at(all, at), rate })
 }

@@ -152,12 +152,15 @@ spec fn Tree.siblings(self, id: Int) -> [Contender] {
 
   require 0 <= id < @branches.size
   claim result.size == @branches[id].children.size + 1
-  claim every at, sibling in result { sibling == @sibling(id, at) }
+  claim every at, sibling in result { bare(sibling) == @sibling(id, at) }
+  claim has_excesses(result, @rate)
 
-  range_list(0, @branches[id].children.size + 1).map(at => @sibling(id, at))
+  all = range_list(0, @branches[id].children.size + 1).map(at => @sibling(id, at))
+  proof excesses_are_set(all, @rate)
+  with_excesses(all, @rate)
 }
 
-// Its precedence is the place of its best leaf, seen or not.
+// One of them, but for its excess. Its precedence is the place of its best leaf, seen or not.
 spec fn Tree.sibling(self, id: Int, at: Int) -> Contender {
   require 0 <= id < @branches.size, 0 <= at <= @branches[id].children.size
 
@@ -168,6 +171,11 @@ spec fn Tree.sibling(self, id: Int, at: Int) -> Contender {
     seen: @ranked().count(leaf => @is_in(leaf.branch, id, at) and leaf.is_seen),
     unseen: @ranked().count(leaf => @is_in(leaf.branch, id, at) and not leaf.is_seen),
     precedence: @ranked().find_where(leaf => @is_in(leaf.branch, id, at)) else Int.max_value(),
+    past_picks: if at == 0 {
+      @branches[id].own_leaves_past_picks
+    } else {
+      @branches[branch].past_picks
+    },
   }
 }
 

@@ -34,9 +34,7 @@ pub fn Tree.picker(take self) -> Picker<Item> {
   }
 
   claim if every leaf in old @leaves { not leaf.is_seen } {
-    every shares in result.shares {
-      if has_equal_weights(shares.contenders()) { is_even(shares.contenders()) }
-    }
+    are_even_without_history(result.shares)
   }
 
   spec tree = self
@@ -65,6 +63,10 @@ pub fn Tree.picker(take self) -> Picker<Item> {
     invariant own_leaves.size == branches.size and queues.size == branches.size
     invariant every b, own in own_leaves { own.id == b and own.unseen == queues[b].size }
     invariant every b, own in own_leaves { own.weight == branches[b].own_leaves_weight }
+    invariant every b, own in own_leaves {
+      own == bare(own) and own.past_picks == branches[b].own_leaves_past_picks
+    }
+
     invariant every b, own in own_leaves { own.seen == seen_in(in_order[..place], b) }
     invariant every b, queue in queues { identical(queue.items(), unseen_in(in_order[..place], b)) }
     invariant every b, own in own_leaves {
@@ -86,6 +88,11 @@ pub fn Tree.picker(take self) -> Picker<Item> {
 
   spec own_counts = own_leaves
   shares = shares_of(branches, own_leaves, rate, homes)
+  prove every id, own in own_counts {
+    first = shares[id].contenders()[0]
+    first.seen == own.seen and first.unseen == own.unseen and first.weight == own.weight
+  }
+
   prove every id, queue in queues { identical(queue.items(), unseen_in(tree.ranked(), id)) }
   prove every id, own in own_counts { own == tree.sibling(id, 0) } by {
     prove own.unseen == queues[id].items().size
@@ -93,8 +100,13 @@ pub fn Tree.picker(take self) -> Picker<Item> {
     own_leaves_are_counted(tree, id)
   }
 
+  prove every id in 0..shares.size { bare(shares[id].contenders()[0]) == tree.sibling(id, 0) } by {
+    prove own_counts[id] == bare(own_counts[id])
+  }
+
+  prove every id in 0..shares.size { has_excesses(shares[id].contenders(), tree.rate) }
   proof shares_are_true(shares, tree)
-  proof none_seen_from_the_bottom(shares, homes, 0)
+  proof unseen_tree_starts_even(shares, tree)
   prove every id in 0..branches.size {
     is_permutation(unseen_in(in_order, id), unseen_in(old @leaves, id))
       and unseen_in(in_order, id).sorted((a, b) => a.rank < b.rank)
@@ -121,8 +133,9 @@ fn shares_of(
   proved require is_tree(branches, homes), own_leaves.size == branches.size
   proved require every id, own in own_leaves { own.id == id }
   claim result.size == branches.size and is_linked(result, homes) and adds_up(result, homes, root)
-  claim every id, own in old own_leaves { result[id].contenders()[0] == own }
+  claim every id, own in old own_leaves { bare(result[id].contenders()[0]) == bare(own) }
   claim every id, shares in result { has_children(shares, branches, id) }
+  claim every shares in result { has_excesses(shares.contenders(), rate) }
 
   // Each branch's total takes the place of its own leaves.
   spec own_counts = own_leaves
@@ -132,19 +145,22 @@ fn shares_of(
     invariant totals.size == branches.size and shares.size == branches.size - id
     invariant every b in 0..id { totals[b] == own_counts[b] }
     invariant every b in id..branches.size {
-      is_built(shares[branches.size - 1 - b], b, branches[b], own_counts[b], totals)
+      is_built(shares[branches.size - 1 - b], b, branches[b], own_counts[b], totals, rate)
     }
 
     contenders.clear()
     contenders.push(totals[id])
     for _, child in branch.children { contenders.push(totals[child]) }
+    prove contenders == [totals[id]] + branch.children.values().map(child => totals[child])
     totals[id] = combined(id, branch, contenders)
+    proof excesses_are_set(contenders, rate)
+    proof excesses_keep_total(totals[id], contenders, rate)
     set_excesses(edit contenders, rate)
     shares.push(Shares.new(contenders))
   }
 
   shares.reverse()
-  prove every b, branch in branches { is_built(shares[b], b, branch, own_counts[b], totals) }
+  prove every b, branch in branches { is_built(shares[b], b, branch, own_counts[b], totals, rate) }
   shares
 }
 
@@ -152,6 +168,7 @@ fn shares_of(
 fn combined(id: Size, branch: Branch, parts: [Contender]) -> Contender {
   proved require parts.size > 0
   claim result.id == id and result.weight == branch.weight and is_total_of(result, parts)
+  claim result.past_picks == branch.past_picks
 
   var total = without_leaves(id, branch.weight, branch.past_picks)
   for at, part in parts {
@@ -317,6 +334,15 @@ spec fn is_fair_change(before: Shares, after: Shares) -> Bool {
     and if is_even(before.contenders()) { is_even(after.contenders()) } else { true }
 }
 
+// Whether siblings of equal weight are within one pick of each other, wherever none has past picks.
+spec fn are_even_without_history(all: [Shares]) -> Bool {
+  opaque
+  every shares in all {
+    parts = shares.contenders()
+    if has_equal_weights(parts) and every part in parts { part.past_picks == 0 } { is_even(parts) }
+  }
+}
+
 // Whether siblings of equal weight that were within one pick of each other still are.
 spec fn stays_even(before: [Shares], after: [Shares]) -> Bool {
   after.size == before.size and every id, shares in after {
@@ -333,13 +359,17 @@ spec fn seen_in<Item: Owned>(leaves: [Leaf<Item>], id: Int) -> Int {
   leaves.count(leaf => leaf.branch == id and leaf.is_seen)
 }
 
-// Whether a branch's other contenders are its children, with the weights that they were given.
+// Whether a branch's other contenders are its children, with the weights and past picks that they
+// were given.
 spec fn has_children(shares: Shares, branches: [Branch], id: Int) -> Bool {
   parts = shares.contenders()
   0 <= id < branches.size
     and parts.size == branches[id].children.size + 1
     and every at in 1..parts.size {
       child = branches[id].children.values()[at - 1]
-      child < branches.size and parts[at].id == child and parts[at].weight == branches[child].weight
+      child < branches.size
+        and parts[at].id == child
+        and parts[at].weight == branches[child].weight
+        and parts[at].past_picks == branches[child].past_picks
     }
 }

@@ -52,6 +52,7 @@ pub spec fn Tree.resumes(self, other: Tree<Item>, count: Int) -> Bool {
   0 <= count <= other.picks().size
     and identical(@branches, other.branches)
     and identical(@homes, other.homes)
+    and @rate == other.rate
     and @leaves.size == other.leaves.size
     and every number, leaf in other.leaves {
       is_seen = leaf.is_seen or other.picks()[..count].has(number)

@@ -19,7 +19,10 @@ pub fn Shares.new(contenders: [Contender]) -> Shares {
   claim result.contenders() == contenders
 
   var pace = Pace { picks: 1, weight: 0 }, carried = 0
-  for contender in contenders {
+  for at, contender in contenders {
+    invariant carried == open_carried(contenders[..at])
+    invariant pace.picks == open_seen(contenders[..at]) + carried + 1
+
     if not contender.is_exhausted() {
       carried += contender.carried()
       pace.picks += contender.seen + contender.carried()
@@ -87,6 +90,10 @@ pub fn Shares.explain(self, ranks: [Int], name_of: fn(Size) -> Text?) -> (Size, 
 
   var reason = Reason.only_one_left
   if @bracket.runner_up(@pace) is some(rival) and not rival.is_exhausted() {
+    spec rival_at = range_list(0, @contenders().size)
+        .find_where(at => at != @leader_at() and @contenders()[at] == rival)
+      else 0
+    proof best_of_the_rest(@contenders(), @pace, rival_at, @leader_at())
     standing = @standing(rival, ranks, name_of(rival.id))
     is_tie = rival.score().lag(@pace) == leader.score().lag(@pace)
     reason = if is_tie { :won_tie(standing) } else { :furthest_behind(standing) }
@@ -105,6 +112,8 @@ pub fn Shares.explain(self, ranks: [Int], name_of: fn(Size) -> Text?) -> (Size, 
 }
 
 fn Shares.standing(self, contender: Contender, ranks: [Int], take branch: Text?) -> Standing {
+  claim describes(result, contender, ranks, old branch)
+
   Standing {
     branch,
     weight: contender.weight,
@@ -220,9 +229,14 @@ pub spec fn has_equal_weights(all: [Contender]) -> Bool {
   }
 }
 
-// Whether those that still have leaves are of equal weight, and within one pick of each other.
+pub spec fn has_no_excess(all: [Contender]) -> Bool {
+  every c in all { c.excess == 0 }
+}
+
+// Whether none has an excess, and those that still have leaves are of equal weight and within one
+// pick of each other.
 pub spec fn is_even(all: [Contender]) -> Bool {
-  has_equal_weights(all) and every a in all {
+  has_equal_weights(all) and has_no_excess(all) and every a in all {
     every b in all {
       if a.unseen > 0 and b.unseen > 0 { a.seen <= b.seen + 1 }
     }
@@ -238,4 +252,13 @@ proof fn someone_is_behind(all: [Contender], pace: Pace) {
   }
 
   if all.size > 0 { someone_is_behind(all[..all.size - 1], pace) }
+}
+
+proof fn best_of_the_rest(all: [Contender], pace: Pace, at: Int, leader: Int) {
+  require pace.picks == open_seen(all) + open_carried(all) + 1, pace.weight == open_weight(all)
+  require 0 <= at < all.size, 0 <= leader < all.size, at != leader, all[at].unseen > 0
+  require every other, c in all { other == leader or not goes_before(c, all[at], pace) }
+  claim is_runner_up(all, at, leader)
+  claim shortfall(all, at) == behind(all[at], pace)
+    and shortfall(all, leader) == behind(all[leader], pace)
 }

@@ -9,9 +9,12 @@ pub module
 part picker, listing, promises
 part proofs/spread, proofs/queues, proofs/siblings, proofs/listing, proofs/explaining
 
-import ./contender { Contender, PastTotal, is_pick_at }
+import ./contender { Contender, PastTotal, has_only_new_counts, is_pick_at }
 import ./explanation
-import ./history { set_excesses }
+import ./history {
+  bare, excesses_are_set, excesses_are_settled, excesses_stay, has_excesses, is_recount,
+  set_excesses, with_excesses,
+}
 import ./shares {
   Shares, explains, gives_way, has_equal_weights, is_even, is_fair_pick, is_furthest_behind,
 }
@@ -59,9 +62,13 @@ type Branch {
 type Leaf<Item: Owned> { item: Item, branch: Size, rank: Int, is_seen: Bool }
 
 pub fn Tree.new() -> Tree<Item> {
-  claim result.leaves.is_empty()
+  claim result.leaves.is_empty() and result.rate == 1
   claim every path: List<Text> {
     result.weight_at(path) == 1 and result.own_leaves_weight_at(path) == 1
+  }
+
+  claim every path: List<Text> {
+    result.past_picks_at(path) == 0 and result.own_leaves_past_picks_at(path) == 0
   }
 
   Tree {
@@ -83,7 +90,7 @@ pub fn Tree.add(edit self, path: [Str], take item: Item, rank: Int = 0, is_seen:
     and leaf.rank == rank
     and leaf.is_seen == is_seen
     and @path_of(leaf.branch) == path
-  claim @keeps_branches_of(old self) and @has_weights_of(old self)
+  claim @keeps_branches_of(old self) and @has_weights_of(old self) and @has_history_of(old self)
 
   branch = @find_or_add_branch(path)
   @leaves.push(Leaf { item, branch, rank, is_seen })
@@ -93,6 +100,7 @@ pub fn Tree.add(edit self, path: [Str], take item: Item, rank: Int = 0, is_seen:
 // root has no siblings, so its weight makes no difference.
 pub fn Tree.set_weight(edit self, path: [Str], weight: Weight) {
   claim identical(@leaves, old @leaves) and @keeps_branches_of(old self)
+  claim @has_history_of(old self)
   claim every other: List<Text> {
     @weight_at(other) == (if other == path { weight } else { (old self).weight_at(other) })
       and @own_leaves_weight_at(other) == (old self).own_leaves_weight_at(other)
@@ -106,6 +114,7 @@ pub fn Tree.set_weight(edit self, path: [Str], weight: Weight) {
 // This sets their weight, which is 1 otherwise.
 pub fn Tree.set_own_leaves_weight(edit self, path: [Str], weight: Weight) {
   claim identical(@leaves, old @leaves) and @keeps_branches_of(old self)
+  claim @has_history_of(old self)
   claim every other: List<Text> {
     @own_leaves_weight_at(other)
         == (if other == path { weight } else { (old self).own_leaves_weight_at(other) })
@@ -120,39 +129,83 @@ pub fn Tree.set_own_leaves_weight(edit self, path: [Str], weight: Weight) {
 // the branch and for every branch above, but only gradually, so that they tilt a list without
 // taking it over. The branch doesn't have to have any leaves.
 pub fn Tree.add_past_picks(edit self, path: [Str], count: PastPicks) {
+  claim identical(@leaves, old @leaves) and @keeps_branches_of(old self)
+  claim @has_weights_of(old self) and @rate == old @rate
+  claim every other: List<Text> {
+    @past_picks_at(other)
+        == (old self).past_picks_at(other) + (if other.is_prefix_of(path) { count } else { 0 })
+      and @own_leaves_past_picks_at(other)
+        == (old self).own_leaves_past_picks_at(other) + (if other == path { count } else { 0 })
+  }
+
   var at: Size = root
-  @branches[at].past_picks += count
-  for name in path {
-    at = @branches[at].children.get(name) else @add_branch(at, name)
-    @branches[at].past_picks += count
+  @count_past_picks(at, count)
+  for depth, name in path {
+    invariant at < @branches.size and @path_of(at) == path[..depth]
+    invariant @keeps_branches_of(old self) and @has_weights_of(old self)
+    invariant every other: List<Text> {
+      added = if other.is_prefix_of(path[..depth]) { count } else { 0 }
+      @past_picks_at(other) == (old self).past_picks_at(other) + added
+        and @own_leaves_past_picks_at(other) == (old self).own_leaves_past_picks_at(other)
+    }
+
+    at = @find_or_add_child(at, name)
+    prove @path_of(at) == path[..depth + 1]
+    proof one_more_prefix(path, depth)
+    @count_past_picks(at, count)
   }
 
   @branches[at].own_leaves_past_picks += count
 }
 
+fn Tree.count_past_picks(edit self, id: Size, count: PastPicks) {
+  proved require id < @branches.size
+  claim identical(@homes, old @homes) and @has_weights_of(old self)
+  claim every other: List<Text> {
+    @past_picks_at(other)
+        == (old self).past_picks_at(other) + (if other == @path_of(id) { count } else { 0 })
+      and @own_leaves_past_picks_at(other) == (old self).own_leaves_past_picks_at(other)
+  }
+
+  @branches[id].past_picks += count
+}
+
 // Sets how quickly past picks are made up for, which is 1 otherwise. Between equal siblings, one
 // with many more past picks gets one turn for every `rate + 1` of the other's.
-pub fn Tree.set_catch_up_rate(edit self, rate: CatchUpRate) { @rate = rate }
+pub fn Tree.set_catch_up_rate(edit self, rate: CatchUpRate) {
+  claim identical(self, Tree { ..old self, rate })
+
+  @rate = rate
+}
 
 fn Tree.find_or_add_branch(edit self, path: [Str]) -> Size {
   claim result < @branches.size and @path_of(result) == path
-  claim @keeps_branches_of(old self) and @has_weights_of(old self)
+  claim @keeps_branches_of(old self) and @has_weights_of(old self) and @has_history_of(old self)
 
   var at: Size = root
   for depth, name in path {
     invariant at < @branches.size and @path_of(at) == path[..depth]
     invariant @keeps_branches_of(old self) and @has_weights_of(old self)
+    invariant @has_history_of(old self)
 
-    at = @branches[at].children.get(name) else @add_branch(at, name)
+    at = @find_or_add_child(at, name)
   }
 
   at
 }
 
+fn Tree.find_or_add_child(edit self, parent: Size, name: Str) -> Size {
+  proved require parent < @branches.size
+  claim result < @branches.size and @path_of(result) == @path_of(parent) + [name]
+  claim @keeps_branches_of(old self) and @has_weights_of(old self) and @has_history_of(old self)
+
+  @branches[parent].children.get(name) else @add_branch(parent, name)
+}
+
 fn Tree.add_branch(edit self, parent: Size, name: Str) -> Size {
   proved require parent < @branches.size and not @branches[parent].children.has(name)
   claim result < @branches.size and @path_of(result) == @path_of(parent) + [name]
-  claim @keeps_branches_of(old self) and @has_weights_of(old self)
+  claim @keeps_branches_of(old self) and @has_weights_of(old self) and @has_history_of(old self)
 
   spec path = @path_of(parent) + [name]
   id = @branches.size
@@ -181,6 +234,15 @@ spec fn Tree.own_leaves_weight_at(self, path: [Text]) -> Int {
   if @branch_at(path) is some(id) { @branches[id].own_leaves_weight } else { 1 }
 }
 
+// The past picks that count for a branch, and those that count for its own leaves.
+spec fn Tree.past_picks_at(self, path: [Text]) -> Int {
+  if @branch_at(path) is some(id) { @branches[id].past_picks } else { 0 }
+}
+
+spec fn Tree.own_leaves_past_picks_at(self, path: [Text]) -> Int {
+  if @branch_at(path) is some(id) { @branches[id].own_leaves_past_picks } else { 0 }
+}
+
 // Whether every branch is still at its path, so that no leaf has moved.
 spec fn Tree.keeps_branches_of(self, before: Tree<Item>) -> Bool {
   before.homes.is_prefix_of(@homes)
@@ -190,5 +252,12 @@ spec fn Tree.has_weights_of(self, before: Tree<Item>) -> Bool {
   every path: List<Text> {
     @weight_at(path) == before.weight_at(path)
       and @own_leaves_weight_at(path) == before.own_leaves_weight_at(path)
+  }
+}
+
+spec fn Tree.has_history_of(self, before: Tree<Item>) -> Bool {
+  @rate == before.rate and every path: List<Text> {
+    @past_picks_at(path) == before.past_picks_at(path)
+      and @own_leaves_past_picks_at(path) == before.own_leaves_past_picks_at(path)
   }
 }

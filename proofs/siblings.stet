@@ -103,7 +103,8 @@ proof fn own_leaves_are_counted<Item: Owned>(tree: Tree<Item>, id: Int) {
 // Whether each branch's own leaves are counted truly, and its other contenders are its children.
 spec fn is_grounded<Item: Owned>(shares: [Shares], tree: Tree<Item>) -> Bool {
   shares.size == tree.branches.size and every id in 0..shares.size {
-    shares[id].contenders()[0] == tree.sibling(id, 0)
+    bare(shares[id].contenders()[0]) == tree.sibling(id, 0)
+      and has_excesses(shares[id].contenders(), tree.rate)
       and has_children(shares[id], tree.branches, id)
   }
 }
@@ -123,10 +124,10 @@ proof fn total_is_settled(shares: [Shares], homes: [Home], id: Int, at: Int, tot
 
   spec child = shares[id].contenders()[at]
 
-  require total.id == child.id, total.weight == child.weight
+  require total.id == child.id, total.weight == child.weight, total.past_picks == child.past_picks
   require is_total_of(total, shares[child.id].contenders())
 
-  claim child == total
+  claim bare(child) == bare(total)
 }
 
 proof fn true_from_the_bottom<Item: Owned>(shares: [Shares], tree: Tree<Item>, id: Int) {
@@ -136,12 +137,14 @@ proof fn true_from_the_bottom<Item: Owned>(shares: [Shares], tree: Tree<Item>, i
   decreases shares.size - id
 
   prove every at in 1..tree.siblings(id).size {
-    shares[id].contenders()[at] == tree.sibling(id, at)
+    bare(shares[id].contenders()[at]) == tree.sibling(id, at)
   } by {
     true_from_the_bottom(shares, tree, tree.child(id, at))
     child_is_total(tree, id, at)
     total_is_settled(shares, tree.homes, id, at, tree.sibling(id, at))
   }
+
+  excesses_are_settled(shares[id].contenders(), tree.siblings(id), tree.rate)
 }
 
 proof fn shares_are_true<Item: Owned>(shares: [Shares], tree: Tree<Item>) {
@@ -162,14 +165,9 @@ spec fn is_counted_in(before: [Shares], after: [Shares], branch: Int) -> Bool {
     was = before[id].contenders()
     now = after[id].contenders()
     step = if id == branch { 1 } else { 0 }
-    now.size == was.size
+    is_recount(was, now)
       and now[0].seen == was[0].seen + step
       and now[0].unseen == was[0].unseen - step
-      and every at in 0..was.size {
-        now[at].id == was[at].id
-          and now[at].weight == was[at].weight
-          and now[at].precedence == was[at].precedence
-      }
   }
 }
 
@@ -182,7 +180,7 @@ proof fn seeing_is_counted<Item: Owned>(tree: Tree<Item>, place: Int, id: Int) {
   spec now = tree.with_seen(tree.order()[place]).sibling(id, 0)
   spec step = if tree.ranked()[place].branch == id { 1 } else { 0 }
   claim now.seen == was.seen + step and now.unseen == was.unseen - step
-  claim now.precedence == was.precedence
+  claim has_only_new_counts(was, now)
 
   seeing_keeps_order(tree, place)
 }
@@ -201,10 +199,15 @@ proof fn shares_stay_true<Item: Owned>(
   claim are_shares_of(after, later)
 
   prove every id in 0..after.size {
-    after[id].contenders()[0] == later.sibling(id, 0)
+    bare(after[id].contenders()[0]) == later.sibling(id, 0)
+      and has_excesses(after[id].contenders(), later.rate)
       and has_children(after[id], later.branches, id)
   } by {
+    prove before[id].contenders() == tree.siblings(id)
+    prove bare(before[id].contenders()[0]) == tree.sibling(id, 0)
+    prove has_only_new_counts(before[id].contenders()[0], after[id].contenders()[0])
     seeing_is_counted(tree, place, id)
+    excesses_stay(before[id].contenders(), after[id].contenders(), tree.rate)
   }
 
   shares_are_true(after, later)

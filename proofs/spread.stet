@@ -98,18 +98,26 @@ spec fn is_built(
   branch: Branch,
   own: Contender,
   totals: [Contender],
+  rate: Int,
 ) -> Bool {
   parts = shares.contenders()
   0 <= id < totals.size
     and parts.size == branch.children.size + 1
-    and parts[0] == own
+    and has_excesses(parts, rate)
+    and bare(parts[0]) == bare(own)
     and (every at in 1..parts.size {
       child = branch.children.values()[at - 1]
-      id < child < totals.size and parts[at] == totals[child]
+      id < child < totals.size and bare(parts[at]) == bare(totals[child])
     })
     and totals[id].id == id
     and totals[id].weight == branch.weight
+    and totals[id].past_picks == branch.past_picks
     and is_total_of(totals[id], parts)
+}
+
+proof fn excesses_keep_total(total: Contender, parts: [Contender], rate: CatchUpRate) {
+  require is_total_of(total, parts)
+  claim is_total_of(total, with_excesses(parts, rate))
 }
 
 // Once a branch has counted a pick, it has reached the chosen child, or else it has arrived.
@@ -171,4 +179,35 @@ proof fn none_seen_from_the_bottom(shares: [Shares], homes: [Home], from: Int) {
   decreases shares.size - from
 
   if from < shares.size { none_seen_from_the_bottom(shares, homes, from + 1) }
+}
+
+proof fn starts_even(shares: [Shares], homes: [Home], rate: Int) {
+  require is_linked(shares, homes), adds_up(shares, homes, root)
+  require every branch in shares { has_excesses(branch.contenders(), rate) }
+  require every id in 0..shares.size { shares[id].contenders()[0].seen == 0 }
+  claim are_even_without_history(shares)
+
+  none_seen_from_the_bottom(shares, homes, 0)
+}
+
+proof fn unseen_tree_starts_even<Item: Owned>(shares: [Shares], tree: Tree<Item>) {
+  require is_linked(shares, tree.homes), adds_up(shares, tree.homes, root)
+  require is_grounded(shares, tree)
+  claim if every leaf in tree.leaves { not leaf.is_seen } { are_even_without_history(shares) }
+
+  if tree.leaves.any(leaf => leaf.is_seen) { return }
+  prove every leaf in tree.ranked() { not leaf.is_seen }
+  prove every id in 0..shares.size { shares[id].contenders()[0].seen == 0 } by {
+    prove tree.sibling(id, 0).seen == 0
+  }
+
+  starts_even(shares, tree.homes, tree.rate)
+}
+
+proof fn one_more_prefix(path: [Str], depth: Int) {
+  require 0 <= depth < path.size
+  claim every other: List<Text> {
+    other.is_prefix_of(path[..depth + 1])
+      == (other.is_prefix_of(path[..depth]) or other == path[..depth + 1])
+  }
 }
