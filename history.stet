@@ -83,6 +83,18 @@ pub spec fn excess_at(all: [Contender], at: Int) -> Int {
   }
 }
 
+// Past picks that are in proportion to the weights leave nothing to make up for.
+pub proof fn proportion_leaves_no_excess(all: [Contender], at: Int) {
+  require 0 <= at < all.size
+  require every a in all {
+    every b in all {
+      if has_a_leaf(a) and has_a_leaf(b) { a.past_picks * b.weight == b.past_picks * a.weight }
+    }
+  }
+
+  claim excess_at(all, at) == 0
+}
+
 pub spec fn with_excesses(all: [Contender], rate: CatchUpRate) -> [Contender] {
   opaque
 

@@ -39,6 +39,37 @@ pub proof fn lists_siblings_in_order<Item: Owned>(tree: Tree<Item>) {
   }
 }
 
+// History never shuts a branch out, at any point in a listing and whatever the past picks.
+pub proof fn shuts_none_out<Item: Owned>(tree: Tree<Item>, id: Int, count: Int) {
+  require every leaf in tree.leaves { not leaf.is_seen }
+  require 0 <= id < tree.branches.size, has_equal_weights(tree.siblings(id)), count >= 0
+
+  spec later = tree.after(count)
+  claim later.branches.size == tree.branches.size and later.rate == tree.rate
+  claim has_equal_weights(later.siblings(id)) and is_within_reach(later.siblings(id), tree.rate)
+
+  decreases count
+
+  if count == 0 {
+    none_has_had_a_pick(tree, id)
+  } else {
+    shuts_none_out(tree, id, count - 1)
+    one_after_another(tree, count - 1)
+    next_pick_keeps_reach(tree.after(count - 1), id)
+  }
+}
+
+// Of the siblings that still have leaves, none has had more than (rate + 1) * (n + 1) picks while
+// another has had n.
+spec fn is_within_reach(all: [Contender], rate: Int) -> Bool {
+  opaque
+  every a in all {
+    every b in all {
+      if a.unseen > 0 and b.unseen > 0 { a.seen <= (rate + 1) * (b.seen + 1) }
+    }
+  }
+}
+
 // A picker that has given `count` picks carries on as a new one would, if those are marked as seen.
 pub proof fn listing_resumes<Item: Owned>(tree: Tree<Item>, later: Tree<Item>, count: Int) {
   require later.resumes(tree, count)

@@ -8,15 +8,17 @@ pub module
 
 part picker, listing, promises
 part proofs/spread, proofs/queues, proofs/siblings, proofs/listing, proofs/explaining
+part proofs/reach
 
-import ./contender { Contender, PastTotal, has_only_new_counts, is_pick_at }
+import ./contender { Contender, PastTotal, has_only_new_counts, had_by, is_pick_at }
 import ./explanation
 import ./history {
   bare, excesses_are_set, excesses_are_settled, excesses_stay, has_excesses, is_recount,
-  set_excesses, with_excesses,
+  set_excesses, same_excesses, with_excesses,
 }
 import ./shares {
   Shares, explains, gives_way, has_equal_weights, is_even, is_fair_pick, is_furthest_behind,
+  open_weight,
 }
 
 // A branch's id is its position in the list of branches, where it comes after its parent. The lists

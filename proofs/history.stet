@@ -12,7 +12,7 @@ pub spec fn has_excesses(all: [Contender], rate: Int) -> Bool {
   every at, c in all { c.excess == excess_at(all, at) and c.rate == rate }
 }
 
-spec fn has_same_past(a: [Contender], b: [Contender]) -> Bool {
+pub spec fn has_same_past(a: [Contender], b: [Contender]) -> Bool {
   a.size == b.size and every at in 0..a.size {
     a[at].past_picks == b[at].past_picks
       and a[at].weight == b[at].weight
@@ -27,7 +27,7 @@ proof fn same_level(a: [Contender], b: [Contender]) {
   if a.size > 0 { same_level(a[..a.size - 1], b[..b.size - 1]) }
 }
 
-proof fn same_excesses(a: [Contender], b: [Contender]) {
+pub proof fn same_excesses(a: [Contender], b: [Contender]) {
   require has_same_past(a, b)
   claim every at in 0..a.size { excess_at(a, at) == excess_at(b, at) }
 

@@ -171,16 +171,20 @@ spec fn is_counted_in(before: [Shares], after: [Shares], branch: Int) -> Bool {
   }
 }
 
-proof fn seeing_is_counted<Item: Owned>(tree: Tree<Item>, place: Int, id: Int) {
-  require 0 <= place < tree.leaves.size,
-    not tree.ranked()[place].is_seen,
-    0 <= id < tree.branches.size
+proof fn seeing_is_counted<Item: Owned>(tree: Tree<Item>, place: Int, id: Int, at: Int) {
+  require 0 <= place < tree.leaves.size, not tree.ranked()[place].is_seen
+  require 0 <= id < tree.branches.size, 0 <= at <= tree.branches[id].children.size
 
-  spec was = tree.sibling(id, 0)
-  spec now = tree.with_seen(tree.order()[place]).sibling(id, 0)
-  spec step = if tree.ranked()[place].branch == id { 1 } else { 0 }
+  spec was = tree.sibling(id, at)
+  spec now = tree.with_seen(tree.order()[place]).sibling(id, at)
+  spec step = if tree.is_in(tree.ranked()[place].branch, id, at) { 1 } else { 0 }
   claim now.seen == was.seen + step and now.unseen == was.unseen - step
   claim has_only_new_counts(was, now)
+
+  spec later = tree.with_seen(tree.order()[place])
+  prove every branch in 0..tree.branches.size {
+    later.is_in(branch, id, at) == tree.is_in(branch, id, at)
+  }
 
   seeing_keeps_order(tree, place)
 }
@@ -206,7 +210,7 @@ proof fn shares_stay_true<Item: Owned>(
     prove before[id].contenders() == tree.siblings(id)
     prove bare(before[id].contenders()[0]) == tree.sibling(id, 0)
     prove has_only_new_counts(before[id].contenders()[0], after[id].contenders()[0])
-    seeing_is_counted(tree, place, id)
+    seeing_is_counted(tree, place, id, 0)
     excesses_stay(before[id].contenders(), after[id].contenders(), tree.rate)
   }
 

@@ -1,0 +1,113 @@
+// Why history never shuts a branch out. Among equal weights, a pick goes to the sibling that has
+// had the least, and no sibling carries more than the rate for each of its picks and the coming
+// one.
+
+part of spread
+
+proof fn none_has_had_a_pick<Item: Owned>(tree: Tree<Item>, id: Int) {
+  require every leaf in tree.leaves { not leaf.is_seen }
+  require 0 <= id < tree.branches.size
+  claim is_within_reach(tree.siblings(id), tree.rate)
+
+  prove every leaf in tree.ranked() { not leaf.is_seen }
+  prove every at, sibling in tree.siblings(id) { sibling.seen == 0 } by {
+    prove tree.sibling(id, at).seen == 0
+  }
+}
+
+proof fn leader_has_had_least(all: [Contender], at: Int, other: Int) {
+  require has_equal_weights(all), is_furthest_behind(all, at)
+  require 0 <= other < all.size, all[other].unseen > 0
+  claim had_by(all[at]) <= had_by(all[other])
+
+  prove gives_way(all, other, at)
+  prove open_weight(all) > 0
+}
+
+proof fn pick_keeps_reach(before: [Contender], after: [Contender], at: Int, rate: Int) {
+  require has_equal_weights(before), has_excesses(before, rate), is_within_reach(before, rate)
+  require is_furthest_behind(before, at), is_pick_at(before, after, at)
+  claim has_equal_weights(after) and is_within_reach(after, rate)
+
+  prove before[at].rate == rate
+  prove every other, rival in before {
+    if rival.unseen > 0 { before[at].seen + 1 <= (rate + 1) * (rival.seen + 1) }
+  } by {
+    leader_has_had_least(before, at, other)
+    prove rival.rate == rate
+  }
+}
+
+// If the pick that starts from `from` ends up below `id`, then it went through the leader there.
+proof fn goes_through_leader<Item: Owned>(tree: Tree<Item>, from: Int, id: Int, place: Int) {
+  require 0 <= from < tree.branches.size, 0 <= id < tree.branches.size
+  require tree.next_below(from) == place
+
+  spec branch = tree.ranked()[place].branch
+  claim tree.is_below(branch, from)
+  claim if tree.is_below(id, from) and tree.is_below(branch, id) {
+    tree.leader(id) is some(at) and tree.is_in(branch, id, at)
+  }
+
+  decreases tree.branches.size - from
+
+  at = tree.leader(from) else return
+  if at == 0 {
+    below_has_position(tree, id, from)
+    below_has_position(tree, from, id)
+  } else {
+    spec child = tree.child(from, at)
+    goes_through_leader(tree, child, id, place)
+    prove tree.is_below(child, from)
+    prove if id != from and tree.is_below(id, from) and tree.is_below(branch, id) {
+      tree.is_below(id, child)
+    }
+  }
+}
+
+// Seeing a leaf changes the counts of the sibling that holds it, and nothing else.
+proof fn seeing_is_counted_once<Item: Owned>(tree: Tree<Item>, place: Int, id: Int) {
+  require 0 <= place < tree.leaves.size, not tree.ranked()[place].is_seen
+  require 0 <= id < tree.branches.size
+
+  spec before = tree.siblings(id)
+  spec after = tree.with_seen(tree.order()[place]).siblings(id)
+  spec at = position_in(tree.homes, tree.ranked()[place].branch, id)
+  claim if at >= 0 { is_pick_at(before, after, at) } else { after == before }
+
+  below_has_position(tree, tree.ranked()[place].branch, id)
+  prove every other in 0..before.size {
+    step = if other == at { 1 } else { 0 }
+    has_only_new_counts(bare(before[other]), bare(after[other]))
+      and after[other].seen == before[other].seen + step
+      and after[other].unseen == before[other].unseen - step
+  } by {
+    is_in_at_position(tree, tree.ranked()[place].branch, id, other)
+    seeing_is_counted(tree, place, id, other)
+  }
+
+  same_excesses(before, after)
+  prove every other in 0..before.size { has_only_new_counts(before[other], after[other]) }
+}
+
+proof fn next_pick_keeps_reach<Item: Owned>(tree: Tree<Item>, id: Int) {
+  require 0 <= id < tree.branches.size
+  require has_equal_weights(tree.siblings(id)), is_within_reach(tree.siblings(id), tree.rate)
+
+  spec later = tree.after(1)
+  claim later.branches.size == tree.branches.size and later.rate == tree.rate
+  claim has_equal_weights(later.siblings(id)) and is_within_reach(later.siblings(id), tree.rate)
+
+  listing_moves_on(tree)
+  place = tree.next_below(root) else return
+  spec branch = tree.ranked()[place].branch
+  prove identical(later, tree.with_seen(tree.order()[place]))
+  seeing_is_counted_once(tree, place, id)
+  below_has_position(tree, branch, id)
+  if not tree.is_below(branch, id) { return }
+  prove tree.is_below(id, root)
+  goes_through_leader(tree, root, id, place)
+  at = tree.leader(id) else return
+  is_in_at_position(tree, branch, id, at)
+  pick_keeps_reach(tree.siblings(id), later.siblings(id), at, tree.rate)
+}
