@@ -36,29 +36,79 @@ demo/main.stet does the same for a code review.
 | `tree.add(path, item, rank: 0, is_seen: false)` | Adds a leaf, and any branches that are missing. The root's path is `[]`. An item can be of any type that holds no borrow and isn't `must finish`. |
 | `tree.set_weight(path, weight)` | Gives a branch a weight other than 1. It's a whole number from 1 up. For one from outside, `Weight.of(n)` returns none if it isn't. |
 | `tree.set_own_leaves_weight(path, weight)` | Does the same for the leaves that are directly in a branch. |
+| `tree.add_past_picks(path, count)` | Adds 0 to 1,000,000,000 picks from earlier visits. Counts at one path add up. For one from outside, `PastPicks.of(n)` returns none if it's out of range. |
+| `tree.set_catch_up_rate(rate)` | Sets how quickly past picks are made up for, from 1 to 100. It's 1 until it's set. For one from outside, use `CatchUpRate.of(n)`. |
 | `tree.picker()` | Starts a listing, which later changes to the tree don't affect. |
 | `picker.next()` | Returns the next leaf, or none. A picker also works in a `for` loop. |
 | `picker.next_batch(count)` | Returns the next `count` leaves, or all that are left. |
 | `picker.next_explained()` | Returns the next leaf and an `Explanation`, which you can print, or read as data (explanation.stet). |
 
+## Seen leaves or past picks?
+- **Mark a leaf as seen** if it mustn't come again, as for the next page of the same list or a file
+  that's been reviewed. Seen leaves count in full, at once. So after 40 socks and no hats, the next
+  40 picks are all hats.
+- **Add past picks** for history from earlier visits, which should tilt a list without taking it
+  over, or when you only have counts. They hide no leaf. Between equal siblings, one with many more
+  past picks gets one turn for every `rate + 1` of the other's, until they're made up for.
+
+You can use both, but don't give the same pick both ways, or it counts twice. To fetch the next
+page, keep the past picks and the rate as they were, and mark the pages so far as seen.
+
+```stet
+import local/spread { Tree }
+
+fn main() {
+  var tree = Tree<Text>.new()
+  for rank in 1..=100 {
+    tree.add(["socks"], "socks {rank}", rank)
+    tree.add(["hats"], "hat {rank}", rank)
+  }
+
+  tree.add_past_picks(["socks"], 40)
+  tree.set_catch_up_rate(2)
+
+  var picker = tree.picker()
+  Console.print(picker.next_batch(8).join(", "))
+  if picker.next_explained() is some((item, why)) { Console.print("{item}\n{why}") }
+}
+```
+```text
+hat 1, hat 2, socks 1, hat 3, hat 4, hat 5, socks 2, hat 6
+hat 7
+hats: 1.50 behind (weight 1 of 2, seen 6 of 8, carried 0 of 6); next was socks, 0.50 ahead
+rank 7: first of 94 leaves left
+```
+To try it, run `stet run demo/shop.stet`.
+
 ## How a leaf is picked
 A pick starts at the root, and at each level descends into the sibling that's furthest behind:
 
-    share  = (the siblings' seen leaves + 1) * its weight / the siblings' weights
-    behind = share - its seen leaves
+    had    = its seen leaves + what it carries of its past picks
+    share  = (what the siblings have had + 1) * its weight / the siblings' weights
+    behind = share - had
 
 - **Seen leaves** are those marked `is_seen` and those picked so far, anywhere below a branch. To
-  carry on in a later session, build the same tree and mark the earlier picks as seen. You get the
-  rest of the same list, so long as leaves of equal rank are added in the same order as before.
-- **A sibling that has run out** is left out of both totals, so the others share its turns by their
-  weights.
+  carry on in a later session, build the same tree, with the same past picks and rate, and mark the
+  earlier picks as seen. You get the rest of the same list, so long as leaves of equal rank are
+  added in the same order as before.
+- **A sibling that has run out** is left out of both totals, along with what it carried, so the
+  others share its turns by their weights.
 - **A branch's own leaves** compete together, as one more sibling of its children. They come lowest
   rank first, and equal ranks come in the order that they were added.
 - **A tie** goes to the sibling that holds the best leaf by that same order, seen or not.
 
+Past picks at a path count for that branch's own leaves, for the branch and for every branch above.
+A branch with only past picks doesn't compete. Among the siblings that hold any leaf, seen or not:
+
+    level   = the least of their past picks / weight, exactly
+    excess  = its past picks - (level * its weight, rounded down)
+    carried = the lesser of its excess and rate * (its seen leaves + 1)
+
+The level and the excesses stay fixed through a listing, even when a sibling runs out.
+
 On average a pick looks at few of the siblings, and depth needs no recursion. Listing all of a
 million leaves takes one to three seconds, even with a million siblings or 100,000 different
-weights.
+weights. It takes about five if a million siblings each have their own weight and past picks.
 
 ## What's proved
 listing.stet defines a tree's whole list by the rules above, from the tree alone. Your own claims
@@ -66,7 +116,9 @@ can name it as `tree.listing()`, and what's left of it as `picker.remaining()`.
 
 - **The tree holds what you gave it.** `add` puts a leaf in the branch that its path names, and
   changes no other leaf and no weight. A weight is 1 until it's set, and setting one changes no
-  other weight and no leaf.
+  other weight and no leaf. `add_past_picks` adds its count to a path's own leaves, its branch and
+  those above, and changes no other count, weight or leaf. Only it changes past picks, and only
+  `set_catch_up_rate` changes the rate.
 - **A picker yields exactly that list,** by any mix of `next`, `next_batch` and `next_explained`.
   A batch is short, or a call returns none, only when the list has ended. So **asking for more never
   changes the picks already made.**
@@ -74,33 +126,41 @@ can name it as `tree.listing()`, and what's left of it as `picker.remaining()`.
 - **Sibling leaves come in rank order,** and equal ranks in the order that they were added.
 - **Each pick goes to the sibling that's furthest behind,** at every level, and never to one that
   has run out or already has its share. The counts behind that choice are the true ones, including
-  the leaves that were seen before. A tie goes to the sibling that holds the best leaf.
-- **With equal weights and nothing seen, siblings that still have leaves stay within one pick of
-  each other.**
-- **A new picker carries on where an old one stopped,** if its tree is the same but for those picks
-  being marked as seen.
+  the leaves that were seen before and what's carried. A tie goes to the sibling that holds the best
+  leaf.
+- **With equal weights, nothing seen and no past picks, siblings that still have leaves stay within
+  one pick of each other.**
+- **History never shuts a branch out.** With equal weights and no leaf marked as seen, whatever the
+  past picks, no sibling that still has leaves has had more than (rate + 1) * (n + 1) picks while
+  another that still has leaves has had n.
+- **Past picks that are in proportion to the weights leave no excess.**
+- **A new picker carries on where an old one stopped,** if its tree, past picks and rate are the
+  same but for those picks being marked as seen.
 - **An explanation gives the real reasons.** It has the leaf's rank and `path()`, and a step for
-  each level. Each step has the true totals, the names, weights, counts and best ranks of the chosen
-  sibling and the runner-up, and whether they tied.
+  each level. Each step has the true totals, and says whether the chosen sibling and the runner-up
+  tied. For both, it has the true name, weight, counts, best rank, past picks, excess and carried.
 
 ### Where the proofs stop
 - They cover the calls that return. Overflow and indexes are checked at run time, but an overflow
-  would take billions of leaves and branches, even with the largest weights.
+  would take hundreds of millions of both leaves and siblings, even with the largest weights and
+  rate, or else nine billion calls that each add the most past picks.
 - They're checked here for leaves of type Int, and the picker's also for Text and for a record that
   can't be copied. Your program's `stet prove` checks what it relies on again, for your type. That
-  takes some seconds for each type.
+  takes some seconds for each type, and test/import.sh tries it for one.
 - For carrying on, "the same tree" also means that its leaves were added, and its branches created,
   in the same order.
 
 ## What's only tested
 - Building a tree again, with its picks marked as seen, gives one that carries on the list. The
   tests add the leaves in the same order, but may create the branches in another by setting weights
-  first.
+  and past picks first.
+- That a tree with no past picks gives the same list at any rate.
 - An explanation's rounded `behind`, and its wording. What it prints is checked against the plain
   version below, and any branch's name has to read back from it (tests/names.tests).
 - That listing.stet says what this page does. The tests compare the picks and explanations with a
-  separate plain version (tests/model.tests), on generated trees with up to 40 siblings and weights
-  of any size.
+  separate plain version (tests/model.tests), on generated trees with up to 40 siblings, weights of
+  any size, and with and without past picks.
 - That large trees finish. test/large.stet lists a million leaves, among up to a million siblings,
-  and a tree that's a million levels deep. It checks explanations in the widest and deepest. Its one
-  limit on time is 10 seconds for the first 10,000 picks among a million siblings.
+  and a tree that's a million levels deep, with and without past picks. It checks explanations in
+  the widest, and in the deepest without past picks. Its one limit on time is 10 seconds for the
+  first 10,000 picks among a million siblings.
