@@ -253,6 +253,8 @@ pub fn Picker.next_batch(edit self, count: Size) -> List<Item> {
   var items = List<Item>()
   while items.size < count {
     invariant items.size <= count and identical((old self).remaining(), items + @remaining())
+
+    // The prover can search for this, but would have to again for each user's type of leaf.
     invariant identical(@tree, (old @tree).after(items.size))
 
     proof listing_moves_on(@tree)

@@ -54,7 +54,6 @@ pub proof fn shuts_none_out<Item: Owned>(tree: Tree<Item>, id: Int, count: Int) 
     none_has_had_a_pick(tree, id)
   } else {
     shuts_none_out(tree, id, count - 1)
-    one_after_another(tree, count - 1)
     next_pick_keeps_reach(tree.after(count - 1), id)
   }
 }

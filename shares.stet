@@ -21,7 +21,6 @@ pub fn Shares.new(contenders: [Contender]) -> Shares {
   var pace = Pace { picks: 1, weight: 0 }, carried = 0
   for at, contender in contenders {
     invariant carried == open_carried(contenders[..at])
-    invariant pace.picks == open_seen(contenders[..at]) + carried + 1
 
     if not contender.is_exhausted() {
       carried += contender.carried()

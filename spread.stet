@@ -186,6 +186,7 @@ fn Tree.find_or_add_branch(edit self, path: [Str]) -> Size {
 
   var at: Size = root
   for depth, name in path {
+    // The prover can search for these, but would have to again for each user's type of leaf.
     invariant at < @branches.size and @path_of(at) == path[..depth]
     invariant @keeps_branches_of(old self) and @has_weights_of(old self)
     invariant @has_history_of(old self)

@@ -24,6 +24,7 @@ proof fn same_level(a: [Contender], b: [Contender]) {
   require has_same_past(a, b)
   claim level_in(a) == level_in(b)
 
+  // Each sibling in turn lowers both levels, or neither.
   if a.size > 0 { same_level(a[..a.size - 1], b[..b.size - 1]) }
 }
 
@@ -31,13 +32,13 @@ pub proof fn same_excesses(a: [Contender], b: [Contender]) {
   require has_same_past(a, b)
   claim every at in 0..a.size { excess_at(a, at) == excess_at(b, at) }
 
-  same_level(a, b)
+  same_level(a, b)  // An excess depends on the other siblings only through the level.
 }
 
 pub proof fn excesses_are_set(all: [Contender], rate: CatchUpRate) {
   claim has_excesses(with_excesses(all, rate), rate)
 
-  same_excesses(all, with_excesses(all, rate))
+  same_excesses(all, with_excesses(all, rate))  // Setting them doesn't move the level.
 }
 
 pub proof fn excesses_are_settled(a: [Contender], b: [Contender], rate: Int) {
@@ -45,7 +46,7 @@ pub proof fn excesses_are_settled(a: [Contender], b: [Contender], rate: Int) {
   require every at in 0..a.size { bare(a[at]) == bare(b[at]) }
   claim a == b
 
-  same_excesses(a, b)
+  same_excesses(a, b)  // That leaves no field to differ in.
 }
 
 // Whether the only change is to how many of their leaves have been seen.

@@ -61,9 +61,7 @@ proof fn first_picks_are_seen<Item: Owned>(tree: Tree<Item>, count: Int) {
   if count == 0 { return }
   first_picks_are_seen(tree, count - 1)
   one_after_another(tree, count - 1)
-  listing_moves_on(tree.after(count - 1))
   prove tree.after(count - 1).next_pick() == tree.picks()[count - 1]
-  prove tree.picks()[..count] == tree.picks()[..count - 1] + [tree.picks()[count - 1]]
 }
 
 proof fn has_a_place<Item: Owned>(tree: Tree<Item>, number: Int) {

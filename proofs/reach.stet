@@ -10,9 +10,6 @@ proof fn none_has_had_a_pick<Item: Owned>(tree: Tree<Item>, id: Int) {
   claim is_within_reach(tree.siblings(id), tree.rate)
 
   prove every leaf in tree.ranked() { not leaf.is_seen }
-  prove every at, sibling in tree.siblings(id) { sibling.seen == 0 } by {
-    prove tree.sibling(id, at).seen == 0
-  }
 }
 
 proof fn leader_has_had_least(all: [Contender], at: Int, other: Int) {
@@ -21,7 +18,6 @@ proof fn leader_has_had_least(all: [Contender], at: Int, other: Int) {
   claim had_by(all[at]) <= had_by(all[other])
 
   prove gives_way(all, other, at)
-  prove open_weight(all) > 0
 }
 
 proof fn pick_keeps_reach(before: [Contender], after: [Contender], at: Int, rate: Int) {
@@ -29,12 +25,10 @@ proof fn pick_keeps_reach(before: [Contender], after: [Contender], at: Int, rate
   require is_furthest_behind(before, at), is_pick_at(before, after, at)
   claim has_equal_weights(after) and is_within_reach(after, rate)
 
-  prove before[at].rate == rate
   prove every other, rival in before {
     if rival.unseen > 0 { before[at].seen + 1 <= (rate + 1) * (rival.seen + 1) }
   } by {
     leader_has_had_least(before, at, other)
-    prove rival.rate == rate
   }
 }
 
@@ -54,11 +48,9 @@ proof fn goes_through_leader<Item: Owned>(tree: Tree<Item>, from: Int, id: Int, 
   at = tree.leader(from) else return
   if at == 0 {
     below_has_position(tree, id, from)
-    below_has_position(tree, from, id)
   } else {
     spec child = tree.child(from, at)
     goes_through_leader(tree, child, id, place)
-    prove tree.is_below(child, from)
     prove if id != from and tree.is_below(id, from) and tree.is_below(branch, id) {
       tree.is_below(id, child)
     }
@@ -98,10 +90,8 @@ proof fn next_pick_keeps_reach<Item: Owned>(tree: Tree<Item>, id: Int) {
   claim later.branches.size == tree.branches.size and later.rate == tree.rate
   claim has_equal_weights(later.siblings(id)) and is_within_reach(later.siblings(id), tree.rate)
 
-  listing_moves_on(tree)
   place = tree.next_below(root) else return
   spec branch = tree.ranked()[place].branch
-  prove identical(later, tree.with_seen(tree.order()[place]))
   seeing_is_counted_once(tree, place, id)
   below_has_position(tree, branch, id)
   if not tree.is_below(branch, id) { return }

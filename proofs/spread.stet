@@ -196,10 +196,6 @@ proof fn unseen_tree_starts_even<Item: Owned>(shares: [Shares], tree: Tree<Item>
   claim if every leaf in tree.leaves { not leaf.is_seen } { are_even_without_history(shares) }
 
   if tree.leaves.any(leaf => leaf.is_seen) { return }
-  prove every leaf in tree.ranked() { not leaf.is_seen }
-  prove every id in 0..shares.size { shares[id].contenders()[0].seen == 0 } by {
-    prove tree.sibling(id, 0).seen == 0
-  }
 
   starts_even(shares, tree.homes, tree.rate)
 }
