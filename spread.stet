@@ -18,7 +18,6 @@ import ./history {
 }
 import ./shares {
   Shares, explains, gives_way, has_equal_weights, is_even, is_fair_pick, is_furthest_behind,
-  open_weight,
 }
 
 // A branch's id is its position in the list of branches, where it comes after its parent. The lists
