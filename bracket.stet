@@ -51,28 +51,28 @@ fn Bracket.score(self) -> Score {
 pub fn Bracket.runner_up(self, pace: Pace) -> Contender? {
   proved require @is_current(pace), pace.weight > 0
   claim (result is none) == (@contenders().size == 1)
-  claim if result is some(second) {
-    (any at, other in @contenders() { at != @winner_at() and other == second })
-      and every at, other in @contenders() {
-        at == @winner_at() or not goes_before(other, second, pace)
-      }
+  claim if result is some(second) { @has_runner_up(second, pace) }
+
+  (try @best_beaten(pace)).winner()
+}
+
+// Returns the runner-up's part of the bracket. Going by scores saves visiting the others' seats.
+fn Bracket.best_beaten(self, pace: Pace) -> read Bracket? {
+  proved require @is_current(pace), pace.weight > 0
+  claim (result is none) == (@contenders().size == 1)
+  claim if result is some(part) {
+    part.is_current(pace) and @has_runner_up(part.winner(), pace)
   }
 
   :game(game) = self else return none
   proof winner_is_best(game.left, pace)
   proof winner_is_best(game.right, pace)
+  winners = if game.outcome.is_left { game.left } else { game.right }
   losers = if game.outcome.is_left { game.right } else { game.left }
-  earlier = if game.outcome.is_left {
-    game.left.runner_up(pace)
-  } else {
-    game.right.runner_up(pace)
-  }
-
-  if earlier is some(rival) and rival.score().beats(losers.score(), pace) {
-    rival
-  } else {
-    losers.winner()
-  }
+  earlier = winners.best_beaten(pace) else return losers
+  prove is_score_of(earlier.score(), earlier.winner())
+    and is_score_of(losers.score(), losers.winner())
+  if earlier.score().beats(losers.score(), pace) { earlier } else { losers }
 }
 
 fn Bracket.expiry(self) -> Pace? {
@@ -171,6 +171,14 @@ pub spec fn Bracket.winner_at(self) -> Int {
   :game(game) = self else return 0
   if game.outcome.is_left { return game.left.winner_at() }
   game.left.contenders().size + game.right.winner_at()
+}
+
+// Whether this is one of the contenders beside the winner, and none of the rest goes before it.
+pub spec fn Bracket.has_runner_up(self, second: Contender, pace: Pace) -> Bool {
+  (any at, other in @contenders() { at != @winner_at() and other == second })
+    and every at, other in @contenders() {
+      at == @winner_at() or not goes_before(other, second, pace)
+    }
 }
 
 // Whether every game's outcome is right at this pace, and expires soon enough.
