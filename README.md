@@ -108,7 +108,7 @@ The level and the excesses stay fixed through a listing, even when a sibling run
 
 On average a pick looks at few of the siblings, and depth needs no recursion. Listing all of a
 million leaves takes one to three seconds, even with a million siblings or 100,000 different
-weights. It takes about five if a million siblings each have their own weight and past picks.
+weights. It takes up to five if a million siblings each have their own weight and past picks.
 
 ## What's proved
 listing.stet defines a tree's whole list by the rules above, from the tree alone. Your own claims
