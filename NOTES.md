@@ -17,15 +17,22 @@ None.
 7. History never shuts a branch out. With equal weights and no leaf marked as seen, whatever the
    past picks, no sibling that still has leaves has had more than (rate + 1) * (n + 1) picks while
    another that still has leaves has had n.
+8. Of two siblings that still have leaves and are equally far behind, the pick never goes to the one
+   with more still to make up for.
+9. A tree with no past picks, or with past picks in proportion to its weights at every level, lists
+   as if there were no such thing as past picks.
 
 ## Other rules
 - A branch's own leaves compete together, as one more sibling of its children.
 - "Behind" is a difference, counted in picks, and not a ratio.
 - A weight is at least 1.
-- Equal ranks go by the order in which the leaves were added. A seen leaf can win its branch a tie.
+- Equal ranks go by the order in which the leaves were added.
+- A tie goes to the sibling with the least still to make up for. That's its excess less what it
+  carries at that pick, in whole picks, whatever its weight. If that's equal too, the best leaf
+  settles it, seen or not. An explanation's runner-up is chosen in the same way.
 - I can add 0 to 1,000,000,000 past picks at a time, at any path. They add up, also beyond that
   limit, and count for the branch's own leaves, the branch and every branch above. They're never
-  yielded and settle no tie, and a branch with only past picks neither competes nor has run out.
+  yielded, and a branch with only past picks neither competes nor has run out.
 - A tree has one catch-up rate, from 1 to 100, which is 1 until it's set.
 - Among the siblings that hold any leaf, seen or not, the level is the least of their past picks /
   weight. A sibling's excess is its past picks less level * its weight, rounded down. Both stay
@@ -33,6 +40,8 @@ None.
 - A printed explanation has two decimals. Its brackets end with what's carried if the siblings that
   still have leaves carry anything. "The only one with leaves left" has no brackets, so there only
   the data says what's carried.
+- A tie that history settled is printed with both amounts, as in "won a tie with socks by having
+  less still to make up for, 0 against 39". As data it's a `won_tie` like any other.
 - A printed explanation puts a branch's name in quotes if it's empty, is `(own leaves)`, starts or
   ends with a space, or has any of `: ; , "` or a character that's unsafe to print. Inside them,
   that character is written as in `\u{1b}`, and `"` and `\` get a backslash. In the explanation's
