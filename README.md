@@ -73,7 +73,7 @@ fn main() {
 }
 ```
 ```text
-hat 1, hat 2, socks 1, hat 3, hat 4, hat 5, socks 2, hat 6
+hat 1, hat 2, hat 3, socks 1, hat 4, hat 5, hat 6, socks 2
 hat 7
 hats: 1.50 behind (weight 1 of 2, seen 6 of 8, carried 0 of 6); next was socks, 0.50 ahead
 rank 7: first of 94 leaves left

@@ -10,7 +10,7 @@ pub data Contender {
   weight: Weight,
   seen: Size,  // Its leaves that were seen before, or have been picked since.
   unseen: Size,
-  precedence: Int,  // The lower one wins a tie.
+  precedence: Int,  // The lower one wins a tie that history doesn't settle.
   past_picks: PastTotal = 0,
 
   // How many of those it has to make up for, and how many more of them count with each pick. Its
@@ -37,14 +37,21 @@ pub fn Contender.carried(self) -> Int { @carried_at(@seen) }
 // it plays, so picks get slower if they grow.
 pub data Score {
   weight: Weight,
-  had: Int,  // Its seen leaves, and what it carries.
+  had: Int,         // Its seen leaves, and what it carries.
+  to_make_up: Int,  // The part of its excess that it doesn't carry yet.
   precedence: Int,
   is_exhausted: Bool,
 }
 
 pub fn Contender.score(self) -> Score {
-  had = @seen + @carried()
-  Score { weight: @weight, had, precedence: @precedence, is_exhausted: @is_exhausted() }
+  carried = @carried()
+  Score {
+    weight: @weight,
+    had: @seen + carried,
+    to_make_up: @excess - carried,
+    precedence: @precedence,
+    is_exhausted: @is_exhausted(),
+  }
 }
 
 // How far it's behind its share. This is multiplied by the pace's weight, to keep it whole.
@@ -62,7 +69,9 @@ pub fn Score.beats(self, other: Score, pace: Pace) -> Bool {
 
   // This is the difference of their lags, with half as many products.
   lead = i128(@weight - other.weight) * pace.picks - (@had - other.had) * pace.weight
-  if lead == 0 { @precedence < other.precedence } else { lead > 0 }
+  if lead != 0 { return lead > 0 }
+  if @to_make_up != other.to_make_up { return @to_make_up < other.to_make_up }
+  @precedence < other.precedence
 }
 
 // Returns the pace at which this contender would be as far behind as one that beats it now, if
@@ -80,9 +89,14 @@ pub spec fn carried_by(contender: Contender) -> Int {
 
 pub spec fn had_by(contender: Contender) -> Int { contender.seen + carried_by(contender) }
 
+pub spec fn still_to_make_up(contender: Contender) -> Int {
+  contender.excess - carried_by(contender)
+}
+
 pub spec fn is_score_of(score: Score, contender: Contender) -> Bool {
   score.weight == contender.weight
     and score.had == had_by(contender)
+    and score.to_make_up == still_to_make_up(contender)
     and score.precedence == contender.precedence
     and score.is_exhausted == (contender.unseen == 0)
 }
@@ -96,7 +110,12 @@ pub spec fn goes_before(a: Contender, b: Contender, pace: Pace) -> Bool {
   a.unseen > 0
     and (b.unseen == 0
       or behind(a, pace) > behind(b, pace)
-      or (behind(a, pace) == behind(b, pace) and a.precedence < b.precedence))
+      or (behind(a, pace) == behind(b, pace) and wins_tie(a, b)))
+}
+
+pub spec fn wins_tie(a: Contender, b: Contender) -> Bool {
+  still_to_make_up(a) < still_to_make_up(b)
+    or (still_to_make_up(a) == still_to_make_up(b) and a.precedence < b.precedence)
 }
 
 // Whether the only change is that one of a contender's unseen leaves has been seen.

@@ -17,10 +17,11 @@ pub data Step {
 
 pub type Reason =
   | furthest_behind(Standing)  // This holds the runner-up.
-  | won_tie(Standing)  // This holds one that was as far behind, but whose best leaf comes later.
+  | won_tie(Standing)          // This holds one that was as far behind, but lost the tie.
   | only_one_left
 
-// How one sibling stood.
+// How one sibling stood. A tie goes to the one with less still to make up for, which is its excess
+// less what it carried.
 pub data Standing {
   branch: Text?,  // Its name, or none for the parent's own leaves.
   weight: Int,
@@ -30,8 +31,8 @@ pub data Standing {
   excess: Int = 0,   // Those of its past picks that it has to make up for.
   carried: Int = 0,  // The part of its excess that counted for this pick.
 
-  // The lowest rank of its leaves, seen or not. This settles a tie, and if it's equal too, the leaf
-  // that was added first does.
+  // The lowest rank of its leaves, seen or not. This settles a tie that history doesn't, and if
+  // it's equal too, the leaf that was added first does.
   best_rank: Int,
 
   // Its share, which is (total_seen + total_carried + 1) * weight / total_weight, less what it had
@@ -73,6 +74,10 @@ pub Step is Shown {
 
     why = match @reason {
       :furthest_behind(runner_up) => "{lag}; next was {runner_up.label()}, {runner_up.lag()}"
+      :won_tie(runner_up) if @chosen.to_make_up() < runner_up.to_make_up() => {
+        "{lag}; won a tie with {runner_up.label()} by having less still to make up for, "
+          + "{@chosen.to_make_up()} against {runner_up.to_make_up()}"
+      }
       :won_tie(runner_up) if @chosen.best_rank == runner_up.best_rank => {
         "{lag}; won a tie with {runner_up.label()}, "
           + "whose best leaf has the same rank but was added later"
@@ -85,6 +90,8 @@ pub Step is Shown {
     "{@chosen.label()}: {why}; {@exhausted_count.with_noun("sibling", "siblings")} had run out"
   }
 }
+
+fn Standing.to_make_up(self) -> Int { @excess - @carried }
 
 const own_leaves_label = "(own leaves)"
 

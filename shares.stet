@@ -4,7 +4,9 @@
 // never been there. That's how an exhausted one's turns go to the others, by their weights.
 
 import ./bracket { Bracket, can_follow, winner_is_best }
-import ./contender { Contender, Pace, behind, carried_by, goes_before, had_by, is_pick_at }
+import ./contender {
+  Contender, Pace, behind, carried_by, goes_before, had_by, is_pick_at, wins_tie,
+}
 import ./explanation { Reason, Standing, Step }
 
 // The pace counts what's carried, and also the coming pick, so that somebody is always behind.
@@ -159,7 +161,7 @@ pub spec fn gives_way(all: [Contender], other: Int, at: Int) -> Bool {
 
   all[other].unseen == 0
     or shortfall(all, other) < shortfall(all, at)
-    or (shortfall(all, other) == shortfall(all, at) and all[at].precedence <= all[other].precedence)
+    or (shortfall(all, other) == shortfall(all, at) and not wins_tie(all[other], all[at]))
 }
 
 // Whether a contender still has leaves, and no other that does is further behind or wins a tie.

@@ -1,8 +1,8 @@
 import random
 import ./contender { CatchUpRate, Weight }
 
-// Each sibling is its weight, its seen leaves and its unseen leaves. Earlier ones win ties. The
-// first few may have an excess.
+// Each sibling is its weight, its seen leaves and its unseen leaves. The first few may have an
+// excess. Earlier ones win the ties that it doesn't settle.
 fn shares_of(
   siblings: [(Weight, Size, Size)],
   excesses: [Size] = [],
@@ -38,7 +38,7 @@ test "an exhausted sibling's turns go to the others, by their weights" {
 }
 
 test "an excess is made up for gradually, and sooner at a higher rate" {
-  expect turns([(1, 0, 5), (1, 0, 8)], excesses: [3]) == "babbabbababab"
+  expect turns([(1, 0, 5), (1, 0, 8)], excesses: [3]) == "bbabbabababab"
   expect turns([(1, 0, 5), (1, 0, 8)], excesses: [3], rate: 3) == "bbbababababab"
 }
 
@@ -62,16 +62,19 @@ test "half of the weight gets half of an opening stretch, among many light sibli
 
 // The position of the sibling that's furthest behind, found by looking at each one.
 fn furthest_behind(siblings: [(Weight, Size, Size)], excesses: [Size], rate: Int) -> Int? {
-  var open = List<(Int, i128, i128)>(), picks: i128 = 1, total_weight: i128 = 0
+  var open = List<(Int, i128, i128, Int)>(), picks: i128 = 1, total_weight: i128 = 0
   for at, (weight, seen, unseen) in siblings {
     if unseen == 0 { continue }
-    had = seen + min(excesses[at], rate * (seen + 1))
-    open.push((at, weight, had))
+    carried = min(excesses[at], rate * (seen + 1))
+    had = seen + carried
+    open.push((at, weight, had, excesses[at] - carried))
     picks += had
     total_weight += weight
   }
 
-  open.min_by(((_, weight, had)) => had * total_weight - picks * weight)?.0
+  open.min_by(
+    ((_, weight, had, to_make_up)) => (had * total_weight - picks * weight, to_make_up)
+  )?.0
 }
 
 test "many siblings get the turns that a search of them all would give" (seed: u32) {

@@ -61,8 +61,10 @@ fn by_lag(siblings: [Sibling]) -> List<Sibling> {
   open = siblings.filter(sibling => not sibling.unseen.is_empty())
   picks = open.sum(sibling => sibling.seen + sibling.carried) + 1
   weight = total_weight(open)
-  open.sorted_by(sibling => (-lag(sibling, picks, weight), sibling.best))
+  open.sorted_by(sibling => (-lag(sibling, picks, weight), to_make_up(sibling), sibling.best))
 }
+
+fn to_make_up(sibling: Sibling) -> Int { sibling.excess - sibling.carried }
 
 // A share is picks * sibling.weight / weight, and multiplying through keeps it whole.
 fn lag(sibling: Sibling, picks: Int, weight: i128) -> i128 {
@@ -206,9 +208,14 @@ fn expect_true_line(line: Str, siblings: [Sibling]) {
   expect_lag_after(line, "{name_of(chosen)}: ", F64(ours) / F64(weight))
 
   is_tie = ours == theirs
+  is_by_history = is_tie and to_make_up(chosen) != to_make_up(rival)
+  is_by_leaf = is_tie and not is_by_history
+  amounts = "less still to make up for, {to_make_up(chosen)} against {to_make_up(rival)}"
   expect line.contains("won a tie with {name_of(rival)}") == is_tie
-  expect line.contains("by rank") == (is_tie and chosen.best.0 < rival.best.0)
-  expect line.contains("added later") == (is_tie and chosen.best.0 == rival.best.0)
+  expect line.contains("make up for") == is_by_history
+  expect line.split(';').any(part => part.ends_with(amounts)) == is_by_history
+  expect line.contains("by rank") == (is_by_leaf and chosen.best.0 < rival.best.0)
+  expect line.contains("added later") == (is_by_leaf and chosen.best.0 == rival.best.0)
   expect line.contains("next was") == not is_tie
   if not is_tie {
     expect_lag_after(line, "next was {name_of(rival)}, ", F64(theirs) / F64(weight))

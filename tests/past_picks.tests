@@ -3,7 +3,7 @@
 import spread { CatchUpRate, Explanation, PastPicks, Tree }
 
 // Each branch is its path and its number of leaves. They're named by its initial and their rank.
-fn tree_of(branches: [(Str, Int)], seen: Str = "") -> Tree<Text> {
+pub fn tree_of(branches: [(Str, Int)], seen: Str = "") -> Tree<Text> {
   var tree = Tree<Text>.new()
   for (path, count) in branches {
     names = path.split('/').filter(name => not name.is_empty())
@@ -17,7 +17,7 @@ fn tree_of(branches: [(Str, Int)], seen: Str = "") -> Tree<Text> {
   tree
 }
 
-fn shop(socks: PastPicks, hats: PastPicks, seen: Str = "") -> Tree<Text> {
+pub fn shop(socks: PastPicks, hats: PastPicks, seen: Str = "") -> Tree<Text> {
   var tree = tree_of([("socks", 100), ("hats", 100)], seen)
   tree.add_past_picks(["socks"], socks)
   tree.add_past_picks(["hats"], hats)
@@ -29,8 +29,8 @@ fn first(tree: Tree<Text>, count: Size) -> List<Text> {
   picker.next_batch(count)
 }
 
-fn start(tree: Tree<Text>, count: Size) -> Text { first(tree, count).join(" ") }
-fn order(tree: Tree<Text>) -> Text { tree.picker().list().join(" ") }
+pub fn start(tree: Tree<Text>, count: Size) -> Text { first(tree, count).join(" ") }
+pub fn order(tree: Tree<Text>) -> Text { tree.picker().list().join(" ") }
 
 fn count_from(picks: [Text], initial: Str) -> Int { picks.count(leaf => leaf.starts_with(initial)) }
 
@@ -38,26 +38,26 @@ test "past picks add up, and tilt a list until they're made up for" {
   var tree = tree_of([("socks", 100), ("hats", 100)])
   tree.add_past_picks(["socks"], 25)
   tree.add_past_picks(["socks"], 15)
-  expect start(tree, 9) == "h1 s1 h2 h3 s2 h4 h5 s3 h6"
+  expect start(tree, 9) == "h1 h2 s1 h3 h4 s2 h5 h6 s3"
   expect count_from(first(tree, 30), "s") == 10
   expect count_from(first(tree, 120), "s") == 40 and count_from(first(tree, 120), "h") == 80
   expect first(tree, 124)[120..].join(" ") == "s41 h81 s42 h82"
 }
 
 test "a list with past picks carries on, if its picks are marked as seen" {
-  expect start(shop(socks: 40, hats: 0, seen: "h1 s1 h2 h3"), 5) == "s2 h4 h5 s3 h6"
+  expect start(shop(socks: 40, hats: 0, seen: "h1 s1 h2 h3"), 5) == "h4 s2 h5 h6 s3"
 }
 
 test "a higher rate makes up for them sooner, and the last one that was set holds" {
   var tree = shop(socks: 40, hats: 0)
   tree.set_catch_up_rate(100)
   tree.set_catch_up_rate(3)
-  expect start(tree, 10) == "h1 h2 h3 s1 h4 h5 h6 h7 s2 h8"
+  expect start(tree, 10) == "h1 h2 h3 h4 s1 h5 h6 h7 h8 s2"
 }
 
 test "only the past picks above the level count" {
   expect order(shop(socks: 100, hats: 100)) == order(tree_of([("socks", 100), ("hats", 100)]))
-  expect start(shop(socks: 102, hats: 100), 8) == "h1 s1 h2 h3 s2 h4 s3 h5"
+  expect start(shop(socks: 102, hats: 100), 8) == "h1 h2 s1 h3 s2 h4 s3 h5"
 }
 
 fn weighted_shop() -> Tree<Text> {
@@ -83,7 +83,7 @@ test "past picks count for every branch above, even from a branch with no leaves
   tree.add_past_picks(["clothes", "socks"], 1)
   expect order(tree) == "k1 h1 k2 s1 k3 h2 k4 s2 k5 h3 k6 s3"
   tree.add_past_picks(["clothes", "gloves"], 5)
-  expect order(tree) == "k1 h1 k2 k3 s1 k4 k5 h2 k6 s2 h3 s3"
+  expect order(tree) == "k1 k2 h1 k3 k4 s1 k5 k6 h2 s2 h3 s3"
 }
 
 fn with_ten_and_five(take tree: Tree<Text>) -> Tree<Text> {
@@ -94,21 +94,21 @@ fn with_ten_and_five(take tree: Tree<Text>) -> Tree<Text> {
 
 test "the level stays when the sibling that set it runs out" {
   branches = [("a", 4), ("b", 4), ("c", 1)]
-  expect order(with_ten_and_five(tree_of(branches))) == "c1 a1 b1 a2 b2 a3 b3 a4 b4"
-  expect order(with_ten_and_five(tree_of(branches, seen: "c1"))) == "a1 b1 a2 b2 a3 b3 a4 b4"
-  expect order(with_ten_and_five(tree_of(branches[..2]))) == "b1 a1 b2 b3 a2 b4 a3 a4"
+  expect order(with_ten_and_five(tree_of(branches))) == "c1 b1 a1 b2 a2 b3 a3 b4 a4"
+  expect order(with_ten_and_five(tree_of(branches, seen: "c1"))) == "b1 a1 b2 a2 b3 a3 b4 a4"
+  expect order(with_ten_and_five(tree_of(branches[..2]))) == "b1 b2 a1 b3 b4 a2 a3 a4"
 }
 
 test "a branch with no leaves doesn't set the level" {
   var tree = with_ten_and_five(tree_of([("a", 4), ("b", 4)]))
   tree.add_past_picks(["c"], each(0, 1))
-  expect order(tree) == "b1 a1 b2 b3 a2 b4 a3 a4"
+  expect order(tree) == "b1 b2 a1 b3 b4 a2 a3 a4"
 }
 
 test "past picks at a branch's path count for its own leaves" {
   var tree = tree_of([("", 3), ("a", 3)])
   tree.add_past_picks([], 5)
-  expect order(tree) == "a1 r1 a2 a3 r2 r3"
+  expect order(tree) == "a1 a2 r1 a3 r2 r3"
 }
 
 test "past picks alone are never yielded" {
@@ -132,7 +132,7 @@ test "the largest weights, counts and rate work together" {
   expect order(tree) == "b1 b2 b3 b4 a1 a2 a3 a4"
 }
 
-fn explanations(tree: Tree<Text>) -> List<Explanation> {
+pub fn explanations(tree: Tree<Text>) -> List<Explanation> {
   var picker = tree.picker(), all = List<Explanation>()
   while picker.next_explained() is some((_, why)) { all.push(why) }
   all
@@ -141,14 +141,14 @@ fn explanations(tree: Tree<Text>) -> List<Explanation> {
 fn printed(tree: Tree<Text>) -> List<Text> { explanations(tree).map(why => "{why}") }
 
 test "an explanation says what's carried" {
-  why = explanations(shop(socks: 40, hats: 0))[2]
+  why = explanations(shop(socks: 40, hats: 0))[3]
   expect "{why}" == """
-    hats: 1.50 behind (weight 1 of 2, seen 1 of 2, carried 0 of 2); next was socks, 0.50 ahead
-    rank 2: first of 99 leaves left
+    hats: 1.00 behind (weight 1 of 2, seen 2 of 3, carried 0 of 2); next was socks, 0.00 behind
+    rank 3: first of 98 leaves left
     """
 
   step = why.steps[0]
-  expect step.total_seen == 2 and step.total_carried == 2
+  expect step.total_seen == 3 and step.total_carried == 2
   expect step.reason is :furthest_behind(socks)
     and (socks.past_picks, socks.excess, socks.carried, socks.seen) == (40, 40, 2, 1)
 }
