@@ -23,7 +23,7 @@ fn siblings_in(sample: Sample, branch: [Text]) -> List<Sibling> {
     best = members[0]
     siblings.push(Sibling {
       child,
-      weight: weight_of(sample, branch, child),
+      weight: sample.weight_of(branch, child),
       seen: members.count(at => sample.leaves[at].is_seen),
       unseen: members.filter(at => not sample.leaves[at].is_seen),
       best: (sample.leaves[best].rank, best),
@@ -46,14 +46,6 @@ fn past_picks_of(sample: Sample, branch: [Text], child: Text?) -> Int {
   sample.visits
     .filter(v => v.place.first_items(branch.size) == branch and v.place.get(branch.size) == child)
     .sum(visit => Int(visit.count))
-}
-
-fn weight_of(sample: Sample, branch: [Text], child: Text?) -> Int {
-  var place = copy branch
-  if child is some(name) { place.push(name) }
-  given = sample.weightings.filter(w => w.place == place and w.is_own_leaves == (child is none))
-  in_turn = given.sorted_by(weighting => sample.turn_of(weighting))
-  in_turn.last()?.weight else 1
 }
 
 // Returns the siblings that still have leaves, furthest behind first.

@@ -10,6 +10,7 @@ type Pieces = List<Piece> where it.size <= 4
 const awkward: List<Text> = [
   "(own leaves)",
   " by rank",
+  " by having less still to make up for",
   ": ",
   "; ",
   ", ",
@@ -35,7 +36,7 @@ fn name_of(pieces: Pieces) -> Text {
   parts.join("")
 }
 
-type Win = by_weight | by_rank | by_order
+type Win = by_weight | by_history | by_rank | by_order
 
 // Explains a pick from the first of two branches.
 fn explanation(first: Str, second: Str, win: Win) -> Text {
@@ -43,6 +44,12 @@ fn explanation(first: Str, second: Str, win: Win) -> Text {
   tree.add([first], 1)
   tree.add([second], 2, rank: if win is :by_rank { 1 } else { 0 })
   if win is :by_weight { tree.set_weight([first], 2) }
+  if win is :by_history {
+    // Both then have had one pick.
+    tree.add([first], 0, is_seen: true)
+    tree.add_past_picks([second], 5)
+  }
+
   var picker = tree.picker()
   (_, why) = picker.next_explained() else panic("the tree has leaves")
   "{why}"

@@ -1,6 +1,6 @@
 // The spec's promises, tested on what a caller gets.
 
-import spread { CatchUpRate }
+import spread { CatchUpRate, PastPicks }
 import ./samples { History, Place, Sample, Small, SmallSample, Visit, wide_sample }
 
 test "every unseen leaf is yielded exactly once, and no seen one is" (
@@ -52,6 +52,16 @@ test "history never shuts a branch out" (places: List<(Place, Small)>, history: 
 
 test "with no past picks, the rate changes no pick" (small: SmallSample, rate: CatchUpRate) {
   expect Sample { ..small.sample(), rate }.picks() == small.sample().picks()
+}
+
+test "past picks that are in proportion at every level change no pick" (
+  small: SmallSample,
+  seed: u32,
+  total: PastPicks,
+  rate: CatchUpRate,
+) {
+  sample = each(small.sample(), wide_sample(seed, most_weight: 3))
+  expect sample.with_history_in_proportion(each(total, 1_000_000), rate).picks() == sample.picks()
 }
 
 fn counts_of_open_siblings(sample: Sample, branch: [Text]) -> List<Int> {

@@ -76,6 +76,29 @@ pub fn Sample.with_visits(self, seed: u32, most: PastPicks, rate: CatchUpRate) -
   Sample { ..self, visits, rate }
 }
 
+// Shares out `total` past picks by weight, at every level. What doesn't divide evenly goes to
+// a branch with no leaves.
+pub fn Sample.with_history_in_proportion(self, total: PastPicks, rate: CatchUpRate) -> Sample {
+  Sample { ..self, visits: @visits_in_proportion([], total), rate }
+}
+
+fn Sample.visits_in_proportion(self, branch: [Text], total: PastPicks) -> List<Visit> {
+  children = @members_by_child(branch).keys()
+  var visits = List<Visit>(), rest = total
+  for child in children {
+    level = total / children.sum(sibling => @weight_of(branch, sibling))
+    count = PastPicks(level * @weight_of(branch, child))
+    rest -= count
+    if child is some(name) {
+      visits.append(@visits_in_proportion(branch + [name], count))
+    } else {
+      visits.push(Visit { place: branch, count, leaves_before: 0 })
+    }
+  }
+
+  visits + [Visit { place: branch + ["gone"], count: rest, leaves_before: 0 }]
+}
+
 fn names(place: Place) -> List<Text> { place.map(name => Text(name.name)) }
 
 // Up to 40 siblings at the root, and as many again inside one of them.
@@ -126,6 +149,15 @@ pub fn Sample.tree(self) -> Tree<Int> {
 
 pub fn Sample.turn_of(self, weighting: Weighting) -> Int {
   min(weighting.leaves_before, @leaves.size)
+}
+
+// The weight of a branch's child, or with none, of its own leaves.
+pub fn Sample.weight_of(self, branch: [Text], child: Text?) -> Int {
+  var place = copy branch
+  if child is some(name) { place.push(name) }
+  given = @weightings.filter(w => w.place == place and w.is_own_leaves == (child is none))
+  in_turn = given.sorted_by(weighting => @turn_of(weighting))
+  in_turn.last()?.weight else 1
 }
 
 fn Weighting.apply(self, edit tree: Tree<Int>) {
