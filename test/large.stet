@@ -31,10 +31,12 @@ fn weight_of(branch: Int) -> Weight { Weight(1 + branch * 7919 % 1_000_003) }
 
 // Few branches have the same past picks, and the first has none.
 fn with_past_picks(take tree: Tree<Int>, branch_count: Int, rate: CatchUpRate) -> Tree<Int> {
-  for n in 0..branch_count { tree.add_past_picks(["{n}"], PastPicks(n * 104_729 % 1009)) }
+  for n in 0..branch_count { tree.add_past_picks(["{n}"], past_picks_of(n)) }
   tree.set_catch_up_rate(rate)
   tree
 }
+
+fn past_picks_of(branch: Int) -> PastPicks { PastPicks(branch * 104_729 % 1009) }
 
 // Each branch gets as much as one call can add, and the weights are the largest.
 fn wide_and_extreme() -> Tree<Int> {
@@ -171,6 +173,18 @@ fn explain_weighted(title: Str, branch_count: Size) {
   })
 }
 
+// Every branch with past picks carries one, so they all tie, and come by the fewest past picks.
+fn explain_ties(title: Str) {
+  in_order = List.filled_by(million, n => n).sorted_by(n => past_picks_of(n))
+  explain_all(title, with_past_picks(wide(million), million, 1), million, (count, item, why) => {
+    item == in_order[count] and match why.steps[0].reason {
+      :won_tie(rival) => rival.branch == "{in_order[count + 1]}"
+      :furthest_behind(rival) => past_picks_of(item) == 0 and rival.past_picks == 1
+      :only_one_left => count == million - 1
+    }
+  })
+}
+
 fn main() {
   pick_first_quickly("a branch for each leaf", wide(million))
   pick_first_quickly("a weight for each leaf", wide_and_weighted(million))
@@ -195,5 +209,6 @@ fn main() {
     million,
   )
   explain_all("the largest numbers", wide_and_extreme(), million, is_heaviest_first)
+  explain_ties("ties that history settles")
   list_all("a million levels, with past picks", deep_with_past_picks(), 10)
 }
