@@ -69,6 +69,33 @@ spec fn is_within_reach(all: [Contender], rate: Int) -> Bool {
   }
 }
 
+// Of two siblings that still have leaves and are equally far behind, the next pick never comes from
+// the one with more still to make up for. The tree may be at any point in a listing.
+pub proof fn more_to_make_up_loses_tie<Item: Owned>(
+  tree: Tree<Item>,
+  id: Int,
+  at: Int,
+  other: Int,
+) {
+  require 0 <= id < tree.branches.size
+
+  spec all = tree.siblings(id)
+
+  require 0 <= at < all.size, 0 <= other < all.size, all[other].unseen > 0
+  require shortfall(all, at) == shortfall(all, other)
+  require all[at].excess - carried_by(all[at]) > all[other].excess - carried_by(all[other])
+
+  claim if tree.next_pick() is some(number) { not tree.is_in(tree.leaves[number].branch, id, at) }
+
+  place = tree.next_below(root) else return
+  spec branch = tree.ranked()[place].branch
+  prove tree.is_below(id, root)
+  goes_through_leader(tree, root, id, place)
+  below_has_position(tree, branch, id)
+  is_in_at_position(tree, branch, id, at)
+  if tree.leader(id) is some(leader) { is_in_at_position(tree, branch, id, leader) }
+}
+
 // A picker that has given `count` picks carries on as a new one would, if those are marked as seen.
 pub proof fn listing_resumes<Item: Owned>(tree: Tree<Item>, later: Tree<Item>, count: Int) {
   require later.resumes(tree, count)

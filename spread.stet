@@ -10,7 +10,7 @@ part picker, listing, promises
 part proofs/spread, proofs/queues, proofs/siblings, proofs/listing, proofs/explaining
 part proofs/reach
 
-import ./contender { Contender, PastTotal, has_only_new_counts, had_by, is_pick_at }
+import ./contender { Contender, PastTotal, carried_by, has_only_new_counts, had_by, is_pick_at }
 import ./explanation
 import ./history {
   bare, excesses_are_set, excesses_are_settled, excesses_stay, has_excesses, is_recount,
@@ -18,6 +18,7 @@ import ./history {
 }
 import ./shares {
   Shares, explains, gives_way, has_equal_weights, is_even, is_fair_pick, is_furthest_behind,
+  shortfall,
 }
 
 // A branch's id is its position in the list of branches, where it comes after its parent. The lists
