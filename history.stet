@@ -83,15 +83,17 @@ pub spec fn excess_at(all: [Contender], at: Int) -> Int {
   }
 }
 
-// Past picks that are in proportion to the weights leave nothing to make up for.
-pub proof fn proportion_leaves_no_excess(all: [Contender], at: Int) {
-  require 0 <= at < all.size
-  require every a in all {
+pub spec fn are_in_proportion(all: [Contender]) -> Bool {
+  every a in all {
     every b in all {
       if has_a_leaf(a) and has_a_leaf(b) { a.past_picks * b.weight == b.past_picks * a.weight }
     }
   }
+}
 
+// Past picks that are in proportion to the weights leave nothing to make up for.
+pub proof fn proportion_leaves_no_excess(all: [Contender], at: Int) {
+  require 0 <= at < all.size, are_in_proportion(all)
   claim excess_at(all, at) == 0
 }
 

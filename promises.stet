@@ -96,6 +96,64 @@ pub proof fn more_to_make_up_loses_tie<Item: Owned>(
   if tree.leader(id) is some(leader) { is_in_at_position(tree, branch, id, leader) }
 }
 
+// Where siblings' past picks are in proportion to their weights, as they are if there are none, the
+// pick goes by seen leaves alone, and a tie by the best leaf.
+pub proof fn proportion_settles_nothing<Item: Owned>(tree: Tree<Item>, id: Int) {
+  require 0 <= id < tree.branches.size, are_in_proportion(tree.siblings(id))
+  claim if tree.leader(id) is some(at) { leads_without_history(tree.siblings(id), at) }
+
+  if tree.leader(id) is some(at) { leads_as_without_history(tree.siblings(id), tree.rate, at) }
+}
+
+spec fn leads_without_history(all: [Contender], at: Int) -> Bool {
+  0 <= at < all.size and all[at].unseen > 0 and every other in all {
+    ours = (open_seen(all) + 1) * all[at].weight - all[at].seen * open_weight(all)
+    theirs = (open_seen(all) + 1) * other.weight - other.seen * open_weight(all)
+    other.unseen == 0
+      or ours > theirs
+      or (ours == theirs and all[at].precedence <= other.precedence)
+  }
+}
+
+// A tree whose past picks are in proportion at every level lists as it would with none, at any
+// rate.
+pub proof fn lists_as_without_history<Item: Owned>(tree: Tree<Item>, plain: Tree<Item>) {
+  require tree.differs_only_in_history(plain), tree.is_in_proportion()
+  require every branch in plain.branches {
+    branch.past_picks == 0 and branch.own_leaves_past_picks == 0
+  }
+
+  claim identical(tree.listing(), plain.listing())
+  decreases tree.picks().size
+
+  prove plain.is_in_proportion()
+
+  same_way_down(tree, plain, root)
+  same_but_for_history(tree, plain, root)
+  listing_moves_on(tree)
+  listing_moves_on(plain)
+  if tree.next_below(root) is some(place) {
+    stays_in_proportion(tree, place)
+    lists_as_without_history(tree.after(1), plain.after(1))
+  }
+}
+
+spec fn Tree.is_in_proportion(self) -> Bool {
+  every id in 0..@branches.size { are_in_proportion(@siblings(id)) }
+}
+
+// Whether the only differences are in the past picks and the rate.
+spec fn Tree.differs_only_in_history(self, other: Tree<Item>) -> Bool {
+  identical(@leaves, other.leaves)
+    and identical(@homes, other.homes)
+    and @branches.size == other.branches.size
+    and every id, branch in @branches {
+      identical(branch.children, other.branches[id].children)
+        and branch.weight == other.branches[id].weight
+        and branch.own_leaves_weight == other.branches[id].own_leaves_weight
+    }
+}
+
 // A picker that has given `count` picks carries on as a new one would, if those are marked as seen.
 pub proof fn listing_resumes<Item: Owned>(tree: Tree<Item>, later: Tree<Item>, count: Int) {
   require later.resumes(tree, count)

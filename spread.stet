@@ -8,17 +8,18 @@ pub module
 
 part picker, listing, promises
 part proofs/spread, proofs/queues, proofs/siblings, proofs/listing, proofs/explaining
-part proofs/reach
+part proofs/reach, proofs/proportion
 
 import ./contender { Contender, PastTotal, carried_by, has_only_new_counts, had_by, is_pick_at }
 import ./explanation
 import ./history {
-  bare, excesses_are_set, excesses_are_settled, excesses_stay, has_excesses, is_recount,
-  set_excesses, same_excesses, with_excesses,
+  are_in_proportion, bare, excesses_are_set, excesses_are_settled, excesses_stay, has_excesses,
+  has_same_past, is_recount, proportion_leaves_no_excess, set_excesses, same_excesses,
+  with_excesses,
 }
 import ./shares {
   Shares, explains, gives_way, has_equal_weights, is_even, is_fair_pick, is_furthest_behind,
-  shortfall,
+  open_carried, open_seen, open_weight, shortfall,
 }
 
 // A branch's id is its position in the list of branches, where it comes after its parent. The lists
