@@ -126,10 +126,7 @@ pub proof fn lists_as_without_history<Item: Owned>(tree: Tree<Item>, plain: Tree
   claim identical(tree.listing(), plain.listing())
   decreases tree.picks().size
 
-  prove plain.is_in_proportion()
-
   same_way_down(tree, plain, root)
-  same_but_for_history(tree, plain, root)
   listing_moves_on(tree)
   listing_moves_on(plain)
   if tree.next_below(root) is some(place) {

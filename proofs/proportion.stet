@@ -9,7 +9,6 @@ proof fn leads_as_without_history(all: [Contender], rate: Int, at: Int) {
 
   prove every other, c in all { c.excess == 0 } by { proportion_leaves_no_excess(all, other) }
   prove open_carried(all) == 0
-  prove every other in 0..all.size { gives_way(all, other, at) }
 }
 
 proof fn same_but_for_history<Item: Owned>(a: Tree<Item>, b: Tree<Item>, id: Int) {
@@ -17,7 +16,6 @@ proof fn same_but_for_history<Item: Owned>(a: Tree<Item>, b: Tree<Item>, id: Int
   claim a.order() == b.order() and identical(a.ranked(), b.ranked())
   claim have_same_counts(a.siblings(id), b.siblings(id))
 
-  prove identical(a.ranked(), b.ranked())
   prove every at in 0..a.siblings(id).size {
     a.sibling(id, at) == Contender { ..b.sibling(id, at), past_picks: a.sibling(id, at).past_picks }
   } by {
@@ -62,8 +60,7 @@ proof fn same_way_down<Item: Owned>(a: Tree<Item>, b: Tree<Item>, id: Int) {
   claim a.next_below(id) == b.next_below(id)
   decreases a.branches.size - id
 
-  same_but_for_history(a, b, id)
-  same_leader(a, b, id)
+  same_leader(a, b, id)  // If either tree has a leader here, the other has the same one.
   same_leader(b, a, id)
   if a.leader(id) is some(at) and at > 0 { same_way_down(a, b, a.child(id, at)) }
 }
