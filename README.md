@@ -54,6 +54,11 @@ demo/main.stet does the same for a code review.
 You can use both, but don't give the same pick both ways, or it counts twice. To fetch the next
 page, keep the past picks and the rate as they were, and mark the pages so far as seen.
 
+If you add each visit's picks to the past picks, siblings that tie take turns from one visit to the
+next, since a tie goes to the one with the least still to make up for. **This has a limit:**
+siblings of different weights seldom tie, so on short pages a light one can still wait through many
+visits while a new one catches up.
+
 ```stet
 import local/spread { Tree }
 
@@ -95,7 +100,8 @@ A pick starts at the root, and at each level descends into the sibling that's fu
   others share its turns by their weights.
 - **A branch's own leaves** compete together, as one more sibling of its children. They come lowest
   rank first, and equal ranks come in the order that they were added.
-- **A tie** goes to the sibling that holds the best leaf by that same order, seen or not.
+- **A tie** goes to the sibling with the least still to make up for (see below). If that's equal
+  too, it goes to the one that holds the best leaf by that same order, seen or not.
 
 Past picks at a path count for that branch's own leaves, for the branch and for every branch above.
 A branch with only past picks doesn't compete. Among the siblings that hold any leaf, seen or not:
@@ -104,7 +110,11 @@ A branch with only past picks doesn't compete. Among the siblings that hold any 
     excess  = its past picks - (level * its weight, rounded down)
     carried = the lesser of its excess and rate * (its seen leaves + 1)
 
-The level and the excesses stay fixed through a listing, even when a sibling runs out.
+The level and the excesses stay fixed through a listing, even when a sibling runs out. What a
+sibling has **still to make up for** is its excess less what it carries at that pick, in whole
+picks, whatever its weight. So history that has been made up for settles no tie. Where history does
+settle one, the explanation gives both amounts, as in `won a tie with socks by having less still to
+make up for, 0 against 39`.
 
 On average a pick looks at few of the siblings, and depth needs no recursion. Listing all of a
 million leaves takes one to three seconds, even with a million siblings or 100,000 different
@@ -126,14 +136,18 @@ can name it as `tree.listing()`, and what's left of it as `picker.remaining()`.
 - **Sibling leaves come in rank order,** and equal ranks in the order that they were added.
 - **Each pick goes to the sibling that's furthest behind,** at every level, and never to one that
   has run out or already has its share. The counts behind that choice are the true ones, including
-  the leaves that were seen before and what's carried. A tie goes to the sibling that holds the best
-  leaf.
+  the leaves that were seen before and what's carried. A tie goes to the sibling with the least
+  still to make up for, and then to the one that holds the best leaf.
+- **Of two siblings that still have leaves and are equally far behind, the pick never comes from the
+  one with more still to make up for.**
 - **With equal weights, nothing seen and no past picks, siblings that still have leaves stay within
   one pick of each other.**
 - **History never shuts a branch out.** With equal weights and no leaf marked as seen, whatever the
   past picks, no sibling that still has leaves has had more than (rate + 1) * (n + 1) picks while
   another that still has leaves has had n.
-- **Past picks that are in proportion to the weights leave no excess.**
+- **Past picks that are in proportion to the weights leave no excess.** Among such siblings, as
+  among those with none, a pick goes by seen leaves alone, and a tie by the best leaf. A tree whose
+  past picks are in proportion at every level lists as the same tree would with none, at any rate.
 - **A new picker carries on where an old one stopped,** if its tree, past picks and rate are the
   same but for those picks being marked as seen.
 - **An explanation gives the real reasons.** It has the leaf's rank and `path()`, and a step for
@@ -147,16 +161,18 @@ can name it as `tree.listing()`, and what's left of it as `picker.remaining()`.
 - They're checked here for leaves of type Int, and the picker's also for Text and for a record that
   can't be copied. Your program's `stet prove` checks what it relies on again, for your type. That
   takes some seconds for each type, and test/import.sh tries it for one.
-- For carrying on, "the same tree" also means that its leaves were added, and its branches created,
-  in the same order.
+- For carrying on, and for history in proportion, "the same tree" also means that it has the same
+  branches, even those with no leaves, and that they and its leaves were added in the same order.
 
 ## What's only tested
 - Building a tree again, with its picks marked as seen, gives one that carries on the list. The
   tests add the leaves in the same order, but may create the branches in another by setting weights
   and past picks first.
-- That a tree with no past picks gives the same list at any rate.
-- An explanation's rounded `behind`, and its wording. What it prints is checked against the plain
-  version below, and any branch's name has to read back from it (tests/names.tests).
+- That history in proportion changes no pick even if adding it creates branches.
+- That aisles that tie take turns over several visits, for one shop (tests/ties.tests).
+- An explanation's rounded `behind`, and its wording, which includes what settled a tie. What it
+  prints is checked against the plain version below, and any branch's name has to read back from it
+  (tests/names.tests).
 - That listing.stet says what this page does. The tests compare the picks and explanations with a
   separate plain version (tests/model.tests), on generated trees with up to 40 siblings, weights of
   any size, and with and without past picks.
