@@ -55,9 +55,13 @@ You can use both, but don't give the same pick both ways, or it counts twice. To
 page, keep the past picks and the rate as they were, and mark the pages so far as seen.
 
 If you add each visit's picks to the past picks, siblings that tie take turns from one visit to the
-next, since a tie goes to the one with the least still to make up for. **This has a limit:**
-siblings of different weights seldom tie, so on short pages a light one can still wait through many
-visits while a new one catches up.
+next, since a tie goes to the one with the least still to make up for. **This has limits** on short
+pages (REVIEWS.md has an example of each):
+- Siblings of different weights seldom tie, so a light one can wait through many visits while a new
+  one catches up. Heavier ones can even fill every page, so that it's never shown.
+- A heavy sibling among many light ones can get more of a page with history than without, even if
+  it has had far more than its share.
+- New siblings can fill whole pages until they've caught up, even with equal weights.
 
 ```stet
 import local/spread { Tree }
@@ -124,11 +128,14 @@ weights. It takes up to five if a million siblings each have their own weight an
 listing.stet defines a tree's whole list by the rules above, from the tree alone. Your own claims
 can name it as `tree.listing()`, and what's left of it as `picker.remaining()`.
 
+What's proved about fair turns holds within one list. None of it says that a branch reaches the
+first page, on this visit or a later one (see the limits under "Seen leaves or past picks?").
+
 - **The tree holds what you gave it.** `add` puts a leaf in the branch that its path names, and
   changes no other leaf and no weight. A weight is 1 until it's set, and setting one changes no
   other weight and no leaf. `add_past_picks` adds its count to a path's own leaves, its branch and
-  those above, and changes no other count, weight or leaf. Only it changes past picks, and only
-  `set_catch_up_rate` changes the rate.
+  those above, and changes no other count, weight or leaf. No other call changes past picks, and
+  only `set_catch_up_rate` changes the rate.
 - **A picker yields exactly that list,** by any mix of `next`, `next_batch` and `next_explained`.
   A batch is short, or a call returns none, only when the list has ended. So **asking for more never
   changes the picks already made.**
@@ -142,17 +149,18 @@ can name it as `tree.listing()`, and what's left of it as `picker.remaining()`.
   one with more still to make up for.**
 - **With equal weights, nothing seen and no past picks, siblings that still have leaves stay within
   one pick of each other.**
-- **History never shuts a branch out.** With equal weights and no leaf marked as seen, whatever the
-  past picks, no sibling that still has leaves has had more than (rate + 1) * (n + 1) picks while
-  another that still has leaves has had n.
-- **Past picks that are in proportion to the weights leave no excess.** Among such siblings, as
-  among those with none, a pick goes by seen leaves alone, and a tie by the best leaf. A tree whose
-  past picks are in proportion at every level lists as the same tree would with none, at any rate.
+- **History never shuts a branch out of a list.** While a sibling that still has leaves has had n
+  picks, no other that still has leaves has had more than (rate + 1) * (n + 1), whatever the past
+  picks. This is proved only for siblings of equal weight, in a tree with no leaf marked as seen.
+- **Past picks that are in proportion to the weights leave nothing to make up for.** Among such
+  siblings, a pick goes by weights and seen leaves alone, and a tie by the best leaf. If that's so
+  at every level, the tree lists as the same tree would with no past picks, whatever the rate.
 - **A new picker carries on where an old one stopped,** if its tree, past picks and rate are the
   same but for those picks being marked as seen.
-- **An explanation gives the real reasons.** It has the leaf's rank and `path()`, and a step for
-  each level. Each step has the true totals, and says whether the chosen sibling and the runner-up
-  tied. For both, it has the true name, weight, counts, best rank, past picks, excess and carried.
+- **An explanation's data gives the real reasons.** It has the leaf's rank and `path()`, and a step
+  for each level. Each step has the true totals, and says whether the chosen sibling and the
+  runner-up tied. For both, it has the true name, weight, counts, best rank, past picks, excess and
+  carried. Its `behind` and its printed words are only tested.
 
 ### Where the proofs stop
 - They cover the calls that return. Overflow and indexes are checked at run time, but an overflow
