@@ -69,6 +69,21 @@ spec fn is_within_reach(all: [Contender], rate: Int) -> Bool {
   }
 }
 
+// For its weight, no sibling gets a pick once it has had as much as another would have with one
+// more, if that one still has leaves. The tree may be at any point in a listing.
+pub proof fn passes_none_over<Item: Owned>(tree: Tree<Item>, id: Int, at: Int, other: Int) {
+  require 0 <= id < tree.branches.size
+
+  spec all = tree.siblings(id)
+
+  require 0 <= at < all.size, 0 <= other < all.size, all[other].unseen > 0
+  require had_by(all[at]) * all[other].weight >= (had_by(all[other]) + 1) * all[at].weight
+
+  claim if tree.next_pick() is some(number) { not tree.is_in(tree.leaves[number].branch, id, at) }
+
+  only_leader_is_picked(tree, id, at)
+}
+
 // Of two siblings that still have leaves and are equally far behind, the next pick never comes from
 // the one with more still to make up for. The tree may be at any point in a listing.
 pub proof fn more_to_make_up_loses_tie<Item: Owned>(
@@ -87,13 +102,7 @@ pub proof fn more_to_make_up_loses_tie<Item: Owned>(
 
   claim if tree.next_pick() is some(number) { not tree.is_in(tree.leaves[number].branch, id, at) }
 
-  place = tree.next_below(root) else return
-  spec branch = tree.ranked()[place].branch
-  prove tree.is_below(id, root)
-  goes_through_leader(tree, root, id, place)
-  below_has_position(tree, branch, id)
-  is_in_at_position(tree, branch, id, at)
-  if tree.leader(id) is some(leader) { is_in_at_position(tree, branch, id, leader) }
+  only_leader_is_picked(tree, id, at)
 }
 
 // Where siblings' past picks are in proportion to their weights, as they are if there are none, the

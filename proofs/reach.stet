@@ -57,6 +57,21 @@ proof fn goes_through_leader<Item: Owned>(tree: Tree<Item>, from: Int, id: Int, 
   }
 }
 
+proof fn only_leader_is_picked<Item: Owned>(tree: Tree<Item>, id: Int, at: Int) {
+  require 0 <= id < tree.branches.size, 0 <= at < tree.siblings(id).size
+  claim if tree.next_pick() is some(number) and tree.is_in(tree.leaves[number].branch, id, at) {
+    tree.leader(id) == at
+  }
+
+  place = tree.next_below(root) else return
+  spec branch = tree.ranked()[place].branch
+  prove tree.is_below(id, root)
+  goes_through_leader(tree, root, id, place)
+  below_has_position(tree, branch, id)
+  is_in_at_position(tree, branch, id, at)
+  if tree.leader(id) is some(leader) { is_in_at_position(tree, branch, id, leader) }
+}
+
 // Seeing a leaf changes the counts of the sibling that holds it, and nothing else.
 proof fn seeing_is_counted_once<Item: Owned>(tree: Tree<Item>, place: Int, id: Int) {
   require 0 <= place < tree.leaves.size, not tree.ranked()[place].is_seen

@@ -15,6 +15,8 @@ data Sibling {
   carried: Int = 0,
 }
 
+fn Sibling.had(self) -> Int { @seen + @carried }
+
 // Returns the siblings in a branch that have any leaves, seen or not.
 fn siblings_in(sample: Sample, branch: [Text]) -> List<Sibling> {
   var siblings = List<Sibling>()
@@ -109,6 +111,31 @@ test "they're the plain version's with past picks among many siblings too" (seed
   sample = wide_sample(seed, most_weight).with_visits(seed, most, rate)
   expect_picks(sample)
   expect_explanations(sample)
+}
+
+// This takes the counts from the plain version, but nothing about shares.
+test "no sibling is passed over for one that has had more for its weight" (
+  small: SmallSample,
+  history: History,
+  seed: u32,
+) {
+  var sample = each(
+    small.sample(),
+    small.sample().with_history(history),
+    wide_sample(seed, most_weight: 9).with_visits(seed, most: 20, rate: 5),
+  )
+
+  for pick in sample.picks() {
+    place = sample.leaves[pick].place
+    for depth in 0..=place.size {
+      open = siblings_in(sample, place[..depth]).filter(sibling => not sibling.unseen.is_empty())
+      chosen = open.first_where(sibling => sibling.child == place.get(depth))
+        else panic("a pick comes from a sibling that has leaves")
+      expect open.all(other => chosen.had() * other.weight < (other.had() + 1) * chosen.weight)
+    }
+
+    sample.leaves[pick].is_seen = true
+  }
 }
 
 fn expect_picks(sample: Sample) {
