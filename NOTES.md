@@ -8,7 +8,7 @@ None.
 2. The leaves of one branch come in rank order.
 3. At every level, my next pick comes from the branch that's furthest behind its share, counting
    what I'd already seen and what it carries of its past picks. A branch that has run out leaves its
-   turns to its siblings.
+   turns to its siblings. Shares are capped, so that no sibling is more than one pick behind.
 4. With equal weights, nothing seen and no past picks, sibling branches that still have leaves are
    never more than one pick apart.
 5. Asking for more never changes the picks that I already have. The same tree, past picks and rate,
@@ -21,6 +21,9 @@ None.
    with more still to make up for.
 9. A tree with no past picks, or with past picks in proportion to its weights at every level, lists
    as if there were no such thing as past picks.
+10. A sibling never gets a pick while its had / weight is at or above the (had + 1) / weight of
+    another that still has leaves, whatever the others have had. "Had" is seen leaves plus carried.
+11. Where siblings have equal weights at every level, the cap changes no pick.
 
 ## Other rules
 - A branch's own leaves compete together, as one more sibling of its children.

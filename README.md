@@ -84,7 +84,7 @@ fn main() {
 ```text
 hat 1, hat 2, hat 3, socks 1, hat 4, hat 5, hat 6, socks 2
 hat 7
-hats: 1.50 behind (weight 1 of 2, seen 6 of 8, carried 0 of 6); next was socks, 0.50 ahead
+hats: 1.00 behind (weight 1 of 2, seen 6 of 8, carried 0 of 6); next was socks, 1.00 ahead
 rank 7: first of 94 leaves left
 ```
 To try it, run `stet run demo/shop.stet`.
@@ -93,15 +93,19 @@ To try it, run `stet run demo/shop.stet`.
 A pick starts at the root, and at each level descends into the sibling that's furthest behind:
 
     had    = its seen leaves + what it carries of its past picks
-    share  = (what the siblings have had + 1) * its weight / the siblings' weights
+    usual  = (what the siblings have had + 1) / the siblings' weights
+    cap    = the least of each sibling's (had + 1) / weight
+    share  = its weight * the lesser of usual and cap, exactly
     behind = share - had
 
+- **The cap** keeps every sibling at most one pick behind. So while one that's far ahead waits, the
+  others take turns by their weights.
 - **Seen leaves** are those marked `is_seen` and those picked so far, anywhere below a branch. To
   carry on in a later session, build the same tree, with the same past picks and rate, and mark the
   earlier picks as seen. You get the rest of the same list, so long as leaves of equal rank are
   added in the same order as before.
-- **A sibling that has run out** is left out of both totals, along with what it carried, so the
-  others share its turns by their weights.
+- **A sibling that has run out** is left out of both totals and the cap, along with what it carried,
+  so the others share its turns by their weights.
 - **A branch's own leaves** compete together, as one more sibling of its children. They come lowest
   rank first, and equal ranks come in the order that they were added.
 - **A tie** goes to the sibling with the least still to make up for (see below). If that's equal

@@ -7,11 +7,13 @@
 
 part proofs/bracket
 
+import ./cap { Cap }
 import ./contender { Contender, Pace, Score, goes_before, had_by, is_pick_at, is_score_of }
 
 pub type Bracket = seat(Contender) | game(Game)
 
-type Game { left: Bracket, right: Bracket, outcome: Outcome }
+// Its cap is the lowest of all its contenders'.
+type Game { left: Bracket, right: Bracket, outcome: Outcome, cap: Cap }
 
 // The outcome stands, along with those of the games that led to it, while the pace is below the
 // expiry. With no expiry, it stands at any higher pace.
@@ -29,7 +31,24 @@ pub fn Bracket.new(contenders: [Contender], pace: Pace) -> Bracket {
   left = Bracket.new(contenders[..middle], pace)
   right = Bracket.new(contenders[middle..], pace)
   outcome = play(left, right, pace)
-  :game(Game { left, right, outcome })
+  cap = left.cap().min(right.cap())
+  :game(Game { left, right, outcome, cap })
+}
+
+pub fn Bracket.cap(self) -> Cap {
+  match self {
+    :seat(contender) => Cap.of(contender)
+    :game(game) => game.cap
+  }
+}
+
+// What the cap will be once the winner has had a pick. The pace that follows depends on it.
+pub fn Bracket.next_cap(self) -> Cap {
+  match self {
+    :seat(contender) => Cap.of(contender.after_pick())
+    :game(game) if game.outcome.is_left => game.left.next_cap().min(game.right.cap())
+    :game(game) => game.left.cap().min(game.right.next_cap())
+  }
 }
 
 pub fn Bracket.winner(self) -> Contender {
@@ -89,10 +108,7 @@ pub fn Bracket.pick_winner(edit self, pace: Pace, last_pace: ProofOnly<Pace>) {
   claim is_pick_at((old self).contenders(), @contenders(), (old self).winner_at())
 
   match edit self {
-    :seat(contender) => {
-      contender.seen += 1
-      contender.unseen -= 1
-    }
+    :seat(contender) => contender = contender.after_pick()
     :game(game) => {
       if game.outcome.is_left {
         game.left.pick_winner(pace, last_pace)
@@ -103,6 +119,7 @@ pub fn Bracket.pick_winner(edit self, pace: Pace, last_pace: ProofOnly<Pace>) {
       }
 
       game.outcome = play(game.left, game.right, pace)
+      game.cap = game.left.cap().min(game.right.cap())
     }
   }
 }

@@ -28,6 +28,10 @@ pub fn Pace.is_below(self, other: Pace) -> Bool { @picks * other.weight < other.
 pub fn Contender.is_exhausted(self) -> Bool { @unseen == 0 }
 pub fn Contender.holds_leaves(self) -> Bool { @seen > 0 or @unseen > 0 }
 
+pub fn Contender.after_pick(self) -> Contender {
+  Contender { ..self, seen: @seen + 1, unseen: @unseen - 1 }
+}
+
 // The part of its excess that counts once it has this many seen leaves.
 pub fn Contender.carried_at(self, seen: Size) -> Int { min(@excess, @rate * (seen + 1)) }
 

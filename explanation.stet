@@ -35,9 +35,9 @@ pub data Standing {
   // it's equal too, the leaf that was added first does.
   best_rank: Int,
 
-  // Its share, which is (total_seen + total_carried + 1) * weight / total_weight, less what it had
-  // seen and carried. It's negative for one that's ahead. This is rounded, but the choice is made
-  // exactly.
+  // Its share, less what it had seen and carried. The share is (total_seen + total_carried + 1) *
+  // weight / total_weight, unless shares were capped. This is at most 1, and negative for one
+  // that's ahead. It's rounded, but the choice is made exactly.
   behind: F64,
 }
 

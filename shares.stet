@@ -4,37 +4,42 @@
 // never been there. That's how an exhausted one's turns go to the others, by their weights.
 
 import ./bracket { Bracket, can_follow, winner_is_best }
+import ./cap { Cap, cap_in, no_cap }
 import ./contender {
   Contender, Pace, behind, carried_by, goes_before, had_by, is_pick_at, wins_tie,
 }
 import ./explanation { Reason, Standing, Step }
 
-// The pace counts what's carried, and also the coming pick, so that somebody is always behind.
-pub type Shares { bracket: Bracket, pace: Pace, carried: Int, exhausted_count: Int }
-  claim @bracket.is_current(@pace)
-  claim @pace.picks == open_seen(@contenders()) + @carried + 1
-  claim @pace.weight == open_weight(@contenders()) and @carried == open_carried(@contenders())
+// The usual pace counts what's carried, and also the coming pick, so that somebody is always
+// behind.
+pub type Shares { bracket: Bracket, usual: Pace, carried: Int, exhausted_count: Int }
+  claim @bracket.is_current(@pace())
+  claim @usual.picks == open_seen(@contenders()) + @carried + 1
+  claim @usual.weight == open_weight(@contenders()) and @carried == open_carried(@contenders())
   claim @exhausted_count == run_out(@contenders())
 
 pub fn Shares.new(contenders: [Contender]) -> Shares {
   require contenders.size > 0
   claim result.contenders() == contenders
 
-  var pace = Pace { picks: 1, weight: 0 }, carried = 0
+  var usual = Pace { picks: 1, weight: 0 }, cap = no_cap, carried = 0
   for at, contender in contenders {
     invariant carried == open_carried(contenders[..at])
 
     if not contender.is_exhausted() {
       carried += contender.carried()
-      pace.picks += contender.seen + contender.carried()
-      pace.weight += contender.weight
+      usual.picks += contender.seen + contender.carried()
+      usual.weight += contender.weight
+      cap = cap.min(Cap.of(contender))
     }
   }
 
   // One that never had a leaf hasn't run out.
   exhausted_count = contenders.count(contender => contender.is_exhausted() and contender.seen > 0)
-  Shares { bracket: Bracket.new(contenders, pace), pace, carried, exhausted_count }
+  Shares { bracket: Bracket.new(contenders, cap.limit(usual)), usual, carried, exhausted_count }
 }
+
+fn Shares.pace(self) -> Pace { @bracket.cap().limit(@usual) }
 
 // Gives a pick to the contender that's furthest behind, and returns its id. Returns none if they're
 // all exhausted.
@@ -51,26 +56,26 @@ pub fn Shares.pick(edit self) -> Size? {
 
   claim if is_even(before) { is_even(@contenders()) }
 
-  proof winner_is_best(@bracket, @pace)
-  proof someone_is_behind(before, @pace)
+  proof winner_is_best(@bracket, @pace())
+  proof someone_is_behind(before, @usual)
   leader = @bracket.winner()
   if leader.is_exhausted() { return none }
 
-  // The bracket relies on the pace never falling. It rises even when the leader drops out, since
-  // the leader has had less than its share.
-  spec last_pace = @pace
+  // The bracket relies on the pace never falling. A pick can't lower the cap, and the usual pace
+  // rises even when the leader drops out, since the leader has had less than its share.
+  spec last_pace = @pace()
   if leader.unseen > 1 {
     newly_carried = leader.carried_at(leader.seen + 1) - leader.carried()
     @carried += newly_carried
-    @pace.picks += 1 + newly_carried
+    @usual.picks += 1 + newly_carried
   } else {
     @carried -= leader.carried()
-    @pace.picks -= leader.seen + leader.carried()
-    @pace.weight -= leader.weight
+    @usual.picks -= leader.seen + leader.carried()
+    @usual.weight -= leader.weight
     @exhausted_count += 1
   }
 
-  @bracket.pick_winner(@pace, proof_only(last_pace))
+  @bracket.pick_winner(@bracket.next_cap().limit(@usual), proof_only(last_pace))
   leader.id
 }
 
@@ -84,27 +89,28 @@ pub fn Shares.explain(self, ranks: [Int], name_of: fn(Size) -> Text?) -> (Size, 
       and explains(step, @contenders(), @leader_at(), ranks, name_of)
   }
 
-  proof winner_is_best(@bracket, @pace)
-  proof someone_is_behind(@contenders(), @pace)
+  pace = @pace()
+  proof winner_is_best(@bracket, pace)
+  proof someone_is_behind(@contenders(), @usual)
   leader = @bracket.winner()
   if leader.is_exhausted() { return none }
 
   var reason = Reason.only_one_left
-  if @bracket.runner_up(@pace) is some(rival) and not rival.is_exhausted() {
+  if @bracket.runner_up(pace) is some(rival) and not rival.is_exhausted() {
     spec rival_at = range_list(0, @contenders().size)
         .find_where(at => at != @leader_at() and @contenders()[at] == rival)
       else 0
-    proof best_of_the_rest(@contenders(), @pace, rival_at, @leader_at())
+    proof best_of_the_rest(@contenders(), pace, rival_at, @leader_at())
     standing = @standing(rival, ranks, name_of(rival.id))
-    is_tie = rival.score().lag(@pace) == leader.score().lag(@pace)
+    is_tie = rival.score().lag(pace) == leader.score().lag(pace)
     reason = if is_tie { :won_tie(standing) } else { :furthest_behind(standing) }
   }
 
   step = Step {
     chosen: @standing(leader, ranks, name_of(leader.id)),
     reason,
-    total_weight: @pace.weight,
-    total_seen: @pace.picks - @carried - 1,
+    total_weight: @usual.weight,
+    total_seen: @usual.picks - @carried - 1,
     total_carried: @carried,
     exhausted_count: @exhausted_count,
   }
@@ -115,6 +121,7 @@ pub fn Shares.explain(self, ranks: [Int], name_of: fn(Size) -> Text?) -> (Size, 
 fn Shares.standing(self, contender: Contender, ranks: [Int], take branch: Text?) -> Standing {
   claim describes(result, contender, ranks, old branch)
 
+  pace = @pace()
   Standing {
     branch,
     weight: contender.weight,
@@ -124,7 +131,7 @@ fn Shares.standing(self, contender: Contender, ranks: [Int], take branch: Text?)
     excess: contender.excess,
     carried: contender.carried(),
     best_rank: ranks[contender.precedence],
-    behind: F64(contender.score().lag(@pace)) / F64(@pace.weight),
+    behind: F64(contender.score().lag(pace)) / F64(pace.weight),
   }
 }
 
@@ -147,9 +154,23 @@ pub spec fn open_weight(all: [Contender]) -> Int {
 // The number that had leaves, and have none left.
 pub spec fn run_out(all: [Contender]) -> Int { all.count(c => c.unseen == 0 and c.seen > 0) }
 
-// A contender's share of the picks so far and the coming one, less what it has had. It's multiplied
-// by the total weight, to keep it whole.
+// Whether the cap is strictly below the usual pace.
+pub spec fn is_capped(all: [Contender]) -> Bool {
+  cap_in(all).picks * open_weight(all)
+    < (open_seen(all) + open_carried(all) + 1) * cap_in(all).weight
+}
+
+// A contender's share less what it has had. It's multiplied by the weight of the cap or else the
+// total weight, to keep it whole.
 pub spec fn shortfall(all: [Contender], at: Int) -> Int {
+  require 0 <= at < all.size
+
+  if not is_capped(all) { return usual_shortfall(all, at) }
+  cap_in(all).picks * all[at].weight - had_by(all[at]) * cap_in(all).weight
+}
+
+// The same with no cap, when it shares in the picks so far and the coming one.
+pub spec fn usual_shortfall(all: [Contender], at: Int) -> Int {
   require 0 <= at < all.size
 
   (open_seen(all) + open_carried(all) + 1) * all[at].weight - had_by(all[at]) * open_weight(all)

@@ -62,19 +62,24 @@ test "half of the weight gets half of an opening stretch, among many light sibli
 
 // The position of the sibling that's furthest behind, found by looking at each one.
 fn furthest_behind(siblings: [(Weight, Size, Size)], excesses: [Size], rate: Int) -> Int? {
-  var open = List<(Int, i128, i128, Int)>(), picks: i128 = 1, total_weight: i128 = 0
+  var open = List<(Int, i128, i128, Int)>(), picks: i128 = 1, per_weight: i128 = 0
   for at, (weight, seen, unseen) in siblings {
     if unseen == 0 { continue }
     carried = min(excesses[at], rate * (seen + 1))
     had = seen + carried
     open.push((at, weight, had, excesses[at] - carried))
     picks += had
-    total_weight += weight
+    per_weight += weight
   }
 
-  open.min_by(
-    ((_, weight, had, to_make_up)) => (had * total_weight - picks * weight, to_make_up)
-  )?.0
+  for (_, weight, had, _) in open {
+    if (had + 1) * per_weight < picks * weight {
+      picks = had + 1
+      per_weight = weight
+    }
+  }
+
+  open.min_by(((_, weight, had, to_make_up)) => (had * per_weight - picks * weight, to_make_up))?.0
 }
 
 test "many siblings get the turns that a search of them all would give" (seed: u32) {

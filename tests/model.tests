@@ -53,16 +53,28 @@ fn past_picks_of(sample: Sample, branch: [Text], child: Text?) -> Int {
 // Returns the siblings that still have leaves, furthest behind first.
 fn by_lag(siblings: [Sibling]) -> List<Sibling> {
   open = siblings.filter(sibling => not sibling.unseen.is_empty())
-  picks = open.sum(sibling => sibling.seen + sibling.carried) + 1
-  weight = total_weight(open)
+  (picks, weight) = share_per_weight(open)
   open.sorted_by(sibling => (-lag(sibling, picks, weight), to_make_up(sibling), sibling.best))
+}
+
+// The lesser of the usual fraction and each sibling's (had + 1) / weight.
+fn share_per_weight(open: [Sibling]) -> (Int, i128) {
+  var picks = open.sum(sibling => sibling.had()) + 1, weight = total_weight(open)
+  for sibling in open {
+    if (sibling.had() + 1) * weight < picks * i128(sibling.weight) {
+      picks = sibling.had() + 1
+      weight = sibling.weight
+    }
+  }
+
+  (picks, weight)
 }
 
 fn to_make_up(sibling: Sibling) -> Int { sibling.excess - sibling.carried }
 
 // A share is picks * sibling.weight / weight, and multiplying through keeps it whole.
 fn lag(sibling: Sibling, picks: Int, weight: i128) -> i128 {
-  picks * i128(sibling.weight) - (sibling.seen + sibling.carried) * weight
+  picks * i128(sibling.weight) - sibling.had() * weight
 }
 
 fn total_weight(siblings: [Sibling]) -> i128 {
@@ -171,26 +183,27 @@ fn expect_step(step: Step, siblings: [Sibling]) {
   expect step.total_seen == open.sum(sibling => sibling.seen)
   expect step.total_carried == open.sum(sibling => sibling.carried)
   expect step.exhausted_count == siblings.size - open.size
-  expect_standing(step.chosen, open[0], step)
+  expect_standing(step.chosen, open[0], open)
   match step.reason {
     :only_one_left => expect open.size == 1
     :furthest_behind(runner_up) | :won_tie(runner_up) => {
-      expect_standing(runner_up, open[1], step)
+      expect_standing(runner_up, open[1], open)
       expect (step.reason is :won_tie(_)) == (runner_up.behind == step.chosen.behind)
     }
   }
 }
 
-fn expect_standing(standing: Standing, sibling: Sibling, step: Step) {
+fn expect_standing(standing: Standing, sibling: Sibling, open: [Sibling]) {
   expect standing.branch == sibling.child
   expect standing.weight == sibling.weight
   expect standing.seen == sibling.seen and standing.unseen == sibling.unseen.size
   expect standing.best_rank == sibling.best.0
   expect standing.past_picks == sibling.past_picks
   expect standing.excess == sibling.excess and standing.carried == sibling.carried
-  picks = step.total_seen + step.total_carried + 1
-  share = F64(picks) * F64(sibling.weight) / F64(step.total_weight)
-  expect (standing.behind - (share - F64(sibling.seen + sibling.carried))).abs() < 1e-9
+  (picks, weight) = share_per_weight(open)
+  share = F64(picks) * F64(sibling.weight) / F64(weight)
+  expect (standing.behind - (share - F64(sibling.had()))).abs() < 1e-9
+  expect standing.behind <= 1.0
 }
 
 // Reads a printed explanation as its user would, and checks each thing that it says. `levels` has
@@ -220,11 +233,12 @@ fn expect_true_line(line: Str, siblings: [Sibling]) {
   seen = open.sum(sibling => sibling.seen)
   weight = total_weight(open)
   carried = open.sum(sibling => sibling.carried)
-  ours = lag(chosen, seen + carried + 1, weight)
-  theirs = lag(rival, seen + carried + 1, weight)
+  (picks, per_weight) = share_per_weight(open)
+  ours = lag(chosen, picks, per_weight)
+  theirs = lag(rival, picks, per_weight)
   end = if carried > 0 { ", carried {chosen.carried} of {carried})" } else { ")" }
   expect line.contains("(weight {chosen.weight} of {weight}, seen {chosen.seen} of {seen}{end}")
-  expect_lag_after(line, "{name_of(chosen)}: ", F64(ours) / F64(weight))
+  expect_lag_after(line, "{name_of(chosen)}: ", F64(ours) / F64(per_weight))
 
   is_tie = ours == theirs
   is_by_history = is_tie and to_make_up(chosen) != to_make_up(rival)
@@ -237,7 +251,7 @@ fn expect_true_line(line: Str, siblings: [Sibling]) {
   expect line.contains("added later") == (is_by_leaf and chosen.best.0 == rival.best.0)
   expect line.contains("next was") == not is_tie
   if not is_tie {
-    expect_lag_after(line, "next was {name_of(rival)}, ", F64(theirs) / F64(weight))
+    expect_lag_after(line, "next was {name_of(rival)}, ", F64(theirs) / F64(per_weight))
   }
 }
 
