@@ -43,6 +43,9 @@ None.
 - A printed explanation has two decimals. Its brackets end with what's carried if the siblings that
   still have leaves carry anything. "The only one with leaves left" has no brackets, so there only
   the data says what's carried.
+- A step is capped only where the cap is strictly below the usual share. Its line then ends with
+  "; shares were capped", but for any words about siblings that had run out. Its totals are the true
+  ones either way.
 - A tie that history settled is printed with both amounts, as in "won a tie with socks by having
   less still to make up for, 0 against 39". As data it's a `won_tie` like any other.
 - A printed explanation puts a branch's name in quotes if it's empty, is `(own leaves)`, starts or

@@ -84,7 +84,7 @@ fn main() {
 ```text
 hat 1, hat 2, hat 3, socks 1, hat 4, hat 5, hat 6, socks 2
 hat 7
-hats: 1.00 behind (weight 1 of 2, seen 6 of 8, carried 0 of 6); next was socks, 1.00 ahead
+hats: 1.00 behind (weight 1 of 2, seen 6 of 8, carried 0 of 6); next was socks, 1.00 ahead; shares were capped
 rank 7: first of 94 leaves left
 ```
 To try it, run `stet run demo/shop.stet`.
@@ -99,7 +99,8 @@ A pick starts at the root, and at each level descends into the sibling that's fu
     behind = share - had
 
 - **The cap** keeps every sibling at most one pick behind. So while one that's far ahead waits, the
-  others take turns by their weights.
+  others take turns by their weights. Where it's strictly below `usual`, an explanation's step has
+  `is_capped`, and says `shares were capped`.
 - **Seen leaves** are those marked `is_seen` and those picked so far, anywhere below a branch. To
   carry on in a later session, build the same tree, with the same past picks and rate, and mark the
   earlier picks as seen. You get the rest of the same list, so long as leaves of equal rank are

@@ -13,6 +13,10 @@ pub data Step {
   total_seen: Int,
   total_carried: Int = 0,
   exhausted_count: Int,  // The siblings whose leaves had all been seen or picked.
+
+  // Whether shares were lowered, so that no sibling was more than one pick behind. Each was then
+  // its weight times the least (seen + carried + 1) / weight of those that still had leaves.
+  is_capped: Bool = false,
 }
 
 pub type Reason =
@@ -86,8 +90,9 @@ pub Step is Shown {
       :only_one_left => "the only one with leaves left"
     }
 
-    if @exhausted_count == 0 { return "{@chosen.label()}: {why}" }
-    "{@chosen.label()}: {why}; {@exhausted_count.with_noun("sibling", "siblings")} had run out"
+    line = "{@chosen.label()}: {why}{if @is_capped { "; shares were capped" } else { "" }}"
+    if @exhausted_count == 0 { return line }
+    "{line}; {@exhausted_count.with_noun("sibling", "siblings")} had run out"
   }
 }
 

@@ -113,6 +113,7 @@ pub fn Shares.explain(self, ranks: [Int], name_of: fn(Size) -> Text?) -> (Size, 
     total_seen: @usual.picks - @carried - 1,
     total_carried: @carried,
     exhausted_count: @exhausted_count,
+    is_capped: pace.is_below(@usual),
   }
 
   (leader.id, step)
@@ -201,7 +202,7 @@ pub spec fn is_runner_up(all: [Contender], at: Int, leader: Int) -> Bool {
 }
 
 // Whether a step gives the true totals, the leader's standing and the runner-up's, and says rightly
-// whether they tied.
+// whether they tied and whether shares were capped.
 pub spec fn explains(
   step: Step,
   all: [Contender],
@@ -215,6 +216,7 @@ pub spec fn explains(
     and step.total_seen == open_seen(all)
     and step.total_carried == open_carried(all)
     and step.exhausted_count == run_out(all)
+    and step.is_capped == is_capped(all)
     and match step.reason {
       :only_one_left => every at, other in all { at == leader or other.unseen == 0 }
       :furthest_behind(standing) | :won_tie(standing) => any at, rival in all {

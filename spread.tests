@@ -137,7 +137,7 @@ test "each pick is explained in words" {
   var picker = tree.picker()
   expect explained(edit picker) == """
     a/y/1
-    a: 1.00 behind (weight 5 of 8, seen 1 of 3); next was b, 0.40 behind
+    a: 1.00 behind (weight 5 of 8, seen 1 of 3); next was b, 0.40 behind; shares were capped
     y: the only one with leaves left; 1 sibling had run out
     rank 0: first of 2 leaves left
     """
@@ -151,7 +151,7 @@ test "each pick is explained in words" {
 
   expect explained(edit picker) == """
     4
-    (own leaves): 1.00 behind (weight 1 of 2, seen 0 of 2); next was c, 1.00 ahead; 2 siblings had run out
+    (own leaves): 1.00 behind (weight 1 of 2, seen 0 of 2); next was c, 1.00 ahead; shares were capped; 2 siblings had run out
     rank 0: first of 1 leaf left
     """
 

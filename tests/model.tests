@@ -70,6 +70,12 @@ fn share_per_weight(open: [Sibling]) -> (Int, i128) {
   (picks, weight)
 }
 
+fn is_capped(open: [Sibling]) -> Bool {
+  picks = open.sum(sibling => sibling.had()) + 1
+  weight = total_weight(open)
+  open.any(sibling => lag(sibling, picks, weight) > weight)
+}
+
 fn to_make_up(sibling: Sibling) -> Int { sibling.excess - sibling.carried }
 
 // A share is picks * sibling.weight / weight, and multiplying through keeps it whole.
@@ -183,6 +189,7 @@ fn expect_step(step: Step, siblings: [Sibling]) {
   expect step.total_seen == open.sum(sibling => sibling.seen)
   expect step.total_carried == open.sum(sibling => sibling.carried)
   expect step.exhausted_count == siblings.size - open.size
+  expect step.is_capped == is_capped(open)
   expect_standing(step.chosen, open[0], open)
   match step.reason {
     :only_one_left => expect open.size == 1
@@ -227,6 +234,8 @@ fn expect_true_line(line: Str, siblings: [Sibling]) {
   expect line.starts_with("{name_of(chosen)}: ")
   expect line.ends_with("had run out") == (run_out > 0)
   expect line.contains("; {run_out} sibling") == (run_out > 0)
+  expect line.contains("capped") == is_capped(open)
+  expect line.cut_text("; {run_out} sibling").0.ends_with("; shares were capped") == is_capped(open)
   expect line.contains("the only one") == (open.size == 1)
   rival = open.get(1) else return
 

@@ -75,7 +75,7 @@ test "past picks that are in proportion to the weights settle no tie" {
   expect start(tree, 8) == "s1 s2 h1 s3 s4 s5 h2 s6"
 }
 
-fn step_of(tree: Tree<Text>, pick: Int, depth: Int = 0) -> Step {
+pub fn step_of(tree: Tree<Text>, pick: Int, depth: Int = 0) -> Step {
   explanations(tree)[pick - 1].steps[depth]
 }
 
