@@ -102,7 +102,7 @@ fn Bracket.expiry(self) -> Pace? {
 }
 
 // Counts a pick for the winner, and moves on to a new pace, which can't be lower than the last.
-pub fn Bracket.pick_winner(edit self, pace: Pace, last_pace: ProofOnly<Pace>) {
+pub fn Bracket.pick_winner(edit self, pace: Pace, last_pace: Pace) {
   proved require @is_current(last_pace), can_follow(last_pace, pace)
   claim @is_current(pace)
   claim is_pick_at((old self).contenders(), @contenders(), (old self).winner_at())
@@ -125,7 +125,7 @@ pub fn Bracket.pick_winner(edit self, pace: Pace, last_pace: ProofOnly<Pace>) {
 }
 
 // Plays the games again that have expired at this pace.
-fn Bracket.advance(edit self, pace: Pace, last_pace: ProofOnly<Pace>) {
+fn Bracket.advance(edit self, pace: Pace, last_pace: Pace) {
   proved require @is_current(last_pace), can_follow(last_pace, pace)
   claim @is_current(pace) and @contenders() == (old self).contenders()
 
@@ -133,6 +133,10 @@ fn Bracket.advance(edit self, pace: Pace, last_pace: ProofOnly<Pace>) {
   :game(game) = edit self else return
   expiry = game.outcome.expiry else return
   if pace.is_below(expiry) { return }
+
+  // The cap can hold the pace still for many picks. A game that's tied there expires at that very
+  // pace, and would be played again for every one of them.
+  if not last_pace.is_below(pace) { return }
   game.left.advance(pace, last_pace)
   game.right.advance(pace, last_pace)
   game.outcome = play(game.left, game.right, pace)

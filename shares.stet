@@ -63,7 +63,7 @@ pub fn Shares.pick(edit self) -> Size? {
 
   // The bracket relies on the pace never falling. A pick can't lower the cap, and the usual pace
   // rises even when the leader drops out, since the leader has had less than its share.
-  spec last_pace = @pace()
+  last_pace = @pace()
   if leader.unseen > 1 {
     newly_carried = leader.carried_at(leader.seen + 1) - leader.carried()
     @carried += newly_carried
@@ -75,7 +75,7 @@ pub fn Shares.pick(edit self) -> Size? {
     @exhausted_count += 1
   }
 
-  @bracket.pick_winner(@bracket.next_cap().limit(@usual), proof_only(last_pace))
+  @bracket.pick_winner(@bracket.next_cap().limit(@usual), last_pace)
   leader.id
 }
 

@@ -50,6 +50,20 @@ fn wide_and_extreme() -> Tree<Int> {
   tree
 }
 
+// The odd branches are far ahead. The even ones, of 100 different weights, are all one pick behind,
+// so the cap stays where it is until each of those has had its pick.
+fn wide_and_tied_at_the_cap() -> Tree<Int> {
+  var tree = wide(million)
+  for n in 0..million by 2 {
+    tree.set_weight(["{n}"], Weight(1 + n / 2 % 100))
+    tree.add_past_picks(["{n}"], PastPicks(n / 2 % 100))
+    tree.add_past_picks(["{n + 1}"], 100)
+  }
+
+  tree.set_catch_up_rate(100)
+  tree
+}
+
 fn deep_with_past_picks() -> Tree<Int> {
   var tree = deep()
   tree.add_past_picks(List.filled(million, "down"), 1_000_000_000)
@@ -128,6 +142,15 @@ fn is_heaviest_first(count: Int, item: Int, why: Explanation) -> Bool {
     and step.total_carried == 100 * (million - max(count, 1))
 }
 
+fn is_even_first(count: Int, item: Int, why: Explanation) -> Bool {
+  step = why.steps[0]
+  if count >= million / 2 {
+    return item == 2 * count - million + 1 and not step.is_capped
+  }
+
+  item == 2 * count and step.is_capped and step.chosen.behind == 1.0
+}
+
 // Whether an explanation names the two branches that a search of them all finds furthest behind.
 fn names_the_first_two(why: Explanation, seen: [Int], leaves_each: Int) -> Bool {
   var picks = 1, weight = 0
@@ -135,6 +158,18 @@ fn names_the_first_two(why: Explanation, seen: [Int], leaves_each: Int) -> Bool 
     if count == leaves_each { continue }
     picks += count
     weight += weight_of(branch)
+  }
+
+  step = why.steps[0]
+  if step.total_weight != weight or step.total_seen != picks - 1 { return false }
+
+  var is_capped = false
+  for branch, count in seen {
+    if count < leaves_each and (count + 1) * weight < picks * weight_of(branch) {
+      picks = count + 1
+      weight = weight_of(branch)
+      is_capped = true
+    }
   }
 
   // Each is how far a branch is ahead, and its number, which settles a tie.
@@ -146,15 +181,11 @@ fn names_the_first_two(why: Explanation, seen: [Int], leaves_each: Int) -> Bool 
     if entry < second { second = entry }
   }
 
-  step = why.steps[0]
-  step.total_weight == weight
-    and step.total_seen == picks - 1
-    and is_branch(step.chosen, first.1, seen)
-    and match step.reason {
-      :furthest_behind(rival) => first.0 < second.0 and is_branch(rival, second.1, seen)
-      :won_tie(rival) => first.0 == second.0 and is_branch(rival, second.1, seen)
-      :only_one_left => second.0 == Int.max_value()
-    }
+  step.is_capped == is_capped and is_branch(step.chosen, first.1, seen) and match step.reason {
+    :furthest_behind(rival) => first.0 < second.0 and is_branch(rival, second.1, seen)
+    :won_tie(rival) => first.0 == second.0 and is_branch(rival, second.1, seen)
+    :only_one_left => second.0 == Int.max_value()
+  }
 }
 
 fn is_branch(standing: Standing, branch: Int, seen: [Int]) -> Bool {
@@ -211,4 +242,7 @@ fn main() {
   explain_all("the largest numbers", wide_and_extreme(), million, is_heaviest_first)
   explain_ties("ties that history settles")
   list_all("a million levels, with past picks", deep_with_past_picks(), 10)
+
+  pick_first_quickly("ties at the cap", wide_and_tied_at_the_cap())
+  explain_all("ties at the cap", wide_and_tied_at_the_cap(), million, is_even_first)
 }
