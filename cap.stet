@@ -25,11 +25,11 @@ pub fn Cap.min(self, other: Cap) -> Cap {
   if i128(other.picks) * @weight < i128(@picks) * other.weight { other } else { self }
 }
 
-pub fn Cap.pace(self) -> Pace { Pace { picks: @picks, weight: @weight } }
+pub fn Cap.is_below(self, pace: Pace) -> Bool { @picks * pace.weight < i128(pace.picks) * @weight }
 
 // The lesser of the usual pace and the cap.
 pub fn Cap.limit(self, usual: Pace) -> Pace {
-  if @pace().is_below(usual) { @pace() } else { usual }
+  if @is_below(usual) { Pace { picks: @picks, weight: @weight } } else { usual }
 }
 
 // The claims are written in terms of these definitions, whose arithmetic is exact.

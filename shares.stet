@@ -75,7 +75,9 @@ pub fn Shares.pick(edit self) -> Size? {
     @exhausted_count += 1
   }
 
-  @bracket.pick_winner(@bracket.next_cap().limit(@usual), last_pace)
+  // The cap can only rise, so it isn't worth looking ahead for unless it's in the way now.
+  pace = if @bracket.cap().is_below(@usual) { @bracket.next_cap().limit(@usual) } else { @usual }
+  @bracket.pick_winner(pace, last_pace)
   leader.id
 }
 
@@ -113,7 +115,7 @@ pub fn Shares.explain(self, ranks: [Int], name_of: fn(Size) -> Text?) -> (Size, 
     total_seen: @usual.picks - @carried - 1,
     total_carried: @carried,
     exhausted_count: @exhausted_count,
-    is_capped: pace.is_below(@usual),
+    is_capped: @bracket.cap().is_below(@usual),
   }
 
   (leader.id, step)
