@@ -7,13 +7,16 @@
 
 part proofs/bracket
 
-import ./cap { Cap }
-import ./contender { Contender, Pace, Score, goes_before, had_by, is_pick_at, is_score_of }
+import ./cap { Cap, cap_in, cap_in_both }
+import ./contender {
+  Contender, Pace, Score, can_follow, fractions_in_turn, goes_before, had_by, is_pick_at,
+  is_score_of,
+}
 
 pub type Bracket = seat(Contender) | game(Game)
 
-// Its cap is the lowest of all its contenders'.
 type Game { left: Bracket, right: Bracket, outcome: Outcome, cap: Cap }
+  claim @cap == cap_in(@left.contenders() + @right.contenders())
 
 // The outcome stands, along with those of the games that led to it, while the pace is below the
 // expiry. With no expiry, it stands at any higher pace.
@@ -31,23 +34,36 @@ pub fn Bracket.new(contenders: [Contender], pace: Pace) -> Bracket {
   left = Bracket.new(contenders[..middle], pace)
   right = Bracket.new(contenders[middle..], pace)
   outcome = play(left, right, pace)
+  proof cap_in_both(left.contenders(), right.contenders())
   cap = left.cap().min(right.cap())
   :game(Game { left, right, outcome, cap })
 }
 
 pub fn Bracket.cap(self) -> Cap {
+  claim result == cap_in(@contenders())
+
   match self {
     :seat(contender) => Cap.of(contender)
     :game(game) => game.cap
   }
 }
 
-// What the cap will be once the winner has had a pick. The pace that follows depends on it.
-pub fn Bracket.next_cap(self) -> Cap {
-  match self {
-    :seat(contender) => Cap.of(contender.after_pick())
-    :game(game) if game.outcome.is_left => game.left.next_cap().min(game.right.cap())
-    :game(game) => game.left.cap().min(game.right.next_cap())
+// What the cap would be with this contender in the winner's seat.
+pub fn Bracket.cap_with(self, winner: Contender) -> Cap {
+  claim result == cap_in(@contenders().with_item_at(@winner_at(), winner))
+
+  :game(game) = self else return Cap.of(winner)
+  spec left = game.left.contenders()
+  spec right = game.right.contenders()
+  spec after = @contenders().with_item_at(@winner_at(), winner)
+  if game.outcome.is_left {
+    prove after == left.with_item_at(game.left.winner_at(), winner) + right
+    proof cap_in_both(left.with_item_at(game.left.winner_at(), winner), right)
+    game.left.cap_with(winner).min(game.right.cap())
+  } else {
+    prove after == left + right.with_item_at(game.right.winner_at(), winner)
+    proof cap_in_both(left, right.with_item_at(game.right.winner_at(), winner))
+    game.left.cap().min(game.right.cap_with(winner))
   }
 }
 
@@ -118,8 +134,9 @@ pub fn Bracket.pick_winner(edit self, pace: Pace, last_pace: Pace) {
         game.right.pick_winner(pace, last_pace)
       }
 
-      game.outcome = play(game.left, game.right, pace)
+      proof cap_in_both(game.left.contenders(), game.right.contenders())
       game.cap = game.left.cap().min(game.right.cap())
+      game.outcome = play(game.left, game.right, pace)
     }
   }
 }
@@ -130,6 +147,7 @@ fn Bracket.advance(edit self, pace: Pace, last_pace: Pace) {
   claim @is_current(pace) and @contenders() == (old self).contenders()
 
   proof stays_current(self, last_pace, pace)
+  proof stays_at_same_pace(self, last_pace, pace)
   :game(game) = edit self else return
   expiry = game.outcome.expiry else return
   if pace.is_below(expiry) { return }
@@ -208,9 +226,4 @@ pub spec fn Bracket.is_current(self, pace: Pace) -> Bool {
   game.left.is_current(pace)
     and game.right.is_current(pace)
     and game.outcome.is_current(game.left, game.right, pace)
-}
-
-// The pace can't fall. Its weight is 0 once every contender is exhausted.
-pub spec fn can_follow(last: Pace, next: Pace) -> Bool {
-  last.weight > 0 and next.weight >= 0 and last.picks * next.weight <= next.picks * last.weight
 }

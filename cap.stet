@@ -3,7 +3,9 @@
 // Without it, a sibling that's far ahead would raise the others' shares, and a heavy one's most. So
 // the heavy one would get every pick, while a light one that had had none went on waiting.
 
-import ./contender { Contender, Pace, had_by }
+part proofs/cap
+
+import ./contender { Contender, Pace, can_follow, fractions_in_turn, had_by, is_pick_at }
 
 // The pace at which a contender would be one pick behind. It's a fraction too, but half the size of
 // a Pace, since every game of a bracket has one.
@@ -29,6 +31,8 @@ pub fn Cap.is_below(self, pace: Pace) -> Bool { @picks * pace.weight < i128(pace
 
 // The lesser of the usual pace and the cap.
 pub fn Cap.limit(self, usual: Pace) -> Pace {
+  claim result == limited(self, usual)
+
   if @is_below(usual) { Pace { picks: @picks, weight: @weight } } else { usual }
 }
 
@@ -45,8 +49,17 @@ pub spec fn lower(a: Cap, b: Cap) -> Cap {
   if is_at_most(a, b) { a } else { b }
 }
 
+pub spec fn limited(cap: Cap, usual: Pace) -> Pace {
+  if cap.picks * usual.weight >= usual.picks * cap.weight { return usual }
+  Pace { picks: cap.picks, weight: cap.weight }
+}
+
 // The least (had + 1) / weight of the siblings that still have leaves.
 pub spec fn cap_in(all: [Contender]) -> Cap {
+  opaque
+
+  claim result == no_cap or any c in all { c.unseen > 0 and result == cap_of(c) }
+
   last = all.last() else return no_cap
   lower(cap_in(all[..all.size - 1]), cap_of(last))
 }

@@ -32,10 +32,8 @@ pub fn Contender.after_pick(self) -> Contender {
   Contender { ..self, seen: @seen + 1, unseen: @unseen - 1 }
 }
 
-// The part of its excess that counts once it has this many seen leaves.
-pub fn Contender.carried_at(self, seen: Size) -> Int { min(@excess, @rate * (seen + 1)) }
-
-pub fn Contender.carried(self) -> Int { @carried_at(@seen) }
+// The part of its excess that counts for the coming pick.
+pub fn Contender.carried(self) -> Int { min(@excess, @rate * (@seen + 1)) }
 
 // All that it takes to compare a contender with another. A bracket copies these for every game that
 // it plays, so picks get slower if they grow.
@@ -134,4 +132,15 @@ pub spec fn is_pick_at(before: [Contender], after: [Contender], at: Int) -> Bool
 
 pub spec fn has_only_new_counts(before: Contender, after: Contender) -> Bool {
   after == Contender { ..before, seen: after.seen, unseen: after.unseen }
+}
+
+// The pace can't fall. Its weight is 0 once every contender is exhausted.
+pub spec fn can_follow(last: Pace, next: Pace) -> Bool {
+  last.weight > 0 and next.weight >= 0 and last.picks * next.weight <= next.picks * last.weight
+}
+
+// If a/b <= c/d and c/d <= e/f, then a/b <= e/f.
+pub proof fn fractions_in_turn(a: Int, b: Int, c: Int, d: Int, e: Int, f: Int) {
+  require b >= 0, d > 0, f >= 0
+  claim if a * d <= c * b and c * f <= e * d { a * f <= e * b }
 }

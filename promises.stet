@@ -82,6 +82,7 @@ pub proof fn passes_none_over<Item: Owned>(tree: Tree<Item>, id: Int, at: Int, o
   claim if tree.next_pick() is some(number) { not tree.is_in(tree.leaves[number].branch, id, at) }
 
   only_leader_is_picked(tree, id, at)
+  if tree.leader(id) == at { leader_is_behind(all, at) }
 }
 
 // Of two siblings that still have leaves and are equally far behind, the next pick never comes from
@@ -115,13 +116,11 @@ pub proof fn proportion_settles_nothing<Item: Owned>(tree: Tree<Item>, id: Int) 
 }
 
 spec fn leads_without_history(all: [Contender], at: Int) -> Bool {
-  0 <= at < all.size and all[at].unseen > 0 and every other in all {
-    ours = (open_seen(all) + 1) * all[at].weight - all[at].seen * open_weight(all)
-    theirs = (open_seen(all) + 1) * other.weight - other.seen * open_weight(all)
-    other.unseen == 0
-      or ours > theirs
-      or (ours == theirs and all[at].precedence <= other.precedence)
-  }
+  is_furthest_behind(without_history(all), at)
+}
+
+spec fn without_history(all: [Contender]) -> [Contender] {
+  all.map(sibling => Contender { ..sibling, past_picks: 0, excess: 0, rate: 1 })
 }
 
 // A tree whose past picks are in proportion at every level lists as it would with none, at any

@@ -3,17 +3,22 @@
 // Shares are worked out among the contenders that still have leaves, as if the exhausted ones had
 // never been there. That's how an exhausted one's turns go to the others, by their weights.
 
-import ./bracket { Bracket, can_follow, winner_is_best }
-import ./cap { Cap, cap_in, no_cap }
+part proofs/shares
+
+import ./bracket { Bracket, winner_is_best }
+import ./cap {
+  Cap, cap_in, cap_is_least, cap_of, is_at_most, stays_out_of_the_way, limit_rises, limited, no_cap,
+  pick_raises_cap,
+}
 import ./contender {
-  Contender, Pace, behind, carried_by, goes_before, had_by, is_pick_at, wins_tie,
+  Contender, Pace, behind, can_follow, carried_by, goes_before, had_by, is_pick_at, wins_tie,
 }
 import ./explanation { Reason, Standing, Step }
 
 // The usual pace counts what's carried, and also the coming pick, so that somebody is always
 // behind.
 pub type Shares { bracket: Bracket, usual: Pace, carried: Int, exhausted_count: Int }
-  claim @bracket.is_current(@pace())
+  claim @bracket.is_current(limited(cap_in(@contenders()), @usual))
   claim @usual.picks == open_seen(@contenders()) + @carried + 1
   claim @usual.weight == open_weight(@contenders()) and @carried == open_carried(@contenders())
   claim @exhausted_count == run_out(@contenders())
@@ -25,6 +30,7 @@ pub fn Shares.new(contenders: [Contender]) -> Shares {
   var usual = Pace { picks: 1, weight: 0 }, cap = no_cap, carried = 0
   for at, contender in contenders {
     invariant carried == open_carried(contenders[..at])
+    invariant cap == cap_in(contenders[..at])
 
     if not contender.is_exhausted() {
       carried += contender.carried()
@@ -39,7 +45,11 @@ pub fn Shares.new(contenders: [Contender]) -> Shares {
   Shares { bracket: Bracket.new(contenders, cap.limit(usual)), usual, carried, exhausted_count }
 }
 
-fn Shares.pace(self) -> Pace { @bracket.cap().limit(@usual) }
+fn Shares.pace(self) -> Pace {
+  claim result == limited(cap_in(@contenders()), @usual) and is_pace_of(result, @contenders())
+
+  @bracket.cap().limit(@usual)
+}
 
 // Gives a pick to the contender that's furthest behind, and returns its id. Returns none if they're
 // all exhausted.
@@ -56,16 +66,21 @@ pub fn Shares.pick(edit self) -> Size? {
 
   claim if is_even(before) { is_even(@contenders()) }
 
-  proof winner_is_best(@bracket, @pace())
-  proof someone_is_behind(before, @usual)
+  last_pace = @pace()
+  proof winner_is_best(@bracket, last_pace)
+  proof weighs_if_open(before)
   leader = @bracket.winner()
   if leader.is_exhausted() { return none }
 
+  proof best_is_furthest_behind(before, last_pace, at)
+  proof leader_is_behind(before, at)
+
   // The bracket relies on the pace never falling. A pick can't lower the cap, and the usual pace
   // rises even when the leader drops out, since the leader has had less than its share.
-  last_pace = @pace()
-  if leader.unseen > 1 {
-    newly_carried = leader.carried_at(leader.seen + 1) - leader.carried()
+  spec last_usual = @usual
+  picked = leader.after_pick()
+  if not picked.is_exhausted() {
+    newly_carried = picked.carried() - leader.carried()
     @carried += newly_carried
     @usual.picks += 1 + newly_carried
   } else {
@@ -75,9 +90,19 @@ pub fn Shares.pick(edit self) -> Size? {
     @exhausted_count += 1
   }
 
+  spec after = before.with_item_at(at, picked)
+  proof stays_even(before, after, at)
+  proof pick_raises_pace(before, after, at, last_usual, @usual)
+
   // The cap can only rise, so it isn't worth looking ahead for unless it's in the way now.
-  pace = if @bracket.cap().is_below(@usual) { @bracket.next_cap().limit(@usual) } else { @usual }
+  pace = if @bracket.cap().is_below(@usual) {
+    @bracket.cap_with(picked).limit(@usual)
+  } else {
+    @usual
+  }
+
   @bracket.pick_winner(pace, last_pace)
+  prove @contenders() == after
   leader.id
 }
 
@@ -93,10 +118,11 @@ pub fn Shares.explain(self, ranks: [Int], name_of: fn(Size) -> Text?) -> (Size, 
 
   pace = @pace()
   proof winner_is_best(@bracket, pace)
-  proof someone_is_behind(@contenders(), @usual)
+  proof weighs_if_open(@contenders())
   leader = @bracket.winner()
   if leader.is_exhausted() { return none }
 
+  proof best_is_furthest_behind(@contenders(), pace, @leader_at())
   var reason = Reason.only_one_left
   if @bracket.runner_up(pace) is some(rival) and not rival.is_exhausted() {
     spec rival_at = range_list(0, @contenders().size)
@@ -267,24 +293,4 @@ pub spec fn is_even(all: [Contender]) -> Bool {
       if a.unseen > 0 and b.unseen > 0 { a.seen <= b.seen + 1 }
     }
   }
-}
-
-// The shares add up to one more than the picks so far, so they can't all have been met.
-proof fn someone_is_behind(all: [Contender], pace: Pace) {
-  claim open_weight(all) >= 0
-  claim (open_weight(all) == 0) == every c in all { c.unseen == 0 }
-  claim if every c in all { c.unseen == 0 or behind(c, pace) <= 0 } {
-    open_weight(all) * pace.picks <= (open_seen(all) + open_carried(all)) * pace.weight
-  }
-
-  if all.size > 0 { someone_is_behind(all[..all.size - 1], pace) }
-}
-
-proof fn best_of_the_rest(all: [Contender], pace: Pace, at: Int, leader: Int) {
-  require pace.picks == open_seen(all) + open_carried(all) + 1, pace.weight == open_weight(all)
-  require 0 <= at < all.size, 0 <= leader < all.size, at != leader, all[at].unseen > 0
-  require every other, c in all { other == leader or not goes_before(c, all[at], pace) }
-  claim is_runner_up(all, at, leader)
-  claim shortfall(all, at) == behind(all[at], pace)
-    and shortfall(all, leader) == behind(all[leader], pace)
 }

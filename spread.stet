@@ -10,6 +10,7 @@ part picker, listing, promises
 part proofs/spread, proofs/queues, proofs/siblings, proofs/listing, proofs/explaining
 part proofs/reach, proofs/proportion
 
+import ./cap { cap_in }
 import ./contender { Contender, PastTotal, carried_by, has_only_new_counts, had_by, is_pick_at }
 import ./explanation
 import ./history {
@@ -18,8 +19,9 @@ import ./history {
   with_excesses,
 }
 import ./shares {
-  Shares, explains, gives_way, has_equal_weights, is_even, is_fair_pick, is_furthest_behind,
-  open_carried, open_seen, open_weight, shortfall,
+  Shares, explains, gives_way, has_equal_weights, has_no_excess, is_even, is_fair_pick,
+  is_furthest_behind, leader_is_behind, equal_weights_ignore_cap, is_capped, open_carried,
+  open_seen, open_weight, shortfall,
 }
 
 // A branch's id is its position in the list of branches, where it comes after its parent. The lists

@@ -38,12 +38,6 @@ spec fn has_expired(expiry: Pace?, pace: Pace) -> Bool {
   expiry is some(limit) and limit.picks * pace.weight <= pace.picks * limit.weight
 }
 
-// If a/b <= c/d and c/d <= e/f, then a/b <= e/f.
-proof fn fractions_in_turn(a: Int, b: Int, c: Int, d: Int, e: Int, f: Int) {
-  require b >= 0, d > 0, f >= 0
-  claim if a * d <= c * b and c * f <= e * d { a * f <= e * b }
-}
-
 proof fn no_later_in_turn(a: Pace?, b: Pace?, c: Pace?) {
   require is_expiry(a), is_expiry(b), is_expiry(c), is_no_later(a, b), is_no_later(b, c)
   claim is_no_later(a, c)
@@ -115,6 +109,36 @@ proof fn stays_current(bracket: Bracket, last: Pace, pace: Pace) {
     stays_current(game.left, last, pace)
     stays_current(game.right, last, pace)
   }
+}
+
+proof fn stays_at_same_pace(bracket: Bracket, last: Pace, pace: Pace) {
+  require bracket.is_current(last), can_follow(last, pace)
+  claim if pace.picks * last.weight == last.picks * pace.weight { bracket.is_current(pace) }
+
+  if bracket is :game(game) and pace.picks * last.weight == last.picks * pace.weight {
+    loser = if game.outcome.is_left { game.right.winner() } else { game.left.winner() }
+    if pace.weight > 0 {
+      same_gap(
+        loser.weight - bracket.winner().weight,
+        had_by(loser) - had_by(bracket.winner()),
+        last,
+        pace,
+      )
+    }
+
+    stays_at_same_pace(game.left, last, pace)
+    stays_at_same_pace(game.right, last, pace)
+  }
+}
+
+proof fn same_gap(extra_weight: Int, extra_had: Int, last: Pace, pace: Pace) {
+  require last.weight > 0, pace.weight > 0, pace.picks * last.weight == last.picks * pace.weight
+
+  spec gap_before = extra_weight * last.picks - extra_had * last.weight
+  spec gap = extra_weight * pace.picks - extra_had * pace.weight
+  claim (gap_before < 0) == (gap < 0) and (gap_before > 0) == (gap > 0)
+
+  prove gap * last.weight == gap_before * pace.weight
 }
 
 pub proof fn winner_is_best(bracket: Bracket, pace: Pace) {

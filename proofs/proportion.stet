@@ -7,8 +7,8 @@ proof fn leads_as_without_history(all: [Contender], rate: Int, at: Int) {
   require has_excesses(all, rate), are_in_proportion(all), is_furthest_behind(all, at)
   claim leads_without_history(all, at)
 
-  prove every other, c in all { c.excess == 0 } by { proportion_leaves_no_excess(all, other) }
-  prove open_carried(all) == 0
+  has_nothing_to_make_up(all, rate)
+  same_one_leads(all, without_history(all), at)
 }
 
 proof fn same_but_for_history<Item: Owned>(a: Tree<Item>, b: Tree<Item>, id: Int) {
@@ -33,10 +33,27 @@ spec fn have_same_counts(a: [Contender], b: [Contender]) -> Bool {
 }
 
 proof fn same_totals(a: [Contender], b: [Contender]) {
-  require have_same_counts(a, b)
+  require have_same_counts(a, b), has_no_excess(a), has_no_excess(b)
   claim open_seen(a) == open_seen(b) and open_weight(a) == open_weight(b)
+  claim open_carried(a) == open_carried(b) and cap_in(a) == cap_in(b)
 
   if a.size > 0 { same_totals(a[..a.size - 1], b[..b.size - 1]) }
+}
+
+proof fn same_one_leads(a: [Contender], b: [Contender], at: Int) {
+  require have_same_counts(a, b), has_no_excess(a), has_no_excess(b), is_furthest_behind(a, at)
+  claim is_furthest_behind(b, at)
+
+  same_totals(a, b)
+  prove every other in 0..a.size { shortfall(a, other) == shortfall(b, other) }
+  prove every other in 0..a.size { gives_way(b, other, at) } by { prove gives_way(a, other, at) }
+}
+
+proof fn has_nothing_to_make_up(all: [Contender], rate: Int) {
+  require has_excesses(all, rate), are_in_proportion(all)
+  claim has_no_excess(all)
+
+  prove every at, c in all { c.excess == 0 } by { proportion_leaves_no_excess(all, at) }
 }
 
 proof fn same_leader<Item: Owned>(a: Tree<Item>, b: Tree<Item>, id: Int) {
@@ -46,12 +63,10 @@ proof fn same_leader<Item: Owned>(a: Tree<Item>, b: Tree<Item>, id: Int) {
 
   at = a.leader(id) else return
   same_but_for_history(a, b, id)
-  same_totals(a.siblings(id), b.siblings(id))
-  spec other = best_of_first(b.siblings(id), b.siblings(id).size)
-  only_one_leads(b, id, other)
-  proportion_settles_nothing(a, id)
-  proportion_settles_nothing(b, id)
-  best_leaves_differ(a, id, at, other)
+  has_nothing_to_make_up(a.siblings(id), a.rate)
+  has_nothing_to_make_up(b.siblings(id), b.rate)
+  same_one_leads(a.siblings(id), b.siblings(id), at)
+  only_one_leads(b, id, at)
 }
 
 proof fn same_way_down<Item: Owned>(a: Tree<Item>, b: Tree<Item>, id: Int) {

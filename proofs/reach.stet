@@ -12,23 +12,15 @@ proof fn none_has_had_a_pick<Item: Owned>(tree: Tree<Item>, id: Int) {
   prove every leaf in tree.ranked() { not leaf.is_seen }
 }
 
-proof fn leader_has_had_least(all: [Contender], at: Int, other: Int) {
-  require has_equal_weights(all), is_furthest_behind(all, at)
-  require 0 <= other < all.size, all[other].unseen > 0
-  claim had_by(all[at]) <= had_by(all[other])
-
-  prove gives_way(all, other, at)
-}
-
 proof fn pick_keeps_reach(before: [Contender], after: [Contender], at: Int, rate: Int) {
   require has_equal_weights(before), has_excesses(before, rate), is_within_reach(before, rate)
   require is_furthest_behind(before, at), is_pick_at(before, after, at)
   claim has_equal_weights(after) and is_within_reach(after, rate)
 
-  prove every other, rival in before {
+  prove every rival in before {
     if rival.unseen > 0 { before[at].seen + 1 <= (rate + 1) * (rival.seen + 1) }
   } by {
-    leader_has_had_least(before, at, other)
+    equal_weights_ignore_cap(before, at)
   }
 }
 

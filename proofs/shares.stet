@@ -1,0 +1,153 @@
+// Why the winner of the bracket is furthest behind, and has had less than its share.
+
+part of shares
+
+// The shares add up to one more than the picks so far, so they can't all have been met.
+proof fn someone_is_behind(all: [Contender], picks: Int, weight: Int) {
+  claim if every c in all { c.unseen == 0 or picks * c.weight <= had_by(c) * weight } {
+    open_weight(all) * picks <= (open_seen(all) + open_carried(all)) * weight
+  }
+
+  if all.size > 0 { someone_is_behind(all[..all.size - 1], picks, weight) }
+}
+
+proof fn weighs_if_open(all: [Contender]) {
+  claim open_weight(all) >= 0
+  claim (open_weight(all) == 0) == every c in all { c.unseen == 0 }
+}
+
+spec fn is_pace_of(pace: Pace, all: [Contender]) -> Bool {
+  if is_capped(all) {
+    return pace.picks == cap_in(all).picks and pace.weight == cap_in(all).weight
+  }
+
+  is_usual_pace_of(pace, all)
+}
+
+spec fn is_usual_pace_of(pace: Pace, all: [Contender]) -> Bool {
+  pace.picks == open_seen(all) + open_carried(all) + 1 and pace.weight == open_weight(all)
+}
+
+proof fn best_is_furthest_behind(all: [Contender], pace: Pace, at: Int) {
+  require is_pace_of(pace, all), 0 <= at < all.size, all[at].unseen > 0
+  require every c in all { not goes_before(c, all[at], pace) }
+  claim is_furthest_behind(all, at)
+}
+
+// The leader has had less than its share, and so less than either the usual pace or the cap allows.
+pub proof fn leader_is_behind(all: [Contender], at: Int) {
+  require is_furthest_behind(all, at)
+  claim shortfall(all, at) > 0 and usual_shortfall(all, at) > 0
+  claim every other in all {
+    if other.unseen > 0 {
+      had_by(all[at]) * other.weight < (had_by(other) + 1) * all[at].weight
+    }
+  }
+
+  spec cap = cap_in(all)
+  spec picks = open_seen(all) + open_carried(all) + 1
+  spec had = had_by(all[at])
+  prove open_weight(all) > 0
+  if is_capped(all) {
+    // The one that sets the cap is a whole pick behind.
+    spec setter = all.find_where(c => c.unseen > 0 and cap == cap_of(c)) else 0
+    prove gives_way(all, setter, at)
+    prove shortfall(all, setter) == cap.weight
+    below_in_turn(had, all[at].weight, cap.picks, cap.weight, picks, open_weight(all))
+  } else {
+    someone_is_behind(all, picks, open_weight(all))
+    prove every other, c in all {
+      c.unseen == 0 or usual_shortfall(all, other) <= usual_shortfall(all, at)
+    } by {
+      prove gives_way(all, other, at)
+    }
+
+    prove usual_shortfall(all, at) > 0
+    below_in_turn(had, all[at].weight, picks, open_weight(all), cap.picks, cap.weight)
+  }
+
+  cap_is_least(all)
+  prove had * cap.weight < cap.picks * all[at].weight
+  prove every other in all {
+    if other.unseen > 0 { had * other.weight < (had_by(other) + 1) * all[at].weight }
+  } by {
+    if other.unseen > 0 {
+      prove is_at_most(cap, cap_of(other))
+      below_in_turn(had, all[at].weight, cap.picks, cap.weight, had_by(other) + 1, other.weight)
+    }
+  }
+}
+
+// If a/b < c/d and c/d <= e/f, then a/b < e/f.
+proof fn below_in_turn(a: Int, b: Int, c: Int, d: Int, e: Int, f: Int) {
+  require b > 0, d >= 0, f >= 0, c > 0, e > 0
+  claim if a * d < c * b and c * f <= e * d { a * f < e * b }
+}
+
+// Among equal weights, any pace puts first the one that has had the least.
+pub proof fn equal_weights_ignore_cap(all: [Contender], at: Int) {
+  require is_furthest_behind(all, at)
+  claim if has_equal_weights(all) {
+    every other in all {
+      other.unseen == 0
+        or had_by(all[at]) < had_by(other)
+        or (had_by(all[at]) == had_by(other) and not wins_tie(other, all[at]))
+    }
+  }
+
+  if not has_equal_weights(all) { return }
+  prove open_weight(all) > 0
+  prove every index, other in all {
+    other.unseen == 0
+      or had_by(all[at]) < had_by(other)
+      or (had_by(all[at]) == had_by(other) and not wins_tie(other, all[at]))
+  } by {
+    prove gives_way(all, index, at)
+  }
+}
+
+proof fn best_of_the_rest(all: [Contender], pace: Pace, at: Int, leader: Int) {
+  require is_pace_of(pace, all)
+  require 0 <= at < all.size, 0 <= leader < all.size, at != leader, all[at].unseen > 0
+  require every other, c in all { other == leader or not goes_before(c, all[at], pace) }
+  claim is_runner_up(all, at, leader)
+  claim shortfall(all, at) == behind(all[at], pace)
+    and shortfall(all, leader) == behind(all[leader], pace)
+}
+
+proof fn stays_even(before: [Contender], after: [Contender], at: Int) {
+  require is_furthest_behind(before, at), is_pick_at(before, after, at)
+  claim if is_even(before) { is_even(after) }
+
+  equal_weights_ignore_cap(before, at)
+}
+
+proof fn pick_raises_pace(
+  before: [Contender],
+  after: [Contender],
+  at: Int,
+  last: Pace,
+  usual: Pace,
+) {
+  require is_furthest_behind(before, at), is_pick_at(before, after, at)
+  require is_usual_pace_of(last, before), is_usual_pace_of(usual, after)
+  claim can_follow(limited(cap_in(before), last), limited(cap_in(after), usual))
+  claim if limited(cap_in(before), usual) == usual { limited(cap_in(after), usual) == usual }
+
+  leader_is_behind(before, at)
+  weighs_if_open(before)
+  weighs_if_open(after)
+  spec had = had_by(before[at])
+  if after[at].unseen == 0 {
+    prove usual.picks == last.picks - had and usual.weight == last.weight - before[at].weight
+    prove had * last.weight < last.picks * before[at].weight
+  } else {
+    prove had <= had_by(after[at])
+    prove usual.picks >= last.picks and usual.weight == last.weight
+  }
+
+  prove can_follow(last, usual)
+  pick_raises_cap(before, after, at)
+  limit_rises(cap_in(before), cap_in(after), last, usual)
+  stays_out_of_the_way(cap_in(before), cap_in(after), usual)
+}
