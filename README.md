@@ -150,6 +150,10 @@ first page, on this visit or a later one (see the limits under "Seen leaves or p
   has run out or already has its share. The counts behind that choice are the true ones, including
   the leaves that were seen before and what's carried. A tie goes to the sibling with the least
   still to make up for, and then to the one that holds the best leaf.
+- **No sibling is passed over for one that has had more for its weight.** A sibling never gets a
+  pick while its had / weight is at or above the (had + 1) / weight of another that still has
+  leaves, whatever the others have had.
+- **Among siblings of equal weight, the cap changes no pick.**
 - **Of two siblings that still have leaves and are equally far behind, the pick never comes from the
   one with more still to make up for.**
 - **With equal weights, nothing seen and no past picks, siblings that still have leaves stay within
@@ -163,9 +167,9 @@ first page, on this visit or a later one (see the limits under "Seen leaves or p
 - **A new picker carries on where an old one stopped,** if its tree, past picks and rate are the
   same but for those picks being marked as seen.
 - **An explanation's data gives the real reasons.** It has the leaf's rank and `path()`, and a step
-  for each level. Each step has the true totals, and says whether the chosen sibling and the
-  runner-up tied. For both, it has the true name, weight, counts, best rank, past picks, excess and
-  carried. Its `behind` and its printed words are only tested.
+  for each level. Each step has the true totals, and says whether shares were capped and whether the
+  chosen sibling and the runner-up tied. For both, it has the true name, weight, counts, best rank,
+  past picks, excess and carried. Its `behind` and its printed words are only tested.
 
 ### Where the proofs stop
 - They cover the calls that return. Overflow and indexes are checked at run time, but an overflow

@@ -85,6 +85,25 @@ pub proof fn passes_none_over<Item: Owned>(tree: Tree<Item>, id: Int, at: Int, o
   if tree.leader(id) == at { leader_is_behind(all, at) }
 }
 
+// Among siblings of equal weight, the cap changes no pick, whatever they have had.
+pub proof fn equal_weights_need_no_cap<Item: Owned>(tree: Tree<Item>, id: Int) {
+  require 0 <= id < tree.branches.size, has_equal_weights(tree.siblings(id))
+  claim if tree.leader(id) is some(at) { leads_without_cap(tree.siblings(id), at) }
+
+  at = tree.leader(id) else return
+  equal_weights_ignore_cap(tree.siblings(id), at)
+  weighs_if_open(tree.siblings(id))
+}
+
+spec fn leads_without_cap(all: [Contender], at: Int) -> Bool {
+  0 <= at < all.size and all[at].unseen > 0 and every other in 0..all.size {
+    all[other].unseen == 0
+      or usual_shortfall(all, other) < usual_shortfall(all, at)
+      or (usual_shortfall(all, other) == usual_shortfall(all, at)
+        and not wins_tie(all[other], all[at]))
+  }
+}
+
 // Of two siblings that still have leaves and are equally far behind, the next pick never comes from
 // the one with more still to make up for. The tree may be at any point in a listing.
 pub proof fn more_to_make_up_loses_tie<Item: Owned>(

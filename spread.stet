@@ -11,7 +11,9 @@ part proofs/spread, proofs/queues, proofs/siblings, proofs/listing, proofs/expla
 part proofs/reach, proofs/proportion
 
 import ./cap { cap_in }
-import ./contender { Contender, PastTotal, carried_by, has_only_new_counts, had_by, is_pick_at }
+import ./contender {
+  Contender, PastTotal, carried_by, has_only_new_counts, had_by, is_pick_at, wins_tie,
+}
 import ./explanation
 import ./history {
   are_in_proportion, bare, excesses_are_set, excesses_are_settled, excesses_stay, has_excesses,
@@ -21,7 +23,7 @@ import ./history {
 import ./shares {
   Shares, explains, gives_way, has_equal_weights, has_no_excess, is_even, is_fair_pick,
   is_furthest_behind, leader_is_behind, equal_weights_ignore_cap, is_capped, open_carried,
-  open_seen, open_weight, shortfall,
+  open_seen, open_weight, shortfall, usual_shortfall, weighs_if_open,
 }
 
 // A branch's id is its position in the list of branches, where it comes after its parent. The lists

@@ -11,7 +11,7 @@ proof fn someone_is_behind(all: [Contender], picks: Int, weight: Int) {
   if all.size > 0 { someone_is_behind(all[..all.size - 1], picks, weight) }
 }
 
-proof fn weighs_if_open(all: [Contender]) {
+pub proof fn weighs_if_open(all: [Contender]) {
   claim open_weight(all) >= 0
   claim (open_weight(all) == 0) == every c in all { c.unseen == 0 }
 }

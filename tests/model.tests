@@ -137,22 +137,49 @@ test "no sibling is passed over for one that has had more for its weight" (
   history: History,
   seed: u32,
 ) {
-  var sample = each(
+  sample = each(
     small.sample(),
     small.sample().with_history(history),
     wide_sample(seed, most_weight: 9).with_visits(seed, most: 20, rate: 5),
   )
 
+  expect_of_each_choice(sample, (chosen, open) => {
+    open.all(other => chosen.had() * other.weight < (other.had() + 1) * chosen.weight)
+  })
+}
+
+test "with equal weights, the picks are those that there would be with no cap" (
+  small: SmallSample,
+  history: History,
+  seed: u32,
+) {
+  sample = each(
+    Sample { ..small.sample(), weightings: [] }.with_history(history),
+    wide_sample(seed, most_weight: 1).with_visits(seed, most: 20, rate: 5),
+  )
+
+  expect_of_each_choice(sample, (chosen, open) => {
+    picks = open.sum(sibling => sibling.had()) + 1
+    first = open.min_by(sibling => {
+      (-lag(sibling, picks, open.size), to_make_up(sibling), sibling.best)
+    })
+
+    first == chosen
+  })
+}
+
+// At each level of each pick, `is_right` is given the chosen sibling and all that had leaves left.
+fn expect_of_each_choice(sample: Sample, is_right: fn(Sibling, [Sibling]) -> Bool) {
+  var so_far = copy sample
   for pick in sample.picks() {
     place = sample.leaves[pick].place
     for depth in 0..=place.size {
-      open = siblings_in(sample, place[..depth]).filter(sibling => not sibling.unseen.is_empty())
-      chosen = open.first_where(sibling => sibling.child == place.get(depth))
-        else panic("a pick comes from a sibling that has leaves")
-      expect open.all(other => chosen.had() * other.weight < (other.had() + 1) * chosen.weight)
+      open = siblings_in(so_far, place[..depth]).filter(sibling => not sibling.unseen.is_empty())
+      expect open.first_where(sibling => sibling.child == place.get(depth)) is some(chosen)
+        and is_right(chosen, open)
     }
 
-    sample.leaves[pick].is_seen = true
+    so_far.leaves[pick].is_seen = true
   }
 }
 
