@@ -65,6 +65,27 @@ test "each awkward name can be read back from an explanation" {
   expect_readable("plain", name, each(Win.all))
 }
 
+test "a name can't pass for another, or for nothing, by a character that can't be seen" {
+  (name, shown) = each(
+    ("(own\u{a0}leaves)", `"(own\u{a0}leaves)"`),
+    ("(own leaves)\u{200b}", `"(own leaves)\u{200b}"`),
+    ("\u{200b}", `"\u{200b}"`),
+    ("\u{3000}", `"\u{3000}"`),
+    ("\u{3164}", `"\u{3164}"`),
+    ("\u{a0}hats", `"\u{a0}hats"`),
+    ("ha\u{ad}ts", `"ha\u{ad}ts"`),
+    ("👩\u{200d}💻", `"👩\u{200d}💻"`),
+    ("café", "café"),
+    ("帽子", "帽子"),
+    ("wool socks", "wool socks"),
+    ("s\u{43e}cks", "s\u{43e}cks"),  // That's a Cyrillic o.
+  )
+
+  win = each(Win.all)
+  expect explanation(name, "plain", win) == explanation("NAME", "plain", win).replace("NAME", shown)
+  expect explanation("plain", name, win) == explanation("plain", "NAME", win).replace("NAME", shown)
+}
+
 fn expect_readable(first: Str, second: Str, win: Win) {
   if first == second { return }
 
