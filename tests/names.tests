@@ -24,7 +24,23 @@ const awkward: List<Text> = [
   "\u{85}",
   "\u{2028}",
   "\u{202e}",
+  "\u{a0}",
+  "\u{200d}",
 ]
+
+// These are written out from Unicode 17, so that the tests don't rely on what the code does.
+table is_hidden(code: Int) -> Bool {
+  // White_Space, but for the plain space.
+  0x9..=0xd or 0x85 or 0xa0 or 0x1680 or 0x2000..=0x200a => true
+  0x2028 or 0x2029 or 0x202f or 0x205f or 0x3000 => true
+
+  // Default_Ignorable_Code_Point.
+  0xad or 0x34f or 0x61c or 0x115f or 0x1160 or 0x17b4 or 0x17b5 or 0x180b..=0x180f => true
+  0x200b..=0x200f or 0x202a..=0x202e or 0x2060..=0x206f or 0x3164 or 0xfe00..=0xfe0f => true
+  0xfeff or 0xffa0 or 0xfff0..=0xfff8 or 0x1bca0..=0x1bca3 or 0x1d173..=0x1d17a => true
+  0xe0000..=0xe0fff => true
+  else              => false
+}
 
 fn name_of(pieces: Pieces) -> Text {
   parts = pieces.map(piece => match piece {
@@ -86,6 +102,33 @@ test "a name can't pass for another, or for nothing, by a character that can't b
   expect explanation("plain", name, win) == explanation("plain", "NAME", win).replace("NAME", shown)
 }
 
+test "every character that can't be seen is written by its number, and the data keeps it" {
+  for code in 0..=0x10ffff {
+    if not is_hidden(code) { continue }
+    char = Char.of(u32(code)) else panic("none is a surrogate")
+    for name in ["{char}", "{char}a", "a{char}b", "a{char}"] {
+      expect_readable(name, "plain", :by_weight)
+    }
+
+    var tree = Tree<Int>.new()
+    tree.add(["{char}"], 1)
+    var picker = tree.picker()
+    expect picker.next_explained() is some((_, why)) and why.path() == ["{char}"]
+  }
+}
+
+test "no other character that's safe to print gets a name quoted, but for punctuation" {
+  var name = ""
+  for code in 0..=0x10ffff {
+    char = Char.of(u32(code)) else continue
+    if is_hidden(code) or char.is_unsafe_to_print() or char is ':' | ';' | ',' | '"' { continue }
+    name.push_char(char)
+  }
+
+  is_bare = explanation("a{name}", "plain", :by_weight).starts_with("a{name}: ")
+  expect is_bare
+}
+
 fn expect_readable(first: Str, second: Str, win: Win) {
   if first == second { return }
 
@@ -101,7 +144,7 @@ fn expect_readable(first: Str, second: Str, win: Win) {
 
 // Returns none if a reader couldn't tell that this is one branch's name, and where it ends.
 fn read_name(shown: Str) -> Text? {
-  if shown.chars.any(char => char.is_unsafe_to_print()) { return none }
+  if shown.chars.any(char => char.is_unsafe_to_print() or is_hidden(Int(char))) { return none }
   if shown.strip_prefix("\"") is some(rest) { return unescape(try rest.strip_suffix("\"")) }
   if shown.is_empty() or shown != shown.trim() or shown == "(own leaves)" { return none }
   if shown.chars.any(char => char is ':' | ';' | ',' | '"') { return none }
