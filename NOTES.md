@@ -24,6 +24,8 @@ None.
 10. A sibling never gets a pick while its had / weight is at or above the (had + 1) / weight of
     another that still has leaves, whatever the others have had. "Had" is seen leaves plus carried.
 11. Where siblings have equal weights at every level, the cap changes no pick.
+12. No printed name hides a character that's white space other than the plain space, or a default
+    ignorable code point, and every name reads back exactly.
 
 ## Other rules
 - A branch's own leaves compete together, as one more sibling of its children.
@@ -49,6 +51,6 @@ None.
 - A tie that history settled is printed with both amounts, as in "won a tie with socks by having
   less still to make up for, 0 against 39". As data it's a `won_tie` like any other.
 - A printed explanation puts a branch's name in quotes if it's empty, is `(own leaves)`, starts or
-  ends with a space, or has any of `: ; , "` or a character that's unsafe to print. Inside them,
-  that character is written as in `\u{1b}`, and `"` and `\` get a backslash. In the explanation's
-  data, names are just as I gave them.
+  ends with a space, or has any of `: ; , "` or a character that's unsafe to print or of rule 12's
+  two kinds. Inside them, such a character is written as in `\u{1b}`, and `"` and `\` get a
+  backslash. In the explanation's data, names are just as I gave them.

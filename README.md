@@ -129,6 +129,15 @@ On average a pick looks at few of the siblings, and depth needs no recursion. Li
 million leaves takes one to three seconds, even with a million siblings or 100,000 different
 weights. It takes up to five if a million siblings each have their own weight and past picks.
 
+## Names in explanations
+A printed explanation quotes a name that could be misread. It writes a character by its number, as
+in `"\u{a0}hats"`, if it's unsafe to print, is white space other than the plain space, or is one of
+Unicode's default ignorable code points, which include the joiners in emoji. The data has each name
+as you gave it.
+
+**Other look-alikes are left alone.** A name with a Cyrillic o is printed bare, and can pass for one
+with a Latin o, or for `(own leaves)`. The empty Braille pattern still looks blank.
+
 ## What's proved
 listing.stet defines a tree's whole list by the rules above, from the tree alone. Your own claims
 can name it as `tree.listing()`, and what's left of it as `picker.remaining()`.
@@ -189,7 +198,7 @@ first page, on this visit or a later one (see the limits under "Seen leaves or p
 - That aisles that tie take turns over several visits, for one shop (tests/ties.tests).
 - An explanation's rounded `behind`, and its wording, which includes what settled a tie. What it
   prints is checked against the plain version below, and any branch's name has to read back from it
-  (tests/names.tests).
+  and hide no white space or ignorable character. Each of those is tried (tests/names.tests).
 - That listing.stet says what this page does. The tests compare the picks and explanations with a
   separate plain version (tests/model.tests), on generated trees with up to 40 siblings, weights of
   any size, and with and without past picks.

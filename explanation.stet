@@ -1,5 +1,7 @@
 // The reasons for a pick, as data and in words.
 
+import unicode
+
 // Why a leaf was picked. There's a step for each branch on the way down from the root, and a last
 // one that chooses the own leaves of the branch that was reached. Of those, this leaf was the
 // unseen one with the best rank. Every number is from just before the pick.
@@ -110,14 +112,21 @@ fn is_easily_misread(name: Str) -> Bool {
   name.is_empty()
     or name != name.trim()
     or name == own_leaves_label
-    or name.chars.any(char => char is ':' | ';' | ',' | '"' or char.is_unsafe_to_print())
+    or name.chars.any(char => char is ':' | ';' | ',' | '"' or needs_escaping(char))
+}
+
+// Whether a character could upset a terminal, pass for a plain space or not show at all.
+fn needs_escaping(char: Char) -> Bool {
+  char.is_unsafe_to_print()
+    or (char.is_space() and char != ' ')
+    or unicode.is_default_ignorable(char)
 }
 
 // `json.quote` won't do, since it lets direction marks and some control characters through.
 fn quoted(name: Str) -> Text {
   var inside = ""
   for char in name.chars {
-    if char.is_unsafe_to_print() {
+    if needs_escaping(char) {
       inside.add("\\u\{{Int(char).hex(1)}}")
     } else {
       if char is '"' | '\\' { inside.push('\\') }
