@@ -49,16 +49,25 @@ demo/main.stet does the same for a code review.
   40 picks are all hats.
 - **Add past picks** for history from earlier visits, which should tilt a list without taking it
   over, or when you only have counts. They hide no leaf. Between equal siblings, one with many more
-  past picks gets one turn for every `rate + 1` of the other's, until they're made up for.
+  past picks gets one turn for every `rate + 1` of the other's, until they're made up for. That
+  only holds once the other has nothing left to make up for itself, as when it has the fewest past
+  picks of all the siblings.
 
 You can use both, but don't give the same pick both ways, or it counts twice. To fetch the next
 page, keep the past picks and the rate as they were, and mark the pages so far as seen.
 
 If you add each visit's picks to the past picks, siblings that tie take turns from one visit to the
 next, since a tie goes to the one with the least still to make up for. **This has limits** on short
-pages (REVIEWS.md has an example of each):
+pages (tests/visits.tests has an example of each):
+- Two equal siblings that both have many more past picks than a third get the same turns, however
+  far apart they are. With 1,000 at socks and 100 at hats, beside a gifts aisle with none, socks and
+  hats split every page of 30 evenly. That's so even if every gift has been seen, and then the gap
+  never closes.
 - Siblings of different weights seldom tie, so a light one can wait through many visits while a new
-  one catches up. Heavier ones can even fill every page, so that it's never shown.
+  one catches up. Heavier ones can even fill every page, so that it's never shown. **A higher rate
+  can bring light siblings onto short pages.** With 10 aisles of weight 3, 30 of weight 1 and pages
+  of 10, ten light aisles don't come in 150 visits at a rate of 1. At a rate of 2, each heavy aisle
+  gets 75 picks in those visits, and each light one 25.
 - A heavy sibling among many light ones can get more of a page with history than without, even if
   it has had far more than its share.
 - New siblings can fill whole pages until they've caught up, even with equal weights.
@@ -195,7 +204,8 @@ first page, on this visit or a later one (see the limits under "Seen leaves or p
   tests add the leaves in the same order, but may create the branches in another by setting weights
   and past picks first.
 - That history in proportion changes no pick even if adding it creates branches.
-- That aisles that tie take turns over several visits, for one shop (tests/ties.tests).
+- That aisles that tie take turns over several visits, for one shop (tests/ties.tests), and what
+  this page says of other visits and of the rate (tests/visits.tests).
 - An explanation's rounded `behind`, and its wording, which includes what settled a tie. What it
   prints is checked against the plain version below, and any branch's name has to read back from it
   and hide no white space or ignorable character. Each of those is tried (tests/names.tests).

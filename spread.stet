@@ -178,7 +178,8 @@ fn Tree.count_past_picks(edit self, id: Size, count: PastPicks) {
 }
 
 // Sets how quickly past picks are made up for, which is 1 otherwise. Between equal siblings, one
-// with many more past picks gets one turn for every `rate + 1` of the other's.
+// with many more past picks gets one turn for every `rate + 1` of the other's, once the other
+// has nothing left to make up for. While both have, they get the same turns.
 pub fn Tree.set_catch_up_rate(edit self, rate: CatchUpRate) {
   claim identical(self, Tree { ..old self, rate })
 
