@@ -134,9 +134,20 @@ picks, whatever its weight. So history that has been made up for settles no tie.
 settle one, the explanation gives both amounts, as in `won a tie with socks by having less still to
 make up for, 0 against 39`.
 
-On average a pick looks at few of the siblings, and depth needs no recursion. Listing all of a
-million leaves takes one to three seconds, even with a million siblings or 100,000 different
-weights. It takes up to five if a million siblings each have their own weight and past picks.
+On average a pick looks at few of the siblings, and depth needs no recursion. These are the seconds
+that it took to start a picker and list all of a million leaves, with shuffled ranks unless a row
+says otherwise. They're from a shared machine, where runs can differ by half. To measure yours, run
+the program that `stet build slow/times.stet` makes.
+
+| The leaves are in | Picks | With explanations |
+|-|-|-|
+| 17,000 branches, four levels deep | 1.5 | 3 |
+| 100,000 siblings of different weights | 3 | 5 |
+| A million equal siblings, with ranks in order | 1.5 | 2 |
+| A million equal siblings | 5 | 7 |
+| A million siblings of different weights | 5 | 7 |
+| The same, with past picks | 6 | 8 |
+| A million branches, 20 levels deep | 9 | 16 |
 
 ## Names in explanations
 A printed explanation quotes a name that could be misread. It writes a character by its number, as
@@ -214,5 +225,5 @@ first page, on this visit or a later one (see the limits under "Seen leaves or p
   any size, and with and without past picks.
 - That large trees finish. test/large.stet lists a million leaves, among up to a million siblings,
   and a tree that's a million levels deep, with and without past picks. It checks explanations in
-  the widest, and in the deepest without past picks. Its one limit on time is 10 seconds for the
-  first 10,000 picks among a million siblings.
+  some of the widest, capped and not, and in the deepest without past picks. Its one limit on time
+  is 10 seconds for the first 10,000 picks among a million siblings.

@@ -1,0 +1,65 @@
+// Measures the times that README.md gives. It takes a minute or two, so the gate doesn't run it.
+
+import random
+import spread { PastPicks, Tree, Weight }
+
+const million = 1_000_000
+
+fn with_shuffled_ranks(path_of: fn(Int) -> List<Text>) -> Tree<Int> {
+  var tree = Tree<Int>.new(), rng = random.new(1)
+  for n in 0..million {
+    path = path_of(n)
+    tree.add(path.map(name => name[..]), n, rank: rng.below(million))
+  }
+
+  tree
+}
+
+fn siblings(count: Int) -> Tree<Int> { with_shuffled_ranks(n => ["{n % count}"]) }
+
+fn siblings_in_order() -> Tree<Int> {
+  var tree = Tree<Int>.new()
+  for n in 0..million { tree.add(["{n}"], n, rank: n) }
+  tree
+}
+
+fn weighted(count: Int) -> Tree<Int> {
+  var tree = siblings(count)
+  for n in 0..count { tree.set_weight(["{n}"], Weight(1 + n * 7919 % 1_000_003)) }
+  tree
+}
+
+fn with_past_picks() -> Tree<Int> {
+  var tree = weighted(million)
+  for n in 0..million { tree.add_past_picks(["{n}"], PastPicks(n * 104_729 % 1009)) }
+  tree.set_catch_up_rate(100)
+  tree
+}
+
+fn time_to_list(take tree: Tree<Int>, is_explained: Bool) -> Text {
+  start = Clock.monotonic()
+  var picker = tree.picker(), count = 0
+  if is_explained {
+    while picker.next_explained() is not none { count += 1 }
+  } else {
+    while picker.next() is not none { count += 1 }
+  }
+
+  if count != million { panic("a leaf was lost or repeated") }
+  "{(Clock.monotonic() - start).float_seconds().to_fixed(1)} s"
+}
+
+fn report(title: Str, tree: Tree<Int>) {
+  plain = time_to_list(tree, is_explained: false)
+  Console.print("{title}: {plain}, or {time_to_list(tree, is_explained: true)} with explanations")
+}
+
+fn main() {
+  report("four levels", with_shuffled_ranks(n => [7, 11, 13, 17].map(width => "{n % width}")))
+  report("100,000 weights", weighted(100_000))
+  report("a million equal siblings, in order", siblings_in_order())
+  report("a million equal siblings", siblings(million))
+  report("a million weights", weighted(million))
+  report("a million weights, with past picks", with_past_picks())
+  report("20 levels", with_shuffled_ranks(n => List.filled_by(20, bit => "{(n >> bit) & 1}")))
+}
