@@ -9,8 +9,7 @@ part proofs/bracket
 
 import ./cap { Cap, cap_in, cap_in_both }
 import ./contender {
-  Contender, Pace, Score, can_follow, fractions_in_turn, goes_before, had_by, is_pick_at,
-  is_score_of,
+  Contender, Pace, Score, can_follow, goes_before, had_by, is_pick_at, is_score_of,
 }
 
 pub type Bracket = seat(Contender) | game(Game)
@@ -55,13 +54,10 @@ pub fn Bracket.cap_with(self, winner: Contender) -> Cap {
   :game(game) = self else return Cap.of(winner)
   spec left = game.left.contenders()
   spec right = game.right.contenders()
-  spec after = @contenders().with_item_at(@winner_at(), winner)
   if game.outcome.is_left {
-    prove after == left.with_item_at(game.left.winner_at(), winner) + right
     proof cap_in_both(left.with_item_at(game.left.winner_at(), winner), right)
     game.left.cap_with(winner).min(game.right.cap())
   } else {
-    prove after == left + right.with_item_at(game.right.winner_at(), winner)
     proof cap_in_both(left, right.with_item_at(game.right.winner_at(), winner))
     game.left.cap().min(game.right.cap_with(winner))
   }

@@ -5,7 +5,7 @@
 
 part proofs/cap
 
-import ./contender { Contender, Pace, can_follow, fractions_in_turn, had_by, is_pick_at }
+import ./contender { Contender, Pace, can_follow, had_by, is_pick_at }
 
 // The pace at which a contender would be one pick behind. It's a fraction too, but half the size of
 // a Pace, since every game of a bracket has one.

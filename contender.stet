@@ -138,9 +138,3 @@ pub spec fn has_only_new_counts(before: Contender, after: Contender) -> Bool {
 pub spec fn can_follow(last: Pace, next: Pace) -> Bool {
   last.weight > 0 and next.weight >= 0 and last.picks * next.weight <= next.picks * last.weight
 }
-
-// If a/b <= c/d and c/d <= e/f, then a/b <= e/f.
-pub proof fn fractions_in_turn(a: Int, b: Int, c: Int, d: Int, e: Int, f: Int) {
-  require b >= 0, d > 0, f >= 0
-  claim if a * d <= c * b and c * f <= e * d { a * f <= e * b }
-}

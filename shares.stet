@@ -7,8 +7,8 @@ part proofs/shares
 
 import ./bracket { Bracket, winner_is_best }
 import ./cap {
-  Cap, cap_in, cap_is_least, cap_of, is_at_most, stays_out_of_the_way, limit_rises, limited, no_cap,
-  pick_raises_cap,
+  Cap, cap_in, cap_is_least, cap_of, is_at_most, limit_rises, limited, no_cap, pick_raises_cap,
+  stays_out_of_the_way,
 }
 import ./contender {
   Contender, Pace, behind, can_follow, carried_by, goes_before, had_by, is_pick_at, wins_tie,

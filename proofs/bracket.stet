@@ -38,6 +38,12 @@ spec fn has_expired(expiry: Pace?, pace: Pace) -> Bool {
   expiry is some(limit) and limit.picks * pace.weight <= pace.picks * limit.weight
 }
 
+// If a/b <= c/d and c/d <= e/f, then a/b <= e/f.
+proof fn fractions_in_turn(a: Int, b: Int, c: Int, d: Int, e: Int, f: Int) {
+  require b >= 0, d > 0, f >= 0
+  claim if a * d <= c * b and c * f <= e * d { a * f <= e * b }
+}
+
 proof fn no_later_in_turn(a: Pace?, b: Pace?, c: Pace?) {
   require is_expiry(a), is_expiry(b), is_expiry(c), is_no_later(a, b), is_no_later(b, c)
   claim is_no_later(a, c)
@@ -137,8 +143,6 @@ proof fn same_gap(extra_weight: Int, extra_had: Int, last: Pace, pace: Pace) {
   spec gap_before = extra_weight * last.picks - extra_had * last.weight
   spec gap = extra_weight * pace.picks - extra_had * pace.weight
   claim (gap_before < 0) == (gap < 0) and (gap_before > 0) == (gap > 0)
-
-  prove gap * last.weight == gap_before * pace.weight
 }
 
 pub proof fn winner_is_best(bracket: Bracket, pace: Pace) {

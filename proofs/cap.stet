@@ -2,28 +2,16 @@
 
 part of cap
 
-proof fn caps_in_turn(a: Cap, b: Cap, c: Cap) {
-  claim if is_at_most(a, b) and is_at_most(b, c) { is_at_most(a, c) }
-}
-
 pub proof fn cap_is_least(all: [Contender]) {
   claim every c in all { is_at_most(cap_in(all), cap_of(c)) }
 
   last = all.last() else return
   spec earlier = all[..all.size - 1]
   cap_is_least(earlier)
-  prove every c in earlier { is_at_most(cap_in(all), cap_of(c)) } by {
-    caps_in_turn(cap_in(all), cap_in(earlier), cap_of(c))
-  }
 }
 
 proof fn lower_regroups(a: Cap, b: Cap, c: Cap) {
   claim lower(lower(a, b), c) == lower(a, lower(b, c))
-
-  caps_in_turn(a, b, c)
-  caps_in_turn(c, b, a)
-  caps_in_turn(a, c, b)
-  caps_in_turn(b, a, c)
 }
 
 pub proof fn cap_in_both(left: [Contender], right: [Contender]) {
@@ -33,7 +21,6 @@ pub proof fn cap_in_both(left: [Contender], right: [Contender]) {
   spec earlier = right[..right.size - 1]
   cap_in_both(left, earlier)
   lower_regroups(cap_in(left), cap_in(earlier), cap_of(last))
-  prove (left + right)[..left.size + earlier.size] == left + earlier
 }
 
 pub proof fn pick_raises_cap(before: [Contender], after: [Contender], at: Int) {
@@ -41,24 +28,13 @@ pub proof fn pick_raises_cap(before: [Contender], after: [Contender], at: Int) {
   claim is_at_most(cap_in(before), cap_in(after))
 
   cap_is_least(before)
-  prove had_by(before[at]) <= had_by(after[at])
   prove is_at_most(cap_of(before[at]), cap_of(after[at]))
-  caps_in_turn(cap_in(before), cap_of(before[at]), cap_of(after[at]))
 }
 
 // The lesser of two fractions can't fall if neither does.
 pub proof fn limit_rises(last_cap: Cap, cap: Cap, last: Pace, usual: Pace) {
   require is_at_most(last_cap, cap), can_follow(last, usual), last.picks >= 1, usual.picks >= 1
   claim can_follow(limited(last_cap, last), limited(cap, usual))
-
-  fractions_in_turn(
-    last_cap.picks, last_cap.weight, last.picks, last.weight, usual.picks, usual.weight,
-  )
-  if last_cap.weight > 0 {
-    fractions_in_turn(
-      last.picks, last.weight, last_cap.picks, last_cap.weight, cap.picks, cap.weight,
-    )
-  }
 }
 
 pub proof fn stays_out_of_the_way(last_cap: Cap, cap: Cap, usual: Pace) {

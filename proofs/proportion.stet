@@ -53,6 +53,7 @@ proof fn has_nothing_to_make_up(all: [Contender], rate: Int) {
   require has_excesses(all, rate), are_in_proportion(all)
   claim has_no_excess(all)
 
+  // Each one is exactly at the level.
   prove every at, c in all { c.excess == 0 } by { proportion_leaves_no_excess(all, at) }
 }
 
@@ -64,7 +65,7 @@ proof fn same_leader<Item: Owned>(a: Tree<Item>, b: Tree<Item>, id: Int) {
   at = a.leader(id) else return
   same_but_for_history(a, b, id)
   has_nothing_to_make_up(a.siblings(id), a.rate)
-  has_nothing_to_make_up(b.siblings(id), b.rate)
+  has_nothing_to_make_up(b.siblings(id), b.rate)  // And likewise in the other tree.
   same_one_leads(a.siblings(id), b.siblings(id), at)
   only_one_leads(b, id, at)
 }

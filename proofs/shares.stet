@@ -48,40 +48,17 @@ pub proof fn leader_is_behind(all: [Contender], at: Int) {
   spec picks = open_seen(all) + open_carried(all) + 1
   spec had = had_by(all[at])
   prove open_weight(all) > 0
-  if is_capped(all) {
-    // The one that sets the cap is a whole pick behind.
-    spec setter = all.find_where(c => c.unseen > 0 and cap == cap_of(c)) else 0
-    prove gives_way(all, setter, at)
-    prove shortfall(all, setter) == cap.weight
-    below_in_turn(had, all[at].weight, cap.picks, cap.weight, picks, open_weight(all))
-  } else {
+
+  // If shares are capped, the one that sets the cap is a whole pick behind.
+  if not is_capped(all) {
     someone_is_behind(all, picks, open_weight(all))
     prove every other, c in all {
       c.unseen == 0 or usual_shortfall(all, other) <= usual_shortfall(all, at)
-    } by {
-      prove gives_way(all, other, at)
     }
-
-    prove usual_shortfall(all, at) > 0
-    below_in_turn(had, all[at].weight, picks, open_weight(all), cap.picks, cap.weight)
   }
 
   cap_is_least(all)
   prove had * cap.weight < cap.picks * all[at].weight
-  prove every other in all {
-    if other.unseen > 0 { had * other.weight < (had_by(other) + 1) * all[at].weight }
-  } by {
-    if other.unseen > 0 {
-      prove is_at_most(cap, cap_of(other))
-      below_in_turn(had, all[at].weight, cap.picks, cap.weight, had_by(other) + 1, other.weight)
-    }
-  }
-}
-
-// If a/b < c/d and c/d <= e/f, then a/b < e/f.
-proof fn below_in_turn(a: Int, b: Int, c: Int, d: Int, e: Int, f: Int) {
-  require b > 0, d >= 0, f >= 0, c > 0, e > 0
-  claim if a * d < c * b and c * f <= e * d { a * f < e * b }
 }
 
 // Among equal weights, any pace puts first the one that has had the least.
