@@ -42,7 +42,7 @@ fn time_to_list(take tree: Tree<Int>, is_explained: Bool) -> Text {
   if is_explained {
     while picker.next_explained() is not none { count += 1 }
   } else {
-    while picker.next() is not none { count += 1 }
+    count = picker.next_batch(million + 1).size
   }
 
   if count != million { panic("a leaf was lost or repeated") }
