@@ -147,7 +147,7 @@ the program that `stet build slow/times.stet` makes.
 | A million equal siblings | 5 | 7 |
 | A million siblings of different weights | 5 | 7 |
 | The same, with past picks | 6 | 8 |
-| A million branches, 20 levels deep | 9 | 16 |
+| A million branches, 20 levels deep | 9 | 13 to 17 |
 
 ## Names in explanations
 A printed explanation quotes a name that could be misread. It writes a character by its number, as
@@ -179,9 +179,9 @@ first page, on this visit or a later one (see the limits under "Seen leaves or p
   has run out or already has its share. The counts behind that choice are the true ones, including
   the leaves that were seen before and what's carried. A tie goes to the sibling with the least
   still to make up for, and then to the one that holds the best leaf.
-- **No sibling is passed over for one that has had more for its weight.** A sibling never gets a
-  pick while its had / weight is at or above the (had + 1) / weight of another that still has
-  leaves, whatever the others have had.
+- **No sibling is passed over once it's due a whole pick.** A sibling never gets a pick while its
+  had / weight is at or above the (had + 1) / weight of another that still has leaves, whatever the
+  others have had.
 - **Among siblings of equal weight, the cap changes no pick.**
 - **Of two siblings that still have leaves and are equally far behind, the pick never comes from the
   one with more still to make up for.**
@@ -219,7 +219,8 @@ first page, on this visit or a later one (see the limits under "Seen leaves or p
   this page says of other visits and of the rate (tests/visits.tests).
 - An explanation's rounded `behind`, and its wording, which includes what settled a tie. What it
   prints is checked against the plain version below, and any branch's name has to read back from it
-  and hide no white space or ignorable character. Each of those is tried (tests/names.tests).
+  and hide no ignorable character, nor any white space but the plain space. Each of those is tried
+  (tests/names.tests).
 - That listing.stet says what this page does. The tests compare the picks and explanations with a
   separate plain version (tests/model.tests), on generated trees with up to 40 siblings, weights of
   any size, and with and without past picks.

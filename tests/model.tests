@@ -132,7 +132,7 @@ test "they're the plain version's with past picks among many siblings too" (seed
 }
 
 // This takes the counts from the plain version, but nothing about shares.
-test "no sibling is passed over for one that has had more for its weight" (
+test "no sibling is passed over once it's due a whole pick" (
   small: SmallSample,
   history: History,
   seed: u32,
