@@ -215,7 +215,7 @@ first page, on this visit or a later one (see the limits under "Seen leaves or p
   tests add the leaves in the same order, but may create the branches in another by setting weights
   and past picks first.
 - That history in proportion changes no pick even if adding it creates branches.
-- That aisles that tie take turns over several visits, for one shop (tests/ties.tests), and what
+- That aisles that tie take turns over several visits, for one shop, and what
   this page says of other visits and of the rate (tests/visits.tests).
 - An explanation's rounded `behind`, and its wording, which includes what settled a tie. What it
   prints is checked against the plain version below, and any branch's name has to read back from it

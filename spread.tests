@@ -1,21 +1,4 @@
-// Each word is a leaf's path, such as "a/b/1". The leaves are ranked in the order given, and those
-// that end in "!" have been seen.
-fn tree_of(files: Str) -> Tree<Text> {
-  var tree = Tree<Text>.new()
-  for file in files.words() {
-    tree.add(folder_of(file), file, is_seen: file.ends_with("!"))
-  }
-
-  tree
-}
-
-fn folder_of(file: Str) -> List<Str> {
-  var path = file.split('/').list()
-  _ = path.pop()
-  path
-}
-
-fn order(tree: Tree<Text>) -> Text { tree.picker().list().join(" ") }
+import ./tests/helpers { folder_of, order, tree_of_files }
 
 test "an empty tree has no picks" {
   var picker = Tree<Text>.new().picker()
@@ -23,15 +6,16 @@ test "an empty tree has no picks" {
 }
 
 test "branches take turns, and hand them on when they run out" {
-  expect order(tree_of("a/1 a/2 a/3 a/4 b/1 c/1 c/2")) == "a/1 b/1 c/1 a/2 c/2 a/3 a/4"
+  expect order(tree_of_files("a/1 a/2 a/3 a/4 b/1 c/1 c/2")) == "a/1 b/1 c/1 a/2 c/2 a/3 a/4"
 }
 
 test "picks are spread at every level" {
-  expect order(tree_of("a/x/1 a/x/2 a/y/1 a/y/2 b/1 b/2")) == "a/x/1 b/1 a/y/1 b/2 a/x/2 a/y/2"
+  expect order(tree_of_files("a/x/1 a/x/2 a/y/1 a/y/2 b/1 b/2"))
+    == "a/x/1 b/1 a/y/1 b/2 a/x/2 a/y/2"
 }
 
 test "a branch's own leaves compete together, as one more branch" {
-  expect order(tree_of("1 2 3 a/1 a/2 b/1")) == "1 a/1 b/1 2 a/2 3"
+  expect order(tree_of_files("1 2 3 a/1 a/2 b/1")) == "1 a/1 b/1 2 a/2 3"
 }
 
 test "sibling leaves come by rank, and then in the order they were added" {
@@ -52,23 +36,23 @@ test "a tie goes to the branch with the best-ranked leaf" {
 }
 
 test "a name only means something under its parent, and may be any text" {
-  var tree = tree_of("a/x/1 a/x/2 b/x/1")
+  var tree = tree_of_files("a/x/1 a/x/2 b/x/1")
   tree.add(["a/x"], "slash")
   tree.add([""], "blank")
   expect order(tree) == "a/x/1 b/x/1 slash blank a/x/2"
 }
 
-test "equal items are separate leaves" { expect order(tree_of("a/1 a/1")) == "a/1 a/1" }
+test "equal items are separate leaves" { expect order(tree_of_files("a/1 a/1")) == "a/1 a/1" }
 
 test "weights apply at each level" {
-  var tree = tree_of("a/x/1 a/y/1 a/y/2 a/y/3 b/1 b/2")
+  var tree = tree_of_files("a/x/1 a/y/1 a/y/2 a/y/3 b/1 b/2")
   tree.set_weight(["a"], 2)
   tree.set_weight(["a", "y"], 3)
   expect order(tree) == "a/y/1 b/1 a/x/1 a/y/2 b/2 a/y/3"
 }
 
 test "a branch's own leaves have a weight of their own" {
-  var tree = tree_of("1 2 3 4 a/1 a/2")
+  var tree = tree_of_files("1 2 3 4 a/1 a/2")
   tree.set_own_leaves_weight([], 2)
   expect order(tree) == "1 a/1 2 3 a/2 4"
 }
@@ -83,7 +67,7 @@ test "the weight of the root, or of a branch with no leaves, makes no difference
 }
 
 test "the last weight that was set holds, whatever is added after it" {
-  var tree = tree_of("a/1 b/1")
+  var tree = tree_of_files("a/1 b/1")
   tree.set_weight(["b"], 9)
   tree.set_weight(["b"], 2)
   tree.set_own_leaves_weight(["b"], 3)
@@ -94,16 +78,16 @@ test "the last weight that was set holds, whatever is added after it" {
 test "a weight has to be at least 1" { expect Weight.of(each(0, -1)) is none and Weight.of(1) == 1 }
 
 test "seen leaves aren't yielded, and their branch waits for the others to catch up" {
-  expect order(tree_of("a/1! a/2 a/3! b/1 b/2 b/3")) == "b/1 b/2 a/2 b/3"
-  expect order(tree_of("a/1! b/1!")) == ""
+  expect order(tree_of_files("a/1! a/2 a/3! b/1 b/2 b/3")) == "b/1 b/2 a/2 b/3"
+  expect order(tree_of_files("a/1! b/1!")) == ""
 }
 
 test "seen leaves count at every level, even in a branch that has run out" {
-  expect order(tree_of("a/x/1! a/x/2! a/y/1 b/1 b/2 b/3")) == "b/1 b/2 a/y/1 b/3"
+  expect order(tree_of_files("a/x/1! a/x/2! a/y/1 b/1 b/2 b/3")) == "b/1 b/2 a/y/1 b/3"
 }
 
 test "a batch carries on from the last one" {
-  var picker = tree_of("a/1 a/2 b/1 b/2 c/1").picker()
+  var picker = tree_of_files("a/1 a/2 b/1 b/2 c/1").picker()
   expect picker.next_batch(0).is_empty()
   expect picker.next_batch(2) == ["a/1", "b/1"]
   expect picker.next() == "c/1"
@@ -113,12 +97,12 @@ test "a batch carries on from the last one" {
 
 test "a picker works in a loop" {
   var files = List<Text>()
-  for file in tree_of("a/1 a/2 b/1").picker() { files.push(file) }
+  for file in tree_of_files("a/1 a/2 b/1").picker() { files.push(file) }
   expect files == ["a/1", "b/1", "a/2"]
 }
 
 test "a tree can be changed and listed again while a picker is in use" {
-  var tree = tree_of("a/1 a/2")
+  var tree = tree_of_files("a/1 a/2")
   var picker = tree.picker()
   expect picker.next() == "a/1"
   tree.add(["b"], "b/1")
@@ -132,7 +116,7 @@ fn explained(edit picker: Picker<Text>) -> Text {
 }
 
 test "each pick is explained in words" {
-  var tree = tree_of("a/x/1! a/y/1 a/y/2 b/1 c/1! c/2! c/3 4")
+  var tree = tree_of_files("a/x/1! a/y/1 a/y/2 b/1 c/1! c/2! c/3 4")
   tree.set_weight(["a"], 5)
   var picker = tree.picker()
   expect explained(edit picker) == """
@@ -160,7 +144,7 @@ test "each pick is explained in words" {
 }
 
 test "a tie between equal ranks is explained by the order in which they were added" {
-  var picker = tree_of("a/1 b/1").picker()
+  var picker = tree_of_files("a/1 b/1").picker()
   expect explained(edit picker) == """
     a/1
     a: 0.50 behind (weight 1 of 2, seen 0 of 0); won a tie with b, whose best leaf has the same rank but was added later
@@ -204,7 +188,7 @@ test "a name that could be misread is quoted in an explanation" {
 }
 
 test "a choice that's too close for the rounded numbers isn't explained as a tie" {
-  var tree = tree_of("a/1 b/1")
+  var tree = tree_of_files("a/1 b/1")
   tree.set_weight(["a"], Int.max_value() - 1)
   tree.set_weight(["b"], Int.max_value())
   var picker = tree.picker()

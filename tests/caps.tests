@@ -1,13 +1,7 @@
 // Worked examples of lists whose shares are capped.
 
 import spread { Tree }
-import ./past_picks { order, shop, start, tree_of }
-import ./ties { step_of }
-
-// The names of a branch's best few leaves.
-fn best(initial: Str, count: Size) -> Text {
-  List.filled_by(count, at => "{initial}{at + 1}").join(" ")
-}
+import ./helpers { best, order, shop, start, step_of, tree_of }
 
 fn review(seen: Str, test_count: Int = 101) -> Tree<Text> {
   var tree = tree_of([("src", 100), ("docs", 100), ("tests", test_count)], seen)

@@ -45,9 +45,10 @@ fn siblings_in(sample: Sample, branch: [Text]) -> List<Sibling> {
 }
 
 fn past_picks_of(sample: Sample, branch: [Text], child: Text?) -> Int {
-  sample.visits
-    .filter(v => v.place.first_items(branch.size) == branch and v.place.get(branch.size) == child)
-    .sum(visit => Int(visit.count))
+  sample.past_entries
+    .filter(entry => entry.place.first_items(branch.size) == branch)
+    .filter(entry => entry.place.get(branch.size) == child)
+    .sum(entry => Int(entry.count))
 }
 
 // Returns the siblings that still have leaves, furthest behind first.
@@ -126,7 +127,7 @@ test "they're the plain version's with past picks among many siblings too" (seed
   (most_weight, most, rate) =
     each((1, 4, 1), (3, 20, 2), (1000, 1000, 30), (Int.max_value(), 1_000_000_000, 100))
 
-  sample = wide_sample(seed, most_weight).with_visits(seed, most, rate)
+  sample = wide_sample(seed, most_weight).with_past_picks(seed, most, rate)
   expect_picks(sample)
   expect_explanations(sample)
 }
@@ -140,7 +141,7 @@ test "no sibling is passed over once it's due a whole pick" (
   sample = each(
     small.sample(),
     small.sample().with_history(history),
-    wide_sample(seed, most_weight: 9).with_visits(seed, most: 20, rate: 5),
+    wide_sample(seed, most_weight: 9).with_past_picks(seed, most: 20, rate: 5),
   )
 
   expect_of_each_choice(sample, (chosen, open) => {
@@ -155,7 +156,7 @@ test "with equal weights, the picks are those that there would be with no cap" (
 ) {
   sample = each(
     Sample { ..small.sample(), weightings: [] }.with_history(history),
-    wide_sample(seed, most_weight: 1).with_visits(seed, most: 20, rate: 5),
+    wide_sample(seed, most_weight: 1).with_past_picks(seed, most: 20, rate: 5),
   )
 
   expect_of_each_choice(sample, (chosen, open) => {

@@ -1,46 +1,20 @@
 // Worked examples of lists that make up for past picks.
 
-import spread { CatchUpRate, Explanation, PastPicks, Tree }
+import spread { CatchUpRate, PastPicks, Tree }
+import ./helpers { explanations, first, order, shop, start, tree_of }
 
-// Each branch is its path and its number of leaves. They're named by its initial and their rank.
-pub fn tree_of(branches: [(Str, Int)], seen: Str = "") -> Tree<Text> {
-  var tree = Tree<Text>.new()
-  for (path, count) in branches {
-    names = path.split('/').filter(name => not name.is_empty())
-    initial = (names.last() else "root")[..1]
-    for rank in 1..=count {
-      leaf = "{initial}{rank}"
-      tree.add(names, leaf, rank, is_seen: seen.words().has(leaf))
-    }
-  }
-
-  tree
+fn count_with_initial(picks: [Text], initial: Str) -> Int {
+  picks.count(leaf => leaf.starts_with(initial))
 }
-
-pub fn shop(socks: PastPicks, hats: PastPicks, seen: Str = "") -> Tree<Text> {
-  var tree = tree_of([("socks", 100), ("hats", 100)], seen)
-  tree.add_past_picks(["socks"], socks)
-  tree.add_past_picks(["hats"], hats)
-  tree
-}
-
-fn first(tree: Tree<Text>, count: Size) -> List<Text> {
-  var picker = tree.picker()
-  picker.next_batch(count)
-}
-
-pub fn start(tree: Tree<Text>, count: Size) -> Text { first(tree, count).join(" ") }
-pub fn order(tree: Tree<Text>) -> Text { tree.picker().list().join(" ") }
-
-fn count_from(picks: [Text], initial: Str) -> Int { picks.count(leaf => leaf.starts_with(initial)) }
 
 test "past picks add up, and tilt a list until they're made up for" {
   var tree = tree_of([("socks", 100), ("hats", 100)])
   tree.add_past_picks(["socks"], 25)
   tree.add_past_picks(["socks"], 15)
   expect start(tree, 9) == "h1 h2 s1 h3 h4 s2 h5 h6 s3"
-  expect count_from(first(tree, 30), "s") == 10
-  expect count_from(first(tree, 120), "s") == 40 and count_from(first(tree, 120), "h") == 80
+  expect count_with_initial(first(tree, 30), "s") == 10
+  expect count_with_initial(first(tree, 120), "s") == 40
+    and count_with_initial(first(tree, 120), "h") == 80
   expect first(tree, 124)[120..].join(" ") == "s41 h81 s42 h82"
 }
 
@@ -75,7 +49,7 @@ test "a new branch gets more of the first page, but not all of it" {
   var tree = tree_of([("a", 100), ("b", 100), ("c", 100), ("new", 100)])
   for name in ["a", "b", "c"] { tree.add_past_picks([name], 100) }
   page = first(tree, 30)
-  expect ["a", "b", "c", "n"].map(initial => count_from(page, initial)) == [6, 6, 6, 12]
+  expect ["a", "b", "c", "n"].map(initial => count_with_initial(page, initial)) == [6, 6, 6, 12]
 }
 
 test "past picks count for every branch above, even from a branch with no leaves" {
@@ -130,12 +104,6 @@ test "the largest weights, counts and rate work together" {
   tree.set_catch_up_rate(100)
   for _ in 0..each(1, 1000) { tree.add_past_picks(["a"], 1_000_000_000) }
   expect order(tree) == "b1 b2 b3 b4 a1 a2 a3 a4"
-}
-
-pub fn explanations(tree: Tree<Text>) -> List<Explanation> {
-  var picker = tree.picker(), all = List<Explanation>()
-  while picker.next_explained() is some((_, why)) { all.push(why) }
-  all
 }
 
 fn printed(tree: Tree<Text>) -> List<Text> { explanations(tree).map(why => "{why}") }

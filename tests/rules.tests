@@ -1,7 +1,7 @@
 // The spec's promises, tested on what a caller gets.
 
 import spread { CatchUpRate, PastPicks }
-import ./samples { History, Place, Sample, Small, SmallSample, Visit, wide_sample }
+import ./samples { History, Place, Sample, Small, SmallSample, PastEntry, wide_sample }
 
 test "every unseen leaf is yielded exactly once, and no seen one is" (
   small: SmallSample,
@@ -105,7 +105,7 @@ type Call = next | next_batch(Small) | next_explained | start_again
 // they may not be.
 test "any mix of calls and new pickers gives the same list" (seed: u32, calls: List<Call>) {
   var sample = wide_sample(seed, most_weight: 3)
-  if each(false, true) { sample = sample.with_visits(seed, most: 9, rate: 2) }
+  if each(false, true) { sample = sample.with_past_picks(seed, most: 9, rate: 2) }
   all = sample.picks()
   var picker = sample.tree().picker(), picks = List<Int>()
   for call in calls {
@@ -126,6 +126,7 @@ test "any mix of calls and new pickers gives the same list" (seed: u32, calls: L
 fn with_leaves_last(sample: Sample) -> Sample {
   var weightings = sample.weightings.sorted_by(weighting => sample.turn_of(weighting))
   for edit weighting in weightings { weighting.leaves_before = 0 }
-  visits = sample.visits.reversed().map(visit => Visit { ..visit, leaves_before: 0 })
-  Sample { ..sample, weightings, visits }
+  past_entries =
+    sample.past_entries.reversed().map(entry => PastEntry { ..entry, leaves_before: 0 })
+  Sample { ..sample, weightings, past_entries }
 }

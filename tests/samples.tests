@@ -6,7 +6,7 @@ import spread { CatchUpRate, PastPicks, Tree, Weight }
 pub data Sample {
   leaves: List<Leaf>,
   weightings: List<Weighting>,
-  visits: List<Visit> = [],
+  past_entries: List<PastEntry> = [],
   rate: CatchUpRate = 1,
 }
 
@@ -15,8 +15,8 @@ pub data Leaf { place: List<Text>, rank: Int, is_seen: Bool }
 // It's set once this many leaves have been added, or at the end if there aren't that many.
 pub data Weighting { place: List<Text>, is_own_leaves: Bool, weight: Weight, leaves_before: Int }
 
-// Some past picks, which are added at a turn as a weight is.
-pub data Visit { place: List<Text>, count: PastPicks, leaves_before: Int }
+// One call of `add_past_picks`, which is made at a turn as a weight is set.
+pub data PastEntry { place: List<Text>, count: PastPicks, leaves_before: Int }
 
 // With only three names and three levels, leaves often share a branch.
 pub type Name = a | b | c
@@ -41,10 +41,10 @@ pub fn SmallSample.sample(self) -> Sample {
 // Small counts are made up for before a short list ends, and low rates take several picks to do it.
 pub type SmallCount = few(Small) | any_count(PastPicks)
 pub type SmallRate = low(Small) | any_rate(CatchUpRate)
-pub data History { visits: List<(Place, SmallCount, Size)>, rate: SmallRate }
+pub data History { past_entries: List<(Place, SmallCount, Size)>, rate: SmallRate }
 
 pub fn Sample.with_history(self, history: History) -> Sample {
-  visits = history.visits.map(((place, count, leaves_before)) => Visit {
+  past_entries = history.past_entries.map(((place, count, leaves_before)) => PastEntry {
     place: names(place),
     count: match count {
       :few(n) => n
@@ -55,7 +55,7 @@ pub fn Sample.with_history(self, history: History) -> Sample {
 
   Sample {
     ..self,
-    visits,
+    past_entries,
     rate: match history.rate {
       :low(n) => n
       :any_rate(n) => n
@@ -64,39 +64,39 @@ pub fn Sample.with_history(self, history: History) -> Sample {
 }
 
 // Gives past picks to most of the places that have leaves, and to some that have none.
-pub fn Sample.with_visits(self, seed: u32, most: PastPicks, rate: CatchUpRate) -> Sample {
-  var rng = random.new(seed), visits = List<Visit>()
+pub fn Sample.with_past_picks(self, seed: u32, most: PastPicks, rate: CatchUpRate) -> Sample {
+  var rng = random.new(seed), past_entries = List<PastEntry>()
   for leaf in @leaves {
     var place = copy leaf.place
     if rng.chance(0.1) { place.push("gone") }
     count = PastPicks(rng.between(0, most))
-    visits.push(Visit { place, count, leaves_before: rng.below(@leaves.size + 1) })
+    past_entries.push(PastEntry { place, count, leaves_before: rng.below(@leaves.size + 1) })
   }
 
-  Sample { ..self, visits, rate }
+  Sample { ..self, past_entries, rate }
 }
 
 // Shares out `total` past picks by weight, at every level. What doesn't divide evenly goes to
 // a branch with no leaves.
 pub fn Sample.with_history_in_proportion(self, total: PastPicks, rate: CatchUpRate) -> Sample {
-  Sample { ..self, visits: @visits_in_proportion([], total), rate }
+  Sample { ..self, past_entries: @past_in_proportion([], total), rate }
 }
 
-fn Sample.visits_in_proportion(self, branch: [Text], total: PastPicks) -> List<Visit> {
+fn Sample.past_in_proportion(self, branch: [Text], total: PastPicks) -> List<PastEntry> {
   children = @members_by_child(branch).keys()
-  var visits = List<Visit>(), rest = total
+  var past_entries = List<PastEntry>(), rest = total
   for child in children {
     level = total / children.sum(sibling => @weight_of(branch, sibling))
     count = PastPicks(level * @weight_of(branch, child))
     rest -= count
     if child is some(name) {
-      visits.append(@visits_in_proportion(branch + [name], count))
+      past_entries.append(@past_in_proportion(branch + [name], count))
     } else {
-      visits.push(Visit { place: branch, count, leaves_before: 0 })
+      past_entries.push(PastEntry { place: branch, count, leaves_before: 0 })
     }
   }
 
-  visits + [Visit { place: branch + ["gone"], count: rest, leaves_before: 0 }]
+  past_entries + [PastEntry { place: branch + ["gone"], count: rest, leaves_before: 0 }]
 }
 
 fn names(place: Place) -> List<Text> { place.map(name => Text(name.name)) }
@@ -133,9 +133,9 @@ pub fn Sample.tree(self) -> Tree<Int> {
       if @turn_of(weighting) == item { weighting.apply(edit tree) }
     }
 
-    for visit in @visits {
-      if min(visit.leaves_before, @leaves.size) == item {
-        tree.add_past_picks(visit.place.map(name => name[..]), visit.count)
+    for entry in @past_entries {
+      if min(entry.leaves_before, @leaves.size) == item {
+        tree.add_past_picks(entry.place.map(name => name[..]), entry.count)
       }
     }
 

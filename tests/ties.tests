@@ -1,26 +1,7 @@
 // Worked examples of ties that history settles.
 
-import spread { PastPicks, Step, Tree }
-import ./past_picks { explanations, order, shop, start, tree_of }
-
-test "a shopper who takes short pages gets to see every aisle" {
-  var tree = Tree<Int>.new(), pages = List<List<Int>>()
-  for aisle in 1..=41 {
-    for rank in 1..=20 { tree.add(["{aisle}"], aisle, rank) }
-    if aisle <= 40 { tree.add_past_picks(["{aisle}"], 50) }
-  }
-
-  for _ in 0..5 {
-    var picker = tree.picker()
-    page = picker.next_batch(10)
-    for aisle in page { tree.add_past_picks(["{aisle}"], 1) }
-    pages.push(page)
-  }
-
-  expect pages[0] == [41, 41, 1, 2, 3, 4, 5, 6, 7, 8]
-  expect pages[1] == [41, 41, 9, 10, 11, 12, 13, 14, 15, 16]
-  expect Set.of(pages.flat_map(page => page)).size == 41
-}
+import spread { PastPicks, Tree }
+import ./helpers { order, shop, start, step_of, tree_of }
 
 fn three_branches(a: PastPicks, b: PastPicks, seen: Str = "") -> Tree<Text> {
   var tree = tree_of([("a", 3), ("b", 3), ("c", 3)], seen)
@@ -73,10 +54,6 @@ test "past picks that are in proportion to the weights settle no tie" {
   var tree = each(shop(socks: 30, hats: 10), shop(socks: 0, hats: 0))
   tree.set_weight(["socks"], 3)
   expect start(tree, 8) == "s1 s2 h1 s3 s4 s5 h2 s6"
-}
-
-pub fn step_of(tree: Tree<Text>, pick: Int, depth: Int = 0) -> Step {
-  explanations(tree)[pick - 1].steps[depth]
 }
 
 test "an explanation says that history settled a tie, against the runner-up by history" {

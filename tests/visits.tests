@@ -1,4 +1,4 @@
-// What a shopper who keeps coming back is shown. These are README.md's limits of past picks.
+// What a shopper who keeps coming back is shown. These include README.md's limits of past picks.
 
 import spread { CatchUpRate, PastPicks, Tree }
 
@@ -21,7 +21,7 @@ fn picks_in_visits(take tree: Tree<Text>, visits: Int, page_size: Size) -> List<
   picks
 }
 
-fn count_from(picks: [Text], aisle: Str) -> Int { picks.count(pick => pick == aisle) }
+fn count_in_aisle(picks: [Text], aisle: Str) -> Int { picks.count(pick => pick == aisle) }
 
 fn socks_and_hats() -> Tree<Text> {
   var tree = Tree<Text>.new()
@@ -32,21 +32,30 @@ fn socks_and_hats() -> Tree<Text> {
 
 test "an aisle with many more past picks gets one turn for every two of the one with the fewest" {
   picks = picks_in_visits(socks_and_hats(), visits: 50, page_size: 30)
-  expect count_from(picks, "socks") == 500 and count_from(picks, "hats") == 1000
+  expect count_in_aisle(picks, "socks") == 500 and count_in_aisle(picks, "hats") == 1000
 }
 
 test "two aisles that both have many more past picks than a third split every page evenly" {
   var tree = socks_and_hats()
   tree.add(["gifts"], "gifts", is_seen: true)
   picks = picks_in_visits(tree, visits: 50, page_size: 30)
-  expect count_from(picks, "socks") == 750 and count_from(picks, "hats") == 750
-  expect picks.chunks(30).all(page => count_from(page, "socks") == 15)
+  expect count_in_aisle(picks, "socks") == 750 and count_in_aisle(picks, "hats") == 750
+  expect picks.chunks(30).all(page => count_in_aisle(page, "socks") == 15)
 }
 
 fn forty_aisles(past_picks: PastPicks) -> Tree<Text> {
   var tree = Tree<Text>.new()
   for aisle in 1..=40 { add_aisle(edit tree, "{aisle}", 20, past_picks) }
   tree
+}
+
+test "a shopper who takes short pages gets to see every aisle" {
+  var tree = forty_aisles(past_picks: 50)
+  add_aisle(edit tree, "41", 20)
+  picks = picks_in_visits(tree, visits: 5, page_size: 10)
+  expect picks[..10].join(" ") == "41 41 1 2 3 4 5 6 7 8"
+  expect picks[10..20].join(" ") == "41 41 9 10 11 12 13 14 15 16"
+  expect Set.of(picks).size == 41
 }
 
 fn picks_with_ten_heavy(rate: CatchUpRate) -> List<Text> {
@@ -58,13 +67,13 @@ fn picks_with_ten_heavy(rate: CatchUpRate) -> List<Text> {
 
 test "heavy aisles can keep light ones off every short page" {
   picks = picks_with_ten_heavy(rate: 1)
-  for aisle in 31..=40 { expect count_from(picks, "{aisle}") == 0 }
+  for aisle in 31..=40 { expect count_in_aisle(picks, "{aisle}") == 0 }
 }
 
 test "a higher rate can bring light aisles onto short pages" {
   picks = picks_with_ten_heavy(rate: 2)
   for aisle in 1..=40 {
-    expect count_from(picks, "{aisle}") == if aisle <= 10 { 75 } else { 25 }
+    expect count_in_aisle(picks, "{aisle}") == if aisle <= 10 { 75 } else { 25 }
   }
 }
 
@@ -77,8 +86,8 @@ fn first_page_with_big(others: PastPicks, big: PastPicks) -> List<Text> {
 }
 
 test "a heavy aisle among light ones can get more of a page with history than without" {
-  expect count_from(first_page_with_big(others: 0, big: 0), "big") == 2
-  expect count_from(first_page_with_big(others: 50, big: 100_000), "big") == 6
+  expect count_in_aisle(first_page_with_big(others: 0, big: 0), "big") == 2
+  expect count_in_aisle(first_page_with_big(others: 50, big: 100_000), "big") == 6
 }
 
 test "new aisles can fill whole pages until they've caught up" {
