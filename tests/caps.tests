@@ -1,13 +1,7 @@
 // Worked examples of lists whose shares are capped.
 
-import spread { Tree }
-import ./helpers { best, order, shop, start, step_of, tree_of }
-
-fn review(seen: Str, test_count: Int = 101) -> Tree<Text> {
-  var tree = tree_of([("src", 100), ("docs", 100), ("tests", test_count)], seen)
-  tree.set_weight(["src"], 3)
-  tree
-}
+import ./example_trees { review, with_own_leaves }
+import ./helpers { best, order, start, tree_of }
 
 test "reviewing one folder doesn't keep a second off the page" {
   tree = review(seen: best("t", 100))
@@ -23,12 +17,6 @@ test "a capped list carries on, if its picks are marked as seen" {
 
 test "a sibling that has run out raises no share" {
   expect start(review(seen: best("t", 101)), 8) == "s1 s2 d1 s3 s4 s5 d2 s6"
-}
-
-fn with_own_leaves() -> Tree<Text> {
-  var tree = tree_of([("", 6), ("a", 3), ("b", 11), ("c", 1)], seen: "{best("b", 10)} c1")
-  tree.set_own_leaves_weight([], 2)
-  tree
 }
 
 test "the share of a branch's own leaves is capped too" {
@@ -48,38 +36,4 @@ test "what one sibling carries doesn't keep a second waiting" {
   tree.add_past_picks(["c"], 50)
   tree.set_catch_up_rate(10)
   expect order(tree) == "a1 a2 a3 b1 a4 a5 a6 b2 b3 c1 c2 c3"
-}
-
-test "an explanation says that shares were capped" {
-  (pick, words) = each(
-    (1, "src: 1.00 behind (weight 3 of 5, seen 0 of 100); next was docs, 0.33 behind"),
-    (
-      3,
-      "src: 1.00 behind (weight 3 of 5, seen 2 of 102); "
-        + "won a tie with docs, whose best leaf has the same rank but was added later",
-    ),
-    (4, "docs: 1.00 behind (weight 1 of 5, seen 0 of 103); next was src, 0.00 behind"),
-  )
-
-  step = step_of(review(seen: best("t", 100)), pick)
-  expect step.is_capped and "{step}" == "{words}; shares were capped"
-}
-
-test "the words about the cap come before those about siblings that had run out" {
-  expect "{step_of(with_own_leaves(), pick: 1)}"
-    == "(own leaves): 1.00 behind (weight 2 of 4, seen 0 of 10); next was a, 0.50 behind; "
-      + "shares were capped; 1 sibling had run out"
-}
-
-test "shares aren't capped if the cap is above the usual share" {
-  step = step_of(review(seen: best("t", 101)), pick: 1)
-  expect not step.is_capped
-  expect "{step}"
-    == "src: 0.75 behind (weight 3 of 4, seen 0 of 0); next was docs, 0.25 behind; "
-      + "1 sibling had run out"
-}
-
-test "shares aren't capped if the cap equals the usual share" {
-  step = step_of(shop(socks: 40, hats: 0), pick: 4)
-  expect not step.is_capped and step.chosen.behind == 1.0
 }

@@ -1,6 +1,6 @@
 // Builds the trees of the worked examples, and reads their lists.
 
-import spread { Explanation, PastPicks, Step, Tree }
+import spread { Explanation, Picker, Step, Tree }
 
 // Each branch is its path and its number of leaves. They're named by its initial and their rank.
 pub fn tree_of(branches: [(Str, Int)], seen: Str = "") -> Tree<Text> {
@@ -39,13 +39,6 @@ pub fn folder_of(file: Str) -> List<Str> {
   path
 }
 
-pub fn shop(socks: PastPicks, hats: PastPicks, seen: Str = "") -> Tree<Text> {
-  var tree = tree_of([("socks", 100), ("hats", 100)], seen)
-  tree.add_past_picks(["socks"], socks)
-  tree.add_past_picks(["hats"], hats)
-  tree
-}
-
 pub fn first(tree: Tree<Text>, count: Size) -> List<Text> {
   var picker = tree.picker()
   picker.next_batch(count)
@@ -63,4 +56,10 @@ pub fn explanations(tree: Tree<Text>) -> List<Explanation> {
 // The first pick is number 1.
 pub fn step_of(tree: Tree<Text>, pick: Int, depth: Int = 0) -> Step {
   explanations(tree)[pick - 1].steps[depth]
+}
+
+// The next leaf, and then its explanation.
+pub fn explained(edit picker: Picker<Text>) -> Text {
+  (item, why) = picker.next_explained() else return "nothing"
+  "{item}\n{why}"
 }

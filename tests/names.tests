@@ -2,6 +2,7 @@
 // name can't pass for any of the words around it.
 
 import spread { Tree }
+import ./helpers { explained }
 
 // A name is made of any text, of the explanation's own words, and of what upsets a terminal.
 type Piece = any_text(Text) | any_char(Char) | awkward(u8)
@@ -79,6 +80,27 @@ test "each awkward name can be read back from an explanation" {
   name = awkward[each(0..awkward.size)]
   expect_readable(name, "plain", each(Win.all))
   expect_readable("plain", name, each(Win.all))
+}
+
+test "a name that could be misread is quoted in an explanation" {
+  (name, shown) = each(
+    ("(own leaves)", `"(own leaves)"`),
+    ("", `""`),
+    ("x\nrank 0: first of 1 leaf left", `"x\u{a}rank 0: first of 1 leaf left"`),
+    ("\u{1b}[2K", `"\u{1b}[2K"`),
+    ("shirts, tops", `"shirts, tops"`),
+    ("café au lait", "café au lait"),
+  )
+
+  var tree = Tree<Text>.new()
+  tree.add([name], "inside", rank: 1)
+  tree.add([], "loose", rank: 2)
+  var picker = tree.picker()
+  expect explained(edit picker) == """
+    inside
+    {shown}: 0.50 behind (weight 1 of 2, seen 0 of 0); won a tie with (own leaves) by rank
+    rank 1: first of 1 leaf left
+    """
 }
 
 test "a name can't pass for another, or for nothing, by a character that can't be seen" {

@@ -1,7 +1,8 @@
 // Worked examples of lists that make up for past picks.
 
 import spread { CatchUpRate, PastPicks, Tree }
-import ./helpers { explanations, first, order, shop, start, tree_of }
+import ./example_trees { shop, weighted_shop }
+import ./helpers { first, order, start, tree_of }
 
 fn count_with_initial(picks: [Text], initial: Str) -> Int {
   picks.count(leaf => leaf.starts_with(initial))
@@ -32,13 +33,6 @@ test "a higher rate makes up for them sooner, and the last one that was set hold
 test "only the past picks above the level count" {
   expect order(shop(socks: 100, hats: 100)) == order(tree_of([("socks", 100), ("hats", 100)]))
   expect start(shop(socks: 102, hats: 100), 8) == "h1 h2 s1 h3 s2 h4 s3 h5"
-}
-
-fn weighted_shop() -> Tree<Text> {
-  var tree = shop(socks: 10, hats: 9)
-  tree.set_weight(["socks"], 3)
-  tree.set_weight(["hats"], 2)
-  tree
 }
 
 test "the level goes by weight" {
@@ -104,51 +98,4 @@ test "the largest weights, counts and rate work together" {
   tree.set_catch_up_rate(100)
   for _ in 0..each(1, 1000) { tree.add_past_picks(["a"], 1_000_000_000) }
   expect order(tree) == "b1 b2 b3 b4 a1 a2 a3 a4"
-}
-
-fn printed(tree: Tree<Text>) -> List<Text> { explanations(tree).map(why => "{why}") }
-
-test "an explanation says what's carried" {
-  why = explanations(shop(socks: 40, hats: 0))[3]
-  expect "{why}" == """
-    hats: 1.00 behind (weight 1 of 2, seen 2 of 3, carried 0 of 2); next was socks, 0.00 behind
-    rank 3: first of 98 leaves left
-    """
-
-  step = why.steps[0]
-  expect step.total_seen == 3 and step.total_carried == 2
-  expect step.reason is :furthest_behind(socks)
-    and (socks.past_picks, socks.excess, socks.carried, socks.seen) == (40, 40, 2, 1)
-}
-
-test "past picks that are in proportion print just as none do, at any rate" {
-  var tree = shop(socks: 100, hats: 100)
-  tree.set_catch_up_rate(each(1, 100))
-  expect printed(tree) == printed(tree_of([("socks", 100), ("hats", 100)]))
-}
-
-test "an excess is what's above the level, which is rounded down" {
-  step = explanations(weighted_shop())[0].steps[0]
-  expect (step.chosen.past_picks, step.chosen.excess) == (10, 0)
-  expect step.reason is :furthest_behind(hats) and (hats.past_picks, hats.excess) == (9, 3)
-}
-
-test "a branch with only past picks hasn't run out, and carries nothing" {
-  var tree = tree_of([("a", 2), ("b", 2)])
-  tree.add_past_picks(["gone"], 5)
-  expect printed(tree) == printed(tree_of([("a", 2), ("b", 2)]))
-}
-
-test "what a sibling carried goes when it runs out" {
-  var tree = tree_of([("a", 1), ("b", 3), ("c", 3)], seen: "a1")
-  tree.add_past_picks(["a"], 5)
-  expect printed(tree)[0].starts_with("b: 0.50 behind (weight 1 of 2, seen 0 of 0); won a tie")
-}
-
-test "the only one left has no brackets, but its data says what it carries" {
-  var tree = tree_of([("a", 1), ("b", 1)])
-  tree.add_past_picks(["b"], 5)
-  step = explanations(tree)[1].steps[0]
-  expect "{step}" == "b: the only one with leaves left; 1 sibling had run out"
-  expect step.chosen.carried == 1 and step.total_carried == 1
 }
