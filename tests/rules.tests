@@ -1,7 +1,8 @@
-// The spec's promises, tested on what a caller gets.
+// The rules that must always hold, tested on what a caller gets from generated trees.
 
 import spread { CatchUpRate, PastPicks }
-import ./samples { History, Place, Sample, Small, SmallSample, PastEntry, wide_sample }
+import ./model { Sibling, scaled_behind, siblings_in, to_make_up }
+import ./samples { History, PastEntry, Place, Sample, Small, SmallSample, wide_sample }
 
 test "every unseen leaf is yielded exactly once, and no seen one is" (
   small: SmallSample,
@@ -25,28 +26,89 @@ test "sibling leaves keep their rank order" (small: SmallSample, history: Histor
 }
 
 test "equal siblings that still have leaves are within one pick" (places: List<(Place, Small)>) {
+  expect_of_each_pair(equal_and_unseen(places), (most, n) => most - n <= 1)
+}
+
+test "history never shuts a branch out" (places: List<(Place, Small)>, history: History) {
+  sample = equal_and_unseen(places).with_history(history)
+  expect_of_each_pair(sample, (most, n) => most <= (sample.rate + 1) * (n + 1))
+}
+
+fn equal_and_unseen(places: [(Place, Small)]) -> Sample {
   leaves = places.map(((place, rank)) => (place, rank, false))
-  var sample = SmallSample { leaves, weightings: [] }.sample()
+  SmallSample { leaves, weightings: [] }.sample()
+}
+
+// At each level after each pick, `is_right` is given the seen leaves of any two siblings that still
+// have leaves.
+fn expect_of_each_pair(sample: Sample, is_right: fn(Int, Int) -> Bool) {
+  var so_far = copy sample
   for pick in sample.picks() {
-    sample.leaves[pick].is_seen = true
+    so_far.leaves[pick].is_seen = true
     place = sample.leaves[pick].place
     for depth in 0..=place.size {
-      counts = counts_of_open_siblings(sample, place[..depth])
-      expect counts.all(a => counts.all(b => a - b <= 1))
+      counts = counts_of_open_siblings(so_far, place[..depth])
+      expect counts.all(a => counts.all(b => is_right(a, b)))
     }
   }
 }
 
-test "history never shuts a branch out" (places: List<(Place, Small)>, history: History) {
-  leaves = places.map(((place, rank)) => (place, rank, false))
-  var sample = SmallSample { leaves, weightings: [] }.sample().with_history(history)
+fn counts_of_open_siblings(sample: Sample, branch: [Text]) -> List<Int> {
+  sample.members_by_child(branch).filter_map((_, members) => {
+    seen = members.count(at => sample.leaves[at].is_seen)
+    if seen < members.size { some(seen) } else { none }
+  })
+}
+
+// This takes the counts from the plain version, but nothing about shares.
+test "no sibling is passed over once it's due a whole pick" (
+  small: SmallSample,
+  history: History,
+  seed: u32,
+) {
+  sample = each(
+    small.sample(),
+    small.sample().with_history(history),
+    wide_sample(seed, most_weight: 9).with_past_picks(seed, most: 20, rate: 5),
+  )
+
+  expect_of_each_choice(sample, (chosen, open) => {
+    open.all(other => chosen.had() * other.weight < (other.had() + 1) * chosen.weight)
+  })
+}
+
+test "with equal weights, the picks are those that there would be with no cap" (
+  small: SmallSample,
+  history: History,
+  seed: u32,
+) {
+  sample = each(
+    Sample { ..small.sample(), weightings: [] }.with_history(history),
+    wide_sample(seed, most_weight: 1).with_past_picks(seed, most: 20, rate: 5),
+  )
+
+  expect_of_each_choice(sample, (chosen, open) => {
+    picks = open.sum(sibling => sibling.had()) + 1
+    first = open.min_by(sibling => {
+      (-scaled_behind(sibling, picks, open.size), to_make_up(sibling), sibling.best)
+    })
+
+    first == chosen
+  })
+}
+
+// At each level of each pick, `is_right` is given the chosen sibling and all that had leaves left.
+fn expect_of_each_choice(sample: Sample, is_right: fn(Sibling, [Sibling]) -> Bool) {
+  var so_far = copy sample
   for pick in sample.picks() {
-    sample.leaves[pick].is_seen = true
     place = sample.leaves[pick].place
     for depth in 0..=place.size {
-      counts = counts_of_open_siblings(sample, place[..depth])
-      expect counts.all(most => counts.all(n => most <= (sample.rate + 1) * (n + 1)))
+      open = siblings_in(so_far, place[..depth]).filter(sibling => not sibling.unseen.is_empty())
+      expect open.first_where(sibling => sibling.child == place.get(depth)) is some(chosen)
+        and is_right(chosen, open)
     }
+
+    so_far.leaves[pick].is_seen = true
   }
 }
 
@@ -62,13 +124,6 @@ test "past picks that are in proportion at every level change no pick" (
 ) {
   sample = each(small.sample(), wide_sample(seed, most_weight: 3))
   expect sample.with_history_in_proportion(each(total, 1_000_000), rate).picks() == sample.picks()
-}
-
-fn counts_of_open_siblings(sample: Sample, branch: [Text]) -> List<Int> {
-  sample.members_by_child(branch).filter_map((_, members) => {
-    seen = members.count(at => sample.leaves[at].is_seen)
-    if seen < members.size { some(seen) } else { none }
-  })
 }
 
 test "asking for more never changes the picks already made" (
