@@ -4,7 +4,7 @@ import spread { Tree }
 import ./example_trees {
   clothes, review, shop, three_branches, two_to_make_up, weighted_shop, with_own_leaves,
 }
-import ./helpers { best, explained, explanations, step_of, tree_of, tree_of_files }
+import ./helpers { best, explained, explanations, order, step_of, tree_of, tree_of_files }
 
 test "each pick is explained in words" {
   var tree = tree_of_files("a/x/1! a/y/1 a/y/2 b/1 c/1! c/2! c/3 4")
@@ -32,6 +32,30 @@ test "each pick is explained in words" {
 
   expect picker.next() == "c/3"
   expect explained(edit picker) == "nothing"
+}
+
+test "own leaves that never had a sibling get no line of their own" {
+  expect "{explanations(tree_of([("", 2)]))[0]}" == "rank 1: first of 2 leaves left"
+}
+
+test "each level has a line, even with nothing to choose" {
+  tree = tree_of([("app", 1), ("app/core", 2)], seen: "a1")
+  expect "{explanations(tree)[0]}" == """
+    app: the only one with leaves left
+    core: the only one with leaves left; 1 sibling had run out
+    rank 1: first of 2 leaves left
+    """
+}
+
+test "one line can have every clause" {
+  var tree = tree_of([("a", 3), ("b", 3), ("c", 7), ("d", 1)], seen: "{best("c", 6)} d1")
+  tree.add_past_picks(["a"], 9)
+  tree.add_past_picks(["b"], 4)
+  expect order(tree) == "b1 a1 b2 a2 b3 a3 c7"
+  expect "{explanations(tree)[0]}" == """
+    b: 1.00 behind (weight 1 of 3, seen 0 of 6, carried 1 of 2); won a tie with a by having less still to make up for, 3 against 8; shares were capped; 1 sibling had run out
+    rank 1: first of 3 leaves left
+    """
 }
 
 // Ties.
@@ -142,6 +166,15 @@ test "the only one left has no brackets, but its data says what it carries" {
   expect step.chosen.carried == 1 and step.total_carried == 1
 }
 
+test "counts beyond one call's limit are kept exactly" {
+  var tree = tree_of([("a", 2), ("b", 2), ("c", 2)])
+  for name in ["a", "a", "a", "b", "b"] { tree.add_past_picks([name], 1_000_000_000) }
+  expect order(tree) == "c1 c2 b1 a1 b2 a2"
+  expect "{step_of(tree, pick: 3)}"
+    == "b: 0.50 behind (weight 1 of 2, seen 0 of 0, carried 1 of 2); won a tie with a by having "
+      + "less still to make up for, 1999999999 against 2999999999; 1 sibling had run out"
+}
+
 // Capped shares.
 
 test "an explanation says that shares were capped" {
@@ -157,6 +190,18 @@ test "an explanation says that shares were capped" {
 
   step = step_of(review(seen: best("t", 100)), pick)
   expect step.is_capped and "{step}" == "{words}; shares were capped"
+}
+
+test "one pick can be capped at two levels" {
+  branches = [("app/core", 4), ("app/util", 2), ("app/gen", 7), ("lib", 21)]
+  var tree = tree_of(branches, seen: "{best("g", 6)} {best("l", 20)}")
+  tree.set_weight(["app", "core"], 2)
+  expect order(tree) == "c1 c2 u1 c3 c4 u2 g7 l21"
+  expect "{explanations(tree)[0]}" == """
+    app: 1.00 behind (weight 1 of 2, seen 6 of 26); next was lib, 13.00 ahead; shares were capped
+    core: 1.00 behind (weight 2 of 4, seen 0 of 6); next was util, 0.50 behind; shares were capped
+    rank 1: first of 4 leaves left
+    """
 }
 
 test "the words about the cap come before those about siblings that had run out" {

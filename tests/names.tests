@@ -2,7 +2,7 @@
 // name can't pass for any of the words around it.
 
 import spread { Tree }
-import ./helpers { explained }
+import ./helpers { explained, step_of, tree_of }
 
 // A name is made of any text, of the explanation's own words, and of what upsets a terminal.
 type Piece = any_text(Text) | any_char(Char) | awkward(u8)
@@ -101,6 +101,12 @@ test "a name that could be misread is quoted in an explanation" {
     {shown}: 0.50 behind (weight 1 of 2, seen 0 of 0); won a tie with (own leaves) by rank
     rank 1: first of 1 leaf left
     """
+}
+
+test "a backslash alone doesn't get a name quoted" {
+  expect "{step_of(tree_of([(`a\b`, 1), (`c"\d`, 1)]), pick: 1)}"
+    == `a\b: 0.50 behind (weight 1 of 2, seen 0 of 0); won a tie with "c\"\\d", `
+      + "whose best leaf has the same rank but was added later"
 }
 
 test "a name can't pass for another, or for nothing, by a character that can't be seen" {

@@ -1,6 +1,7 @@
 // What a shopper who keeps coming back is shown. These include README.md's limits of past picks.
 
 import spread { CatchUpRate, PastPicks, Tree }
+import ./helpers { tree_of }
 
 // A leaf's item is the name of its aisle.
 fn add_aisle(edit tree: Tree<Text>, aisle: Str, leaf_count: Int, past_picks: PastPicks = 0) {
@@ -95,4 +96,19 @@ test "new aisles can fill whole pages until they've caught up" {
   for number in 1..=5 { add_aisle(edit tree, "new {number}", 20) }
   picks = picks_in_visits(tree, visits: 26, page_size: 10)
   expect picks.find_where(aisle => not aisle.starts_with("new")) == 250
+}
+
+test "an explanation's path can be given back to the tree" {
+  var tree = tree_of([("clothes/socks", 4), ("clothes/hats", 4), ("kitchen", 4)])
+  for expected in ["s1 k1 h1", "k1 s1 k2", "h1 k1 s1", "k1 h1 k2"] {
+    var picker = tree.picker(), page = List<Text>()
+    for _ in 0..3 {
+      (leaf, why) = picker.next_explained() else panic("the tree has leaves")
+      path = why.path()
+      tree.add_past_picks(path.map(name => name[..]), 1)
+      page.push(leaf)
+    }
+
+    expect page.join(" ") == expected
+  }
 }
