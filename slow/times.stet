@@ -1,9 +1,8 @@
 // Measures the times that README.md gives. It takes a minute or two, so the gate doesn't run it.
 
 import random
-import spread { PastPicks, Tree, Weight }
-
-const million = 1_000_000
+import spread { Tree }
+import ../test/large_trees { million, with_past_picks, with_weights }
 
 fn with_shuffled_ranks(path_of: fn(Int) -> List<Text>) -> Tree<Int> {
   var tree = Tree<Int>.new(), rng = random.new(1)
@@ -23,18 +22,7 @@ fn siblings_in_order() -> Tree<Int> {
   tree
 }
 
-fn weighted(count: Int) -> Tree<Int> {
-  var tree = siblings(count)
-  for n in 0..count { tree.set_weight(["{n}"], Weight(1 + n * 7919 % 1_000_003)) }
-  tree
-}
-
-fn with_past_picks() -> Tree<Int> {
-  var tree = weighted(million)
-  for n in 0..million { tree.add_past_picks(["{n}"], PastPicks(n * 104_729 % 1009)) }
-  tree.set_catch_up_rate(100)
-  tree
-}
+fn weighted(count: Int) -> Tree<Int> { with_weights(siblings(count), count) }
 
 fn time_to_list(take tree: Tree<Int>, is_explained: Bool) -> Text {
   start = Clock.monotonic()
@@ -60,6 +48,6 @@ fn main() {
   report("a million equal siblings, in order", siblings_in_order())
   report("a million equal siblings", siblings(million))
   report("a million weights", weighted(million))
-  report("a million weights, with past picks", with_past_picks())
+  report("a million weights, with past picks", with_past_picks(weighted(million), million, 100))
   report("20 levels", with_shuffled_ranks(n => List.filled_by(20, bit => "{(n >> bit) & 1}")))
 }

@@ -1,14 +1,14 @@
 // Lists all the leaves of some large and lopsided trees. Each takes a few seconds, and the wide
 // ones would take hours if a pick looked at every sibling.
 
-import spread { CatchUpRate, Explanation, PastPicks, Standing, Tree, Weight }
+import spread { Explanation, PastPicks, Standing, Tree, Weight }
+import ./large_trees { jumbled, million, past_picks_of, weight_of, with_past_picks, with_weights }
 
-const million = 1_000_000
-
+// The widths have no common factor, so the leaves reach every one of the 17,017 paths.
 fn bushy() -> Tree<Int> {
   var tree = Tree<Int>.new()
   for n in 0..million {
-    tree.add(["{n % 7}", "{n % 11}", "{n % 13}", "{n % 17}"], n, rank: n * 7919 % 10_007)
+    tree.add(["{n % 7}", "{n % 11}", "{n % 13}", "{n % 17}"], n, rank: jumbled(n, limit: 10_007))
   }
 
   tree
@@ -20,23 +20,9 @@ fn wide(branch_count: Int) -> Tree<Int> {
   tree
 }
 
-// No two weights are the same, so the branches keep overtaking each other.
 fn wide_and_weighted(branch_count: Int) -> Tree<Int> {
-  var tree = wide(branch_count)
-  for n in 0..branch_count { tree.set_weight(["{n}"], weight_of(n)) }
-  tree
+  with_weights(wide(branch_count), branch_count)
 }
-
-fn weight_of(branch: Int) -> Weight { Weight(1 + branch * 7919 % 1_000_003) }
-
-// Few branches have the same past picks, and the first has none.
-fn with_past_picks(take tree: Tree<Int>, branch_count: Int, rate: CatchUpRate) -> Tree<Int> {
-  for n in 0..branch_count { tree.add_past_picks(["{n}"], past_picks_of(n)) }
-  tree.set_catch_up_rate(rate)
-  tree
-}
-
-fn past_picks_of(branch: Int) -> PastPicks { PastPicks(branch * 104_729 % 1009) }
 
 // Each branch gets as much as one call can add, and the weights are the largest.
 fn wide_and_extreme() -> Tree<Int> {
@@ -64,16 +50,16 @@ fn wide_and_tied_at_the_cap() -> Tree<Int> {
   tree
 }
 
-fn deep_with_past_picks() -> Tree<Int> {
-  var tree = deep()
-  tree.add_past_picks(List.filled(million, "down"), 1_000_000_000)
-  tree
-}
-
 fn deep() -> Tree<Int> {
   var tree = Tree<Int>.new()
   path: List<Str> = List.filled(million, "down")
   for n in 0..10 { tree.add(path[..million - n], n) }
+  tree
+}
+
+fn deep_with_past_picks() -> Tree<Int> {
+  var tree = deep()
+  tree.add_past_picks(List.filled(million, "down"), 1_000_000_000)
   tree
 }
 
@@ -142,7 +128,8 @@ fn is_heaviest_first(count: Int, item: Int, why: Explanation) -> Bool {
     and step.total_carried == 100 * (million - max(count, 1))
 }
 
-fn is_even_first(count: Int, item: Int, why: Explanation) -> Bool {
+// The branches that are tied at the cap come first, and then those that were far ahead.
+fn is_tied_half_first(count: Int, item: Int, why: Explanation) -> Bool {
   step = why.steps[0]
   if count >= million / 2 {
     return item == 2 * count - million + 1 and not step.is_capped
@@ -217,32 +204,35 @@ fn explain_ties(title: Str) {
 }
 
 fn main() {
+  // These come first, so that a pick that looks at every sibling fails quickly.
   pick_first_quickly("a branch for each leaf", wide(million))
   pick_first_quickly("a weight for each leaf", wide_and_weighted(million))
-  list_all("four levels", bushy(), million)
+  pick_first_quickly("past picks for each leaf", with_past_picks(wide(million), million, 100))
+  pick_first_quickly("ties at the cap", wide_and_tied_at_the_cap())
+
+  // No leaf is lost or repeated.
   list_all("one branch", wide(1), million)
   list_all("a branch for each leaf", wide(million), million)
   list_all("100,000 different weights", wide_and_weighted(100_000), million)
-  list_all("a million levels", deep(), 10)
-  explain_all("a branch for each leaf", wide(million), million, is_in_turn)
-  explain_weighted("100,000 different weights", 100_000)
-  explain_all("a million levels", deep(), 10, (_, item, why) => why.path().size == million - item)
-
-  pick_first_quickly("past picks for each leaf", with_past_picks(wide(million), million, 100))
-  list_all(
-    "a weight and past picks for each leaf",
-    with_past_picks(wide_and_weighted(million), million, 100),
-    million,
-  )
   list_all(
     "100,000 weights, with past picks",
     with_past_picks(wide_and_weighted(100_000), 100_000, 3),
     million,
   )
-  explain_all("the largest numbers", wide_and_extreme(), million, is_heaviest_first)
-  explain_ties("ties that history settles")
+  list_all(
+    "a weight and past picks for each leaf",
+    with_past_picks(wide_and_weighted(million), million, 100),
+    million,
+  )
+  list_all("four levels", bushy(), million)
+  list_all("a million levels", deep(), 10)
   list_all("a million levels, with past picks", deep_with_past_picks(), 10)
 
-  pick_first_quickly("ties at the cap", wide_and_tied_at_the_cap())
-  explain_all("ties at the cap", wide_and_tied_at_the_cap(), million, is_even_first)
+  // The picks and their explanations are right.
+  explain_all("a branch for each leaf", wide(million), million, is_in_turn)
+  explain_weighted("100,000 different weights", 100_000)
+  explain_ties("ties that history settles")
+  explain_all("ties at the cap", wide_and_tied_at_the_cap(), million, is_tied_half_first)
+  explain_all("the largest numbers", wide_and_extreme(), million, is_heaviest_first)
+  explain_all("a million levels", deep(), 10, (_, item, why) => why.path().size == million - item)
 }
