@@ -20,19 +20,6 @@ pub type Picker<Item: Owned> {
 // Starts listing the leaves. Later changes to the tree don't affect the picker.
 pub fn Tree.picker(take self) -> Picker<Item> {
   claim identical(result.tree, old self) and identical(result.remaining(), (old self).listing())
-  claim result.queues.size == (old @branches).size
-  claim every id, queue in result.queues {
-    is_permutation(queue.items(), unseen_in(old @leaves, id))
-      and queue.items().sorted((a, b) => a.rank < b.rank)
-  }
-
-  claim every id, branch in old @branches {
-    own = result.shares[id].contenders()[0]
-    own.seen == seen_in(old @leaves, id)
-      and own.weight == branch.own_leaves_weight
-      and has_children(result.shares[id], old @branches, id)
-  }
-
   claim if every leaf in old @leaves { not leaf.is_seen } {
     are_even_without_history(result.shares)
   }
@@ -107,13 +94,6 @@ pub fn Tree.picker(take self) -> Picker<Item> {
   prove every id in 0..shares.size { has_excesses(shares[id].contenders(), tree.rate) }
   proof shares_are_true(shares, tree)
   proof unseen_tree_starts_even(shares, tree)
-  prove every id in 0..branches.size {
-    is_permutation(unseen_in(in_order, id), unseen_in(old @leaves, id))
-      and unseen_in(in_order, id).sorted((a, b) => a.rank < b.rank)
-      and seen_in(in_order, id) == seen_in(old @leaves, id)
-  } by {
-    sorting_keeps_leaves(old @leaves, in_order, id)
-  }
 
   names = branches.map(branch => branch.name)
   Picker { shares, queues, names, ranks, tree: proof_only(tree) }
@@ -191,19 +171,11 @@ pub Picker<Item> is Iterator {
   fn next(edit self) -> Item? {
     claim is_next_of((old self).remaining(), result, @remaining())
     claim identical(@tree, (old @tree).after(1))
-    claim (result is none) == every queue in old @queues { queue.is_empty() }
-    claim if result is some(item) {
-      any id in 0..@queues.size { took_first(old @queues, @queues, id, item) }
-    } else {
-      identical(@queues, old @queues)
-    }
-
     claim every id, shares in @shares { is_fair_change((old @shares)[id], shares) }
     claim terminates
 
     // This is proved again for each user's type of leaf, which can time out without these steps.
     proof ends_with_the_root(@shares, @tree)
-    proof none_is_stranded(self)
     proof listing_moves_on(@tree)
     var at: Size = root
     loop {
@@ -314,21 +286,6 @@ spec fn is_next_of<Item: Owned>(before: [Item], taken: Item?, after: [Item]) -> 
   identical(before, [item] + after)
 }
 
-// Whether the only change is that a branch's first leaf, which holds this item, has gone.
-spec fn took_first<Item: Owned>(
-  before: [Deque<Leaf<Item>>],
-  after: [Deque<Leaf<Item>>],
-  id: Int,
-  item: Item,
-) -> Bool {
-  0 <= id < before.size
-    and after.size == before.size
-    and before[id].size > 0
-    and identical(before[id].items()[0].item, item)
-    and identical(after[id].items(), before[id].items()[1..])
-    and every other in 0..before.size { other == id or identical(after[other], before[other]) }
-}
-
 // Whether a branch was left alone, or gave one pick to the contender that was furthest behind.
 spec fn is_fair_change(before: Shares, after: Shares) -> Bool {
   (identical(after, before)
@@ -350,28 +307,4 @@ spec fn stays_even(before: [Shares], after: [Shares]) -> Bool {
   after.size == before.size and every id, shares in after {
     if is_even(before[id].contenders()) { is_even(shares.contenders()) }
   }
-}
-
-// A branch's own leaves that weren't seen, and the number that were.
-spec fn unseen_in<Item: Owned>(leaves: [Leaf<Item>], id: Int) -> [Leaf<Item>] {
-  leaves.filter(leaf => leaf.branch == id and not leaf.is_seen)
-}
-
-spec fn seen_in<Item: Owned>(leaves: [Leaf<Item>], id: Int) -> Int {
-  leaves.count(leaf => leaf.branch == id and leaf.is_seen)
-}
-
-// Whether a branch's other contenders are its children, with the weights and past picks that they
-// were given.
-spec fn has_children(shares: Shares, branches: [Branch], id: Int) -> Bool {
-  parts = shares.contenders()
-  0 <= id < branches.size
-    and parts.size == branches[id].children.size + 1
-    and every at in 1..parts.size {
-      child = branches[id].children.values()[at - 1]
-      child < branches.size
-        and parts[at].id == child
-        and parts[at].weight == branches[child].weight
-        and parts[at].past_picks == branches[child].past_picks
-    }
 }

@@ -2,6 +2,15 @@
 
 part of spread
 
+// A branch's own leaves that weren't seen, and the number that were.
+spec fn unseen_in<Item: Owned>(leaves: [Leaf<Item>], id: Int) -> [Leaf<Item>] {
+  leaves.filter(leaf => leaf.branch == id and not leaf.is_seen)
+}
+
+spec fn seen_in<Item: Owned>(leaves: [Leaf<Item>], id: Int) -> Int {
+  leaves.count(leaf => leaf.branch == id and leaf.is_seen)
+}
+
 // Whether each queue has just its branch's own unseen leaves, in order.
 spec fn are_queues_of<Item: Owned>(queues: [Deque<Leaf<Item>>], tree: Tree<Item>) -> Bool {
   opaque
@@ -38,6 +47,21 @@ proof fn queue_moves_up<Item: Owned>(ranked: [Leaf<Item>], place: Int, id: Int) 
   } else {
     identical(unseen_in(ranked, id), unseen_in(after, id))
   }
+}
+
+// Whether the only change is that a branch's first leaf, which holds this item, has gone.
+spec fn took_first<Item: Owned>(
+  before: [Deque<Leaf<Item>>],
+  after: [Deque<Leaf<Item>>],
+  id: Int,
+  item: Item,
+) -> Bool {
+  0 <= id < before.size
+    and after.size == before.size
+    and before[id].size > 0
+    and identical(before[id].items()[0].item, item)
+    and identical(after[id].items(), before[id].items()[1..])
+    and every other in 0..before.size { other == id or identical(after[other], before[other]) }
 }
 
 proof fn queues_move_up<Item: Owned>(

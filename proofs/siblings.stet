@@ -100,6 +100,21 @@ proof fn own_leaves_are_counted<Item: Owned>(tree: Tree<Item>, id: Int) {
   filter_is(tree.ranked(), leaf => leaf.branch == id and not leaf.is_seen)
 }
 
+// Whether a branch's other contenders are its children, with the weights and past picks that they
+// were given.
+spec fn has_children(shares: Shares, branches: [Branch], id: Int) -> Bool {
+  parts = shares.contenders()
+  0 <= id < branches.size
+    and parts.size == branches[id].children.size + 1
+    and every at in 1..parts.size {
+      child = branches[id].children.values()[at - 1]
+      child < branches.size
+        and parts[at].id == child
+        and parts[at].weight == branches[child].weight
+        and parts[at].past_picks == branches[child].past_picks
+    }
+}
+
 // Whether each branch's own leaves are counted truly, and its other contenders are its children.
 spec fn is_grounded<Item: Owned>(shares: [Shares], tree: Tree<Item>) -> Bool {
   shares.size == tree.branches.size and every id in 0..shares.size {

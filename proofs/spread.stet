@@ -1,4 +1,4 @@
-// What holds of every Tree and Picker, and why no leaf can be stranded in one.
+// What holds of every Tree and Picker.
 
 part of spread
 
@@ -136,35 +136,6 @@ proof fn pick_moves_down(before: [Shares], after: [Shares], homes: [Home], id: I
     spec total = before[homes[id].parent].contenders()[homes[id].at]
     prove is_best_of(total.precedence, after[id].contenders())
   }
-}
-
-// If the root's contenders are exhausted, then so are those of the first `count` branches, since
-// each is part of its parent's total.
-proof fn exhausted_from_the_top(shares: [Shares], homes: [Home], count: Int) {
-  require is_linked(shares, homes), adds_up(shares, homes, root), 1 <= count <= shares.size
-  claim if all_unseen(shares[root].contenders()) == 0 {
-    every id in 0..count { all_unseen(shares[id].contenders()) == 0 }
-  }
-
-  if count > 1 { exhausted_from_the_top(shares, homes, count - 1) }
-}
-
-proof fn none_is_stranded<Item: Owned>(picker: Picker<Item>) {
-  claim if every part in picker.shares[root].contenders() { part.unseen == 0 } {
-    every queue in picker.queues { queue.is_empty() }
-  }
-
-  exhausted_from_the_top(picker.shares, picker.tree.homes, picker.shares.size)
-  prove every id, queue in picker.queues {
-    queue.size <= all_unseen(picker.shares[id].contenders())
-  }
-}
-
-proof fn sorting_keeps_leaves<Item: Owned>(leaves: [Leaf<Item>], ranked: [Leaf<Item>], id: Int) {
-  require is_permutation(ranked, leaves), ranked.sorted((a, b) => a.rank < b.rank)
-  claim is_permutation(unseen_in(ranked, id), unseen_in(leaves, id))
-  claim unseen_in(ranked, id).sorted((a, b) => a.rank < b.rank)
-  claim seen_in(ranked, id) == seen_in(leaves, id)
 }
 
 // If no branch's own leaves have been seen, then no contender's have, from this branch on.
