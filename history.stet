@@ -107,3 +107,14 @@ pub spec fn with_excesses(all: [Contender], rate: CatchUpRate) -> [Contender] {
 
   range_list(0, all.size).map(at => Contender { ..all[at], excess: excess_at(all, at), rate })
 }
+
+// A contender as it was before its excess was set.
+pub spec fn bare(contender: Contender) -> Contender {
+  Contender { ..contender, excess: 0, rate: 1 }
+}
+
+// Whether each has the excess and the rate that `set_excesses` would give it.
+pub spec fn has_excesses(all: [Contender], rate: Int) -> Bool {
+  opaque
+  every at, c in all { c.excess == excess_at(all, at) and c.rate == rate }
+}

@@ -12,7 +12,7 @@ pub type Picker<Item: Owned> {
   ranks: List<Int>,  // Every leaf's rank, in order. A contender's precedence is a position here.
   tree: ProofOnly<Tree<Item>>,  // The tree that it lists, with the picks so far marked as seen.
 }
-  claim is_linked(@shares, @tree.homes) and adds_up(@shares, @tree.homes, root)
+  claim is_linked(@shares, @tree.homes) and adds_up(@shares, @tree.homes, none)
   claim matches_queues(@shares, @queues) and are_queues_of(@queues, @tree)
   claim are_shares_of(@shares, @tree) and are_names_of(@names, @tree.branches)
   claim @ranks == @tree.ranks_in_order()
@@ -112,7 +112,7 @@ fn shares_of(
 ) -> List<Shares> {
   proved require is_tree(branches, homes), own_leaves.size == branches.size
   proved require every id, own in own_leaves { own.id == id }
-  claim result.size == branches.size and is_linked(result, homes) and adds_up(result, homes, root)
+  claim result.size == branches.size and is_linked(result, homes) and adds_up(result, homes, none)
   claim every id, own in old own_leaves { bare(result[id].contenders()[0]) == bare(own) }
   claim every id, shares in result { has_children(shares, branches, id) }
   claim every shares in result { has_excesses(shares.contenders(), rate) }
@@ -186,7 +186,7 @@ pub Picker<Item> is Iterator {
       // Each branch on the way down has made one fair pick, and the rest are untouched.
       invariant every id, shares in @shares { is_fair_change((old @shares)[id], shares) }
       invariant every id in at..@shares.size { identical(@shares[id], (old @shares)[id]) }
-      invariant is_counted_in(old @shares, @shares, -1)
+      invariant is_counted_in(old @shares, @shares, none)
       invariant @tree.next_below(at) == @tree.next_below(root)
       decreases @shares.size - at
 

@@ -7,8 +7,8 @@
 pub module
 
 part picker, listing, promises
-part proofs/spread, proofs/queues, proofs/siblings, proofs/listing, proofs/explaining
-part proofs/reach, proofs/proportion
+part proofs/shape, proofs/paths, proofs/counts, proofs/queues, proofs/siblings, proofs/listing
+part proofs/explaining, proofs/next_pick, proofs/evenness, proofs/reach, proofs/proportion
 
 import ./cap { cap_in }
 import ./contender {
@@ -225,6 +225,10 @@ fn Tree.add_branch(edit self, parent: Size, name: Str) -> Size {
 }
 
 // The claims above are written in terms of these definitions.
+
+// Where a branch competes: its parent, and its position among the parent's contenders. The parent's
+// own leaves are at 0. Only the path means anything for the root.
+spec data Home { parent: Int, at: Int, path: List<Text> }
 
 // The names that lead from the root to a branch. No two branches have the same path.
 spec fn Tree.path_of(self, id: Int) -> [Text] {

@@ -2,16 +2,6 @@
 
 part of history
 
-// A contender as it was before its excess was set.
-pub spec fn bare(contender: Contender) -> Contender {
-  Contender { ..contender, excess: 0, rate: 1 }
-}
-
-pub spec fn has_excesses(all: [Contender], rate: Int) -> Bool {
-  opaque
-  every at, c in all { c.excess == excess_at(all, at) and c.rate == rate }
-}
-
 pub spec fn has_same_past(a: [Contender], b: [Contender]) -> Bool {
   a.size == b.size and every at in 0..a.size {
     a[at].past_picks == b[at].past_picks

@@ -26,17 +26,6 @@ proof fn stable_sort_is_ranked<Item: Owned>(tree: Tree<Item>, sorted: [Leaf<Item
   stable_sorts_agree(sorted, tree.ranked(), tree.leaves, (a, b) => a.rank < b.rank)
 }
 
-proof fn seeing_keeps_order<Item: Owned>(tree: Tree<Item>, place: Int) {
-  require 0 <= place < tree.leaves.size
-
-  spec after = tree.with_seen(tree.order()[place])
-  claim after.order() == tree.order() and after.ranks_in_order() == tree.ranks_in_order()
-  claim identical(
-    after.ranked(),
-    tree.ranked().with_item_at(place, Leaf { ..tree.ranked()[place], is_seen: true }),
-  )
-}
-
 proof fn queue_moves_up<Item: Owned>(ranked: [Leaf<Item>], place: Int, id: Int) {
   require 0 <= place < ranked.size, not ranked[place].is_seen
   require every leaf in ranked[..place] { leaf.branch != ranked[place].branch or leaf.is_seen }

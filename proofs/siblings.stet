@@ -3,40 +3,6 @@
 
 part of spread
 
-// Which of the siblings in `id` a branch belongs to, found by climbing from it, or -1 if none.
-spec fn position_in(homes: [Home], branch: Int, id: Int) -> Int {
-  decreases max(branch, 0)
-
-  if branch == id { return 0 }
-  if not (0 < branch < homes.size and 0 <= homes[branch].parent < branch) { return -1 }
-  if homes[branch].parent == id {
-    homes[branch].at
-  } else {
-    position_in(homes, homes[branch].parent, id)
-  }
-}
-
-proof fn below_has_position<Item: Owned>(tree: Tree<Item>, branch: Int, id: Int) {
-  require 0 <= branch < tree.branches.size, 0 <= id < tree.branches.size
-  claim tree.is_below(branch, id) == (position_in(tree.homes, branch, id) >= 0)
-  claim position_in(tree.homes, branch, id) <= tree.branches[id].children.size
-  claim (position_in(tree.homes, branch, id) == 0) == (branch == id)
-  claim if tree.is_below(branch, id) { id <= branch }
-  decreases branch
-
-  if branch != root { below_has_position(tree, tree.homes[branch].parent, id) }
-}
-
-proof fn is_in_at_position<Item: Owned>(tree: Tree<Item>, branch: Int, id: Int, at: Int) {
-  require 0 <= branch < tree.branches.size
-  require 0 <= id < tree.branches.size, 0 <= at <= tree.branches[id].children.size
-  claim tree.is_in(branch, id, at) == (position_in(tree.homes, branch, id) == at)
-  decreases branch
-
-  if at == 0 { return }
-  if branch != root { is_in_at_position(tree, tree.homes[branch].parent, id, at) }
-}
-
 // The leaves of a branch's first few siblings, counted together or one sibling at a time.
 proof fn siblings_add_up<Item: Owned>(tree: Tree<Item>, id: Int, count: Int) {
   require 0 <= id < tree.branches.size, 0 <= count <= tree.branches[id].children.size + 1
@@ -134,7 +100,7 @@ spec fn are_shares_of<Item: Owned>(shares: [Shares], tree: Tree<Item>) -> Bool {
 // A child's contender has no choice of counts. This leaves out the type of the leaves, so that the
 // proof is as quick for a user's type as for Int.
 proof fn total_is_settled(shares: [Shares], homes: [Home], id: Int, at: Int, total: Contender) {
-  require is_linked(shares, homes), adds_up(shares, homes, root)
+  require is_linked(shares, homes), adds_up(shares, homes, none)
   require 0 <= id < shares.size, 1 <= at < shares[id].contenders().size
 
   spec child = shares[id].contenders()[at]
@@ -146,7 +112,7 @@ proof fn total_is_settled(shares: [Shares], homes: [Home], id: Int, at: Int, tot
 }
 
 proof fn true_from_the_bottom<Item: Owned>(shares: [Shares], tree: Tree<Item>, id: Int) {
-  require is_linked(shares, tree.homes), adds_up(shares, tree.homes, root)
+  require is_linked(shares, tree.homes), adds_up(shares, tree.homes, none)
   require is_grounded(shares, tree), 0 <= id < shares.size
   claim shares[id].contenders() == tree.siblings(id)
   decreases shares.size - id
@@ -164,7 +130,7 @@ proof fn true_from_the_bottom<Item: Owned>(shares: [Shares], tree: Tree<Item>, i
 
 proof fn shares_are_true<Item: Owned>(shares: [Shares], tree: Tree<Item>) {
   require is_linked(shares, tree.homes),
-    adds_up(shares, tree.homes, root),
+    adds_up(shares, tree.homes, none),
     is_grounded(shares, tree)
   claim are_shares_of(shares, tree)
 
@@ -173,9 +139,8 @@ proof fn shares_are_true<Item: Owned>(shares: [Shares], tree: Tree<Item>) {
   }
 }
 
-// Whether the only changes are to counts, and to no branch's own count but this one's. With -1,
-// no own count has changed.
-spec fn is_counted_in(before: [Shares], after: [Shares], branch: Int) -> Bool {
+// Whether the only changes are to counts, and to no branch's own count but this one's, if any.
+spec fn is_counted_in(before: [Shares], after: [Shares], branch: Int?) -> Bool {
   after.size == before.size and every id in 0..before.size {
     was = before[id].contenders()
     now = after[id].contenders()
@@ -186,24 +151,6 @@ spec fn is_counted_in(before: [Shares], after: [Shares], branch: Int) -> Bool {
   }
 }
 
-proof fn seeing_is_counted<Item: Owned>(tree: Tree<Item>, place: Int, id: Int, at: Int) {
-  require 0 <= place < tree.leaves.size, not tree.ranked()[place].is_seen
-  require 0 <= id < tree.branches.size, 0 <= at <= tree.branches[id].children.size
-
-  spec was = tree.sibling(id, at)
-  spec now = tree.with_seen(tree.order()[place]).sibling(id, at)
-  spec step = if tree.is_in(tree.ranked()[place].branch, id, at) { 1 } else { 0 }
-  claim now.seen == was.seen + step and now.unseen == was.unseen - step
-  claim has_only_new_counts(was, now)
-
-  spec later = tree.with_seen(tree.order()[place])
-  prove every branch in 0..tree.branches.size {
-    later.is_in(branch, id, at) == tree.is_in(branch, id, at)
-  }
-
-  seeing_keeps_order(tree, place)
-}
-
 proof fn shares_stay_true<Item: Owned>(
   before: [Shares],
   after: [Shares],
@@ -212,7 +159,7 @@ proof fn shares_stay_true<Item: Owned>(
 ) {
   require 0 <= place < tree.leaves.size, not tree.ranked()[place].is_seen
   require are_shares_of(before, tree), is_counted_in(before, after, tree.ranked()[place].branch)
-  require is_linked(after, tree.homes), adds_up(after, tree.homes, root)
+  require is_linked(after, tree.homes), adds_up(after, tree.homes, none)
 
   spec later = tree.with_seen(tree.order()[place])
   claim are_shares_of(after, later)
