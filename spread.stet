@@ -6,7 +6,7 @@
 
 pub module
 
-part picker, listing, promises
+part picker, listing, listing_promises
 part proofs/shape, proofs/paths, proofs/counts, proofs/queues, proofs/siblings, proofs/listing
 part proofs/explaining, proofs/next_pick, proofs/evenness, proofs/reach, proofs/proportion
 

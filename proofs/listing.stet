@@ -1,4 +1,4 @@
-// Why a picker follows its tree's listing, and why that keeps the promises in promises.stet.
+// Why a picker follows its tree's listing, and why that lists each leaf once, in order.
 
 part of spread
 
