@@ -39,6 +39,72 @@ pub proof fn lists_siblings_in_order<Item: Owned>(tree: Tree<Item>) {
   }
 }
 
+// At every level, the next pick comes from the sibling that's furthest behind, and never from one
+// that has run out or already has its share. The tree may be at any point in a listing.
+pub proof fn picks_furthest_behind<Item: Owned>(tree: Tree<Item>, id: Int, at: Int) {
+  require 0 <= id < tree.branches.size
+
+  spec all = tree.siblings(id)
+
+  require 0 <= at < all.size
+  require tree.next_pick() is some(number) and tree.is_in(tree.leaves[number].branch, id, at)
+
+  claim is_furthest_behind(all, at) and all[at].unseen > 0 and shortfall(all, at) > 0
+
+  only_leader_is_picked(tree, id, at)
+  leader_is_behind(all, at)
+}
+
+// With equal weights, nothing seen and no past picks, siblings that still have leaves are within
+// one pick of each other, at any point in a listing.
+pub proof fn stays_within_one_pick<Item: Owned>(tree: Tree<Item>, id: Int, count: Int) {
+  require every leaf in tree.leaves { not leaf.is_seen }
+  require 0 <= id < tree.branches.size, has_equal_weights(tree.siblings(id)), count >= 0
+  require every sibling in tree.siblings(id) { sibling.past_picks == 0 }
+
+  spec later = tree.after(count)
+  claim later.branches.size == tree.branches.size and is_even(later.siblings(id))
+
+  none_has_had_a_pick(tree, id)
+  stays_even(tree, id, count)
+}
+
+// Siblings that are even stay so, whatever has been seen.
+pub proof fn stays_even<Item: Owned>(tree: Tree<Item>, id: Int, count: Int) {
+  require 0 <= id < tree.branches.size, is_even(tree.siblings(id)), count >= 0
+
+  spec later = tree.after(count)
+  claim later.branches.size == tree.branches.size and is_even(later.siblings(id))
+
+  decreases count
+
+  if count == 0 { return }
+  stays_even(tree, id, count - 1)
+  next_pick_keeps_even(tree.after(count - 1), id)
+}
+
+// Whether none has an excess, and those that still have leaves are of equal weight and within one
+// pick of each other.
+spec fn is_even(all: [Contender]) -> Bool {
+  has_equal_weights(all) and has_no_excess(all) and every a in all {
+    every b in all {
+      if a.unseen > 0 and b.unseen > 0 { a.seen <= b.seen + 1 }
+    }
+  }
+}
+
+spec fn has_equal_weights(all: [Contender]) -> Bool {
+  every a in all {
+    every b in all {
+      if a.unseen > 0 and b.unseen > 0 { a.weight == b.weight }
+    }
+  }
+}
+
+spec fn has_no_excess(all: [Contender]) -> Bool {
+  every c in all { c.excess == 0 }
+}
+
 // History never shuts a branch out, at any point in a listing and whatever the past picks.
 pub proof fn shuts_none_out<Item: Owned>(tree: Tree<Item>, id: Int, count: Int) {
   require every leaf in tree.leaves { not leaf.is_seen }

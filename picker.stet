@@ -20,9 +20,6 @@ pub type Picker<Item: Owned> {
 // Starts listing the leaves. Later changes to the tree don't affect the picker.
 pub fn Tree.picker(take self) -> Picker<Item> {
   claim identical(result.tree, old self) and identical(result.remaining(), (old self).listing())
-  claim if every leaf in old @leaves { not leaf.is_seen } {
-    are_even_without_history(result.shares)
-  }
 
   spec tree = self
   Tree { branches, leaves, rate, homes } = take self
@@ -93,7 +90,6 @@ pub fn Tree.picker(take self) -> Picker<Item> {
 
   prove every id in 0..shares.size { has_excesses(shares[id].contenders(), tree.rate) }
   proof shares_are_true(shares, tree)
-  proof unseen_tree_starts_even(shares, tree)
 
   names = branches.map(branch => branch.name)
   Picker { shares, queues, names, ranks, tree: proof_only(tree) }
@@ -171,7 +167,6 @@ pub Picker<Item> is Iterator {
   fn next(edit self) -> Item? {
     claim is_next_of((old self).remaining(), result, @remaining())
     claim identical(@tree, (old @tree).after(1))
-    claim every id, shares in @shares { is_fair_change((old @shares)[id], shares) }
     claim terminates
 
     // This is proved again for each user's type of leaf, which can time out without these steps.
@@ -183,8 +178,7 @@ pub Picker<Item> is Iterator {
       invariant is_linked(@shares, @tree.homes) and adds_up(@shares, @tree.homes, at)
       invariant matches_queues(@shares, @queues)
 
-      // Each branch on the way down has made one fair pick, and the rest are untouched.
-      invariant every id, shares in @shares { is_fair_change((old @shares)[id], shares) }
+      // The branches that it has yet to reach are untouched, and it's on the listing's way down.
       invariant every id in at..@shares.size { identical(@shares[id], (old @shares)[id]) }
       invariant is_counted_in(old @shares, @shares, none)
       invariant @tree.next_below(at) == @tree.next_below(root)
@@ -219,7 +213,6 @@ pub fn Picker.next_batch(edit self, count: Size) -> List<Item> {
   claim result.size == min(count, (old self).remaining().size)
   claim identical((old self).remaining(), result + @remaining())
   claim identical(@tree, (old @tree).after(result.size))
-  claim stays_even(old @shares, @shares)
   claim terminates
 
   var items = List<Item>()
@@ -241,7 +234,6 @@ pub fn Picker.next_explained(edit self) -> (Item, Explanation)? {
   claim is_next_of((old self).remaining(), result?.0, @remaining())
   claim identical(@tree, (old @tree).after(1))
   claim if result is some((_, why)) { (old @tree).is_explained_by(why) }
-  claim stays_even(old @shares, @shares)
   claim terminates
 
   why = try @explain_next()
@@ -284,27 +276,4 @@ pub spec fn Picker.remaining(self) -> [Item] { @tree.listing() }
 spec fn is_next_of<Item: Owned>(before: [Item], taken: Item?, after: [Item]) -> Bool {
   item = taken else return before.is_empty() and after.is_empty()
   identical(before, [item] + after)
-}
-
-// Whether a branch was left alone, or gave one pick to the contender that was furthest behind.
-spec fn is_fair_change(before: Shares, after: Shares) -> Bool {
-  (identical(after, before)
-      or is_fair_pick(before.contenders(), after.contenders(), before.leader_at()))
-    and if is_even(before.contenders()) { is_even(after.contenders()) } else { true }
-}
-
-// Whether siblings of equal weight are within one pick of each other, wherever none has past picks.
-spec fn are_even_without_history(all: [Shares]) -> Bool {
-  opaque
-  every shares in all {
-    parts = shares.contenders()
-    if has_equal_weights(parts) and every part in parts { part.past_picks == 0 } { is_even(parts) }
-  }
-}
-
-// Whether siblings of equal weight that were within one pick of each other still are.
-spec fn stays_even(before: [Shares], after: [Shares]) -> Bool {
-  after.size == before.size and every id, shares in after {
-    if is_even(before[id].contenders()) { is_even(shares.contenders()) }
-  }
 }

@@ -64,8 +64,6 @@ pub fn Shares.pick(edit self) -> Size? {
     identical(self, old self)
   }
 
-  claim if is_even(before) { is_even(@contenders()) }
-
   last_pace = @pace()
   proof winner_is_best(@bracket, last_pace)
   proof weighs_if_open(before)
@@ -91,7 +89,6 @@ pub fn Shares.pick(edit self) -> Size? {
   }
 
   spec after = before.with_item_at(at, picked)
-  proof stays_even(before, after, at)
   proof pick_raises_pace(before, after, at, last_usual, @usual)
 
   // The cap can only rise, so it isn't worth looking ahead for unless it's in the way now.
@@ -271,26 +268,4 @@ pub spec fn describes(standing: Standing, contender: Contender, ranks: [Int], na
 // share.
 pub spec fn is_fair_pick(before: [Contender], after: [Contender], at: Int) -> Bool {
   is_pick_at(before, after, at) and is_furthest_behind(before, at) and shortfall(before, at) > 0
-}
-
-pub spec fn has_equal_weights(all: [Contender]) -> Bool {
-  every a in all {
-    every b in all {
-      if a.unseen > 0 and b.unseen > 0 { a.weight == b.weight }
-    }
-  }
-}
-
-pub spec fn has_no_excess(all: [Contender]) -> Bool {
-  every c in all { c.excess == 0 }
-}
-
-// Whether none has an excess, and those that still have leaves are of equal weight and within one
-// pick of each other.
-pub spec fn is_even(all: [Contender]) -> Bool {
-  has_equal_weights(all) and has_no_excess(all) and every a in all {
-    every b in all {
-      if a.unseen > 0 and b.unseen > 0 { a.seen <= b.seen + 1 }
-    }
-  }
 }

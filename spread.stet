@@ -21,9 +21,8 @@ import ./history {
   with_excesses,
 }
 import ./shares {
-  Shares, equal_weights_ignore_cap, explains, gives_way, has_equal_weights, has_no_excess, is_even,
-  is_fair_pick, is_furthest_behind, leader_is_behind, open_carried, open_seen, open_weight,
-  shortfall, usual_shortfall, weighs_if_open,
+  Shares, explains, gives_way, is_furthest_behind, leader_is_behind, open_carried, open_seen,
+  open_weight, shortfall, usual_shortfall, weighs_if_open,
 }
 
 // A branch's id is its position in the list of branches, where it comes after its parent. The lists

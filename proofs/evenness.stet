@@ -1,36 +1,45 @@
-// Why siblings of equal weight stay within one pick of each other.
+// Why siblings of equal weight stay within one pick of each other. A pick goes to the one that
+// has had the least, which then has at most one more than any other.
 
 part of spread
 
-// If no branch's own leaves have been seen, then no contender's have, from this branch on.
-proof fn none_seen_from_the_bottom(shares: [Shares], homes: [Home], from: Int) {
-  require is_linked(shares, homes), adds_up(shares, homes, none), 0 <= from <= shares.size
-  claim if every id in 0..shares.size { shares[id].contenders()[0].seen == 0 } {
-    every id in from..shares.size {
-      every part in shares[id].contenders() { part.seen == 0 }
+// Among equal weights, any pace puts first the one that has had the least.
+proof fn equal_weights_ignore_cap(all: [Contender], at: Int) {
+  require is_furthest_behind(all, at)
+  claim if has_equal_weights(all) {
+    every other in all {
+      other.unseen == 0
+        or had_by(all[at]) < had_by(other)
+        or (had_by(all[at]) == had_by(other) and not wins_tie(other, all[at]))
     }
   }
 
-  decreases shares.size - from
-
-  if from < shares.size { none_seen_from_the_bottom(shares, homes, from + 1) }
+  if not has_equal_weights(all) { return }
+  prove open_weight(all) > 0
+  prove every index, other in all {
+    other.unseen == 0
+      or had_by(all[at]) < had_by(other)
+      or (had_by(all[at]) == had_by(other) and not wins_tie(other, all[at]))
+  } by {
+    prove gives_way(all, index, at)
+  }
 }
 
-proof fn starts_even(shares: [Shares], homes: [Home], rate: Int) {
-  require is_linked(shares, homes), adds_up(shares, homes, none)
-  require every branch in shares { has_excesses(branch.contenders(), rate) }
-  require every id in 0..shares.size { shares[id].contenders()[0].seen == 0 }
-  claim are_even_without_history(shares)
+proof fn pick_keeps_even(before: [Contender], after: [Contender], at: Int) {
+  require is_even(before), is_furthest_behind(before, at), is_pick_at(before, after, at)
+  claim is_even(after)
 
-  none_seen_from_the_bottom(shares, homes, 0)
+  equal_weights_ignore_cap(before, at)
 }
 
-proof fn unseen_tree_starts_even<Item: Owned>(shares: [Shares], tree: Tree<Item>) {
-  require is_linked(shares, tree.homes), adds_up(shares, tree.homes, none)
-  require is_grounded(shares, tree)
-  claim if every leaf in tree.leaves { not leaf.is_seen } { are_even_without_history(shares) }
+proof fn next_pick_keeps_even<Item: Owned>(tree: Tree<Item>, id: Int) {
+  require 0 <= id < tree.branches.size, is_even(tree.siblings(id))
 
-  if tree.leaves.any(leaf => leaf.is_seen) { return }
+  spec later = tree.after(1)
+  claim later.branches.size == tree.branches.size and is_even(later.siblings(id))
 
-  starts_even(shares, tree.homes, tree.rate)
+  only_leader_changes(tree, id)
+  if later.siblings(id) != tree.siblings(id) and tree.leader(id) is some(at) {
+    pick_keeps_even(tree.siblings(id), later.siblings(id), at)
+  }
 }

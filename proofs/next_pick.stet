@@ -2,6 +2,14 @@
 
 part of spread
 
+proof fn none_has_had_a_pick<Item: Owned>(tree: Tree<Item>, id: Int) {
+  require every leaf in tree.leaves { not leaf.is_seen }
+  require 0 <= id < tree.branches.size
+  claim every sibling in tree.siblings(id) { sibling.seen == 0 }
+
+  prove every leaf in tree.ranked() { not leaf.is_seen }
+}
+
 // If the pick that starts from `from` ends up below `id`, then it went through the leader there.
 proof fn goes_through_leader<Item: Owned>(tree: Tree<Item>, from: Int, id: Int, place: Int) {
   require 0 <= from < tree.branches.size, 0 <= id < tree.branches.size
@@ -94,4 +102,24 @@ proof fn seeing_is_counted_once<Item: Owned>(tree: Tree<Item>, place: Int, id: I
 
   same_excesses(before, after)
   prove every other in 0..before.size { has_only_new_counts(before[other], after[other]) }
+}
+
+// The next pick leaves a branch's siblings alone, or else counts as one pick for their leader.
+proof fn only_leader_changes<Item: Owned>(tree: Tree<Item>, id: Int) {
+  require 0 <= id < tree.branches.size
+
+  spec later = tree.after(1)
+  claim later.branches.size == tree.branches.size and later.rate == tree.rate
+  claim later.siblings(id) == tree.siblings(id)
+    or (tree.leader(id) is some(at) and is_pick_at(tree.siblings(id), later.siblings(id), at))
+
+  place = tree.next_below(root) else return
+  spec branch = tree.ranked()[place].branch
+  seeing_is_counted_once(tree, place, id)
+  below_has_position(tree, branch, id)
+  if not tree.is_below(branch, id) { return }
+  prove tree.is_below(id, root)
+  goes_through_leader(tree, root, id, place)
+  at = tree.leader(id) else return
+  is_in_at_position(tree, branch, id, at)
 }

@@ -4,14 +4,6 @@
 
 part of spread
 
-proof fn none_has_had_a_pick<Item: Owned>(tree: Tree<Item>, id: Int) {
-  require every leaf in tree.leaves { not leaf.is_seen }
-  require 0 <= id < tree.branches.size
-  claim is_within_reach(tree.siblings(id), tree.rate)
-
-  prove every leaf in tree.ranked() { not leaf.is_seen }
-}
-
 proof fn pick_keeps_reach(before: [Contender], after: [Contender], at: Int, rate: Int) {
   require has_equal_weights(before), has_excesses(before, rate), is_within_reach(before, rate)
   require is_furthest_behind(before, at), is_pick_at(before, after, at)
@@ -32,14 +24,8 @@ proof fn next_pick_keeps_reach<Item: Owned>(tree: Tree<Item>, id: Int) {
   claim later.branches.size == tree.branches.size and later.rate == tree.rate
   claim has_equal_weights(later.siblings(id)) and is_within_reach(later.siblings(id), tree.rate)
 
-  place = tree.next_below(root) else return
-  spec branch = tree.ranked()[place].branch
-  seeing_is_counted_once(tree, place, id)
-  below_has_position(tree, branch, id)
-  if not tree.is_below(branch, id) { return }
-  prove tree.is_below(id, root)
-  goes_through_leader(tree, root, id, place)
-  at = tree.leader(id) else return
-  is_in_at_position(tree, branch, id, at)
-  pick_keeps_reach(tree.siblings(id), later.siblings(id), at, tree.rate)
+  only_leader_changes(tree, id)
+  if later.siblings(id) != tree.siblings(id) and tree.leader(id) is some(at) {
+    pick_keeps_reach(tree.siblings(id), later.siblings(id), at, tree.rate)
+  }
 }

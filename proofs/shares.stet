@@ -61,28 +61,6 @@ pub proof fn leader_is_behind(all: [Contender], at: Int) {
   prove had * cap.weight < cap.picks * all[at].weight
 }
 
-// Among equal weights, any pace puts first the one that has had the least.
-pub proof fn equal_weights_ignore_cap(all: [Contender], at: Int) {
-  require is_furthest_behind(all, at)
-  claim if has_equal_weights(all) {
-    every other in all {
-      other.unseen == 0
-        or had_by(all[at]) < had_by(other)
-        or (had_by(all[at]) == had_by(other) and not wins_tie(other, all[at]))
-    }
-  }
-
-  if not has_equal_weights(all) { return }
-  prove open_weight(all) > 0
-  prove every index, other in all {
-    other.unseen == 0
-      or had_by(all[at]) < had_by(other)
-      or (had_by(all[at]) == had_by(other) and not wins_tie(other, all[at]))
-  } by {
-    prove gives_way(all, index, at)
-  }
-}
-
 proof fn best_of_the_rest(all: [Contender], pace: Pace, at: Int, leader: Int) {
   require is_pace_of(pace, all)
   require 0 <= at < all.size, 0 <= leader < all.size, at != leader, all[at].unseen > 0
@@ -90,13 +68,6 @@ proof fn best_of_the_rest(all: [Contender], pace: Pace, at: Int, leader: Int) {
   claim is_runner_up(all, at, leader)
   claim shortfall(all, at) == behind(all[at], pace)
     and shortfall(all, leader) == behind(all[leader], pace)
-}
-
-proof fn stays_even(before: [Contender], after: [Contender], at: Int) {
-  require is_furthest_behind(before, at), is_pick_at(before, after, at)
-  claim if is_even(before) { is_even(after) }
-
-  equal_weights_ignore_cap(before, at)
 }
 
 proof fn pick_raises_pace(
