@@ -23,76 +23,70 @@ pub fn Tree.picker(take self) -> Picker<Item> {
 
   spec tree = self
   Tree { branches, leaves, rate, homes } = take self
-  var ranked = leaves
-
-  // `sort_by_int` is a little faster, but can't be proved stable for every Item (see proved.stet).
-  ranked.sort_by(leaf => leaf.rank)
-  spec in_order = ranked
-  proof stable_sort_is_ranked(tree, in_order)
+  ranked = in_rank_order(leaves)
+  proof stable_sort_is_ranked(tree, ranked)
   ranks = ranked.map(leaf => leaf.rank)
+  own_leaves = count_own_leaves(branches, ranked)
+  queues = queues_of(ranked, branches.size)
+  shares = shares_of(branches, own_leaves, rate, homes)
+  proof shares_start_true(shares, tree)
+  proof queues_match_shares(queues, shares, tree)
+  names = branches.map(branch => branch.name)
+  Picker { shares, queues, names, ranks, tree: proof_only(tree) }
+}
 
-  var queues = List.filled_by(branches.size, _ => Deque<Leaf<Item>>())
-  var own_leaves = List<Contender>()
-  own_leaves.reserve(branches.size)
-  for id, branch in branches {
-    invariant own_leaves.size == id
-    invariant every b, own in own_leaves {
-      own == without_leaves(b, branches[b].own_leaves_weight, branches[b].own_leaves_past_picks)
+fn in_rank_order<Item: Owned>(take leaves: List<Leaf<Item>>) -> List<Leaf<Item>> {
+  // `sort_by_int` is a little faster, but can't be proved stable for every Item (see proved.stet).
+  leaves.sort_by(leaf => leaf.rank)
+  leaves
+}
+
+// Gives each branch a queue of its own unseen leaves.
+fn queues_of<Item: Owned>(
+  take ranked: List<Leaf<Item>>,
+  branch_count: Size,
+) -> List<Deque<Leaf<Item>>> {
+  proved require every leaf in ranked { leaf.branch < branch_count }
+  claim result.size == branch_count
+  claim every id, queue in result { identical(queue.items(), unseen_in(old ranked, id)) }
+
+  var queues = List.filled_by(branch_count, _ => Deque<Leaf<Item>>())
+  for place, leaf in take ranked {
+    invariant queues.size == branch_count
+    invariant every id, queue in queues {
+      identical(queue.items(), unseen_in((old ranked)[..place], id))
     }
 
-    own_leaves.push(without_leaves(id, branch.own_leaves_weight, branch.own_leaves_past_picks))
+    if not leaf.is_seen { queues[leaf.branch].push_back(leaf) }
   }
 
-  for place, leaf in take ranked {
-    invariant own_leaves.size == branches.size and queues.size == branches.size
-    invariant every b, own in own_leaves { own.id == b and own.unseen == queues[b].size }
-    invariant every b, own in own_leaves { own.weight == branches[b].own_leaves_weight }
-    invariant every b, own in own_leaves {
-      own == bare(own) and own.past_picks == branches[b].own_leaves_past_picks
-    }
+  queues
+}
 
-    invariant every b, own in own_leaves { own.seen == seen_in(in_order[..place], b) }
-    invariant every b, queue in queues { identical(queue.items(), unseen_in(in_order[..place], b)) }
-    invariant every b, own in own_leaves {
-      own.precedence
-        == (in_order[..place].find_where(other => other.branch == b) else Int.max_value())
+// Makes the contender that stands for each branch's own leaves.
+fn count_own_leaves<Item: Owned>(branches: [Branch], ranked: [Leaf<Item>]) -> List<Contender> {
+  proved require every leaf in ranked { leaf.branch < branches.size }
+  claim result.size == branches.size
+  claim every id, own in result { counts_own_leaves(own, id, branches[id], ranked) }
+
+  var own_leaves = List.filled_by(branches.size, id => {
+    without_leaves(id, branches[id].own_leaves_weight, branches[id].own_leaves_past_picks)
+  })
+
+  for place, leaf in ranked {
+    invariant own_leaves.size == branches.size
+    invariant every id, own in own_leaves {
+      counts_own_leaves(own, id, branches[id], ranked[..place])
     }
 
     edit own = own_leaves[leaf.branch]
+    if leaf.is_seen { own.seen += 1 } else { own.unseen += 1 }
 
     // Seen leaves count here too. Otherwise a list that's resumed would break its ties differently.
     own.precedence = min(own.precedence, place)
-    if leaf.is_seen {
-      own.seen += 1
-    } else {
-      own.unseen += 1
-      queues[leaf.branch].push_back(leaf)
-    }
   }
 
-  spec own_counts = own_leaves
-  shares = shares_of(branches, own_leaves, rate, homes)
-  prove every id, own in own_counts {
-    first = shares[id].contenders()[0]
-    first.seen == own.seen and first.unseen == own.unseen and first.weight == own.weight
-  }
-
-  prove every id, queue in queues { identical(queue.items(), unseen_in(tree.ranked(), id)) }
-  prove every id, own in own_counts { own == tree.sibling(id, 0) } by {
-    prove own.unseen == queues[id].items().size
-    prove own.unseen == unseen_in(tree.ranked(), id).size
-    own_leaves_are_counted(tree, id)
-  }
-
-  prove every id in 0..shares.size { bare(shares[id].contenders()[0]) == tree.sibling(id, 0) } by {
-    prove own_counts[id] == bare(own_counts[id])
-  }
-
-  prove every id in 0..shares.size { has_excesses(shares[id].contenders(), tree.rate) }
-  proof shares_are_true(shares, tree)
-
-  names = branches.map(branch => branch.name)
-  Picker { shares, queues, names, ranks, tree: proof_only(tree) }
+  own_leaves
 }
 
 fn without_leaves(id: Size, weight: Weight, past_picks: PastTotal) -> Contender {

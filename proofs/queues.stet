@@ -2,13 +2,9 @@
 
 part of spread
 
-// A branch's own leaves that weren't seen, and the number that were.
+// A branch's own leaves that haven't been seen.
 spec fn unseen_in<Item: Owned>(leaves: [Leaf<Item>], id: Int) -> [Leaf<Item>] {
   leaves.filter(leaf => leaf.branch == id and not leaf.is_seen)
-}
-
-spec fn seen_in<Item: Owned>(leaves: [Leaf<Item>], id: Int) -> Int {
-  leaves.count(leaf => leaf.branch == id and leaf.is_seen)
 }
 
 // Whether each queue has just its branch's own unseen leaves, in order.
@@ -24,6 +20,21 @@ proof fn stable_sort_is_ranked<Item: Owned>(tree: Tree<Item>, sorted: [Leaf<Item
 
   keeps_ties_by_indexes(tree.ranked(), tree.leaves, tree.order(), (a, b) => a.rank < b.rank)
   stable_sorts_agree(sorted, tree.ranked(), tree.leaves, (a, b) => a.rank < b.rank)
+}
+
+proof fn queues_match_shares<Item: Owned>(
+  queues: [Deque<Leaf<Item>>],
+  shares: [Shares],
+  tree: Tree<Item>,
+) {
+  require are_queues_of(queues, tree), are_shares_of(shares, tree), queues.size == shares.size
+  claim matches_queues(shares, queues)
+
+  prove every id in 0..shares.size { shares[id].contenders()[0].unseen == queues[id].size } by {
+    prove bare(shares[id].contenders()[0]) == tree.sibling(id, 0)
+    prove queues[id].size == unseen_in(tree.ranked(), id).size
+    filter_is(tree.ranked(), leaf => leaf.branch == id and not leaf.is_seen)
+  }
 }
 
 proof fn queue_moves_up<Item: Owned>(ranked: [Leaf<Item>], place: Int, id: Int) {

@@ -59,13 +59,6 @@ proof fn child_is_total<Item: Owned>(tree: Tree<Item>, id: Int, at: Int) {
   }
 }
 
-proof fn own_leaves_are_counted<Item: Owned>(tree: Tree<Item>, id: Int) {
-  require 0 <= id < tree.branches.size
-  claim tree.sibling(id, 0).unseen == unseen_in(tree.ranked(), id).size
-
-  filter_is(tree.ranked(), leaf => leaf.branch == id and not leaf.is_seen)
-}
-
 // Whether a branch's other contenders are its children, with the weights and past picks that they
 // were given.
 spec fn has_children(shares: Shares, branches: [Branch], id: Int) -> Bool {
@@ -79,6 +72,22 @@ spec fn has_children(shares: Shares, branches: [Branch], id: Int) -> Bool {
         and parts[at].weight == branches[child].weight
         and parts[at].past_picks == branches[child].past_picks
     }
+}
+
+// Whether a contender stands for a branch's own leaves, among these ranked ones.
+spec fn counts_own_leaves<Item: Owned>(
+  own: Contender,
+  id: Int,
+  branch: Branch,
+  ranked: [Leaf<Item>],
+) -> Bool {
+  own == bare(own)
+    and own.id == id
+    and own.weight == branch.own_leaves_weight
+    and own.past_picks == branch.own_leaves_past_picks
+    and own.seen == ranked.count(leaf => leaf.branch == id and leaf.is_seen)
+    and own.unseen == ranked.count(leaf => leaf.branch == id and not leaf.is_seen)
+    and own.precedence == (ranked.find_where(leaf => leaf.branch == id) else Int.max_value())
 }
 
 // Whether each branch's own leaves are counted truly, and its other contenders are its children.
@@ -137,6 +146,22 @@ proof fn shares_are_true<Item: Owned>(shares: [Shares], tree: Tree<Item>) {
   prove every id in 0..shares.size { shares[id].contenders() == tree.siblings(id) } by {
     true_from_the_bottom(shares, tree, id)
   }
+}
+
+proof fn shares_start_true<Item: Owned>(shares: [Shares], tree: Tree<Item>) {
+  require is_linked(shares, tree.homes), adds_up(shares, tree.homes, none)
+  require shares.size == tree.branches.size
+  require every id, branch in shares {
+    counts_own_leaves(bare(branch.contenders()[0]), id, tree.branches[id], tree.ranked())
+  }
+
+  require every id, branch in shares { has_children(branch, tree.branches, id) }
+  require every branch in shares { has_excesses(branch.contenders(), tree.rate) }
+  claim are_shares_of(shares, tree)
+
+  prove every id in 0..shares.size { bare(shares[id].contenders()[0]) == tree.sibling(id, 0) }
+
+  shares_are_true(shares, tree)
 }
 
 // Whether the only changes are to counts, and to no branch's own count but this one's, if any.
