@@ -8,22 +8,21 @@
 part proofs/bracket
 
 import ./cap { Cap, cap_in, cap_in_both }
-import ./contender {
-  Contender, Pace, Score, can_follow, goes_before, had_by, is_pick_at, is_score_of,
-}
+import ./contender { Contender, Score, goes_before, had_by, is_pick_at, is_score_of }
+import ./fraction { ExactFraction, Fraction, at_most_in_turn, can_follow, is_at_most }
 
 pub type Bracket = seat(Contender) | game(Game)
 
 type Game { left: Bracket, right: Bracket, outcome: Outcome, cap: Cap }
-  claim @cap == cap_in(@left.contenders() + @right.contenders())
+  claim @cap.exact() == cap_in(@left.contenders() + @right.contenders())
 
 // The outcome stands, along with those of the games that led to it, while the pace is below the
 // expiry. With no expiry, it stands at any higher pace.
-type Outcome { winner: Score, is_left: Bool, expiry: Pace? }
+type Outcome { winner: Score, is_left: Bool, expiry: Fraction? }
 
-pub fn Bracket.new(contenders: [Contender], pace: Pace) -> Bracket {
+pub fn Bracket.new(contenders: [Contender], pace: Fraction) -> Bracket {
   require contenders.size > 0
-  claim result.contenders() == contenders and result.is_current(pace)
+  claim result.contenders() == contenders and result.is_current(pace.exact())
   claim terminates
 
   if contenders.size == 1 { return :seat(contenders[0]) }
@@ -39,7 +38,7 @@ pub fn Bracket.new(contenders: [Contender], pace: Pace) -> Bracket {
 }
 
 pub fn Bracket.cap(self) -> Cap {
-  claim result == cap_in(@contenders())
+  claim result.exact() == cap_in(@contenders())
 
   match self {
     :seat(contender) => Cap.of(contender)
@@ -49,7 +48,7 @@ pub fn Bracket.cap(self) -> Cap {
 
 // What the cap would be with this contender in the winner's seat.
 pub fn Bracket.cap_with(self, winner: Contender) -> Cap {
-  claim result == cap_in(@contenders().with_item_at(@winner_at(), winner))
+  claim result.exact() == cap_in(@contenders().with_item_at(@winner_at(), winner))
 
   :game(game) = self else return Cap.of(winner)
   spec left = game.left.contenders()
@@ -79,25 +78,25 @@ fn Bracket.score(self) -> Score {
 }
 
 // Returns the best of the others, if there are any. It must have lost to the winner.
-pub fn Bracket.runner_up(self, pace: Pace) -> Contender? {
-  proved require @is_current(pace), pace.weight > 0
+pub fn Bracket.runner_up(self, pace: Fraction) -> Contender? {
+  proved require @is_current(pace.exact()), pace.weight > 0
   claim (result is none) == (@contenders().size == 1)
-  claim if result is some(second) { @has_runner_up(second, pace) }
+  claim if result is some(second) { @has_runner_up(second, pace.exact()) }
 
   (try @best_beaten(pace)).winner()
 }
 
 // Returns the runner-up's part of the bracket. Going by scores saves visiting the others' seats.
-fn Bracket.best_beaten(self, pace: Pace) -> read Bracket? {
-  proved require @is_current(pace), pace.weight > 0
+fn Bracket.best_beaten(self, pace: Fraction) -> read Bracket? {
+  proved require @is_current(pace.exact()), pace.weight > 0
   claim (result is none) == (@contenders().size == 1)
   claim if result is some(part) {
-    part.is_current(pace) and @has_runner_up(part.winner(), pace)
+    part.is_current(pace.exact()) and @has_runner_up(part.winner(), pace.exact())
   }
 
   :game(game) = self else return none
-  proof winner_is_best(game.left, pace)
-  proof winner_is_best(game.right, pace)
+  proof winner_is_best(game.left, pace.exact())
+  proof winner_is_best(game.right, pace.exact())
   winners = if game.outcome.is_left { game.left } else { game.right }
   losers = if game.outcome.is_left { game.right } else { game.left }
   earlier = winners.best_beaten(pace) else return losers
@@ -106,7 +105,7 @@ fn Bracket.best_beaten(self, pace: Pace) -> read Bracket? {
   if earlier.score().beats(losers.score(), pace) { earlier } else { losers }
 }
 
-fn Bracket.expiry(self) -> Pace? {
+fn Bracket.expiry(self) -> Fraction? {
   match self {
     :seat(_) => none
     :game(game) => game.outcome.expiry
@@ -114,9 +113,9 @@ fn Bracket.expiry(self) -> Pace? {
 }
 
 // Counts a pick for the winner, and moves on to a new pace, which can't be lower than the last.
-pub fn Bracket.pick_winner(edit self, pace: Pace, last_pace: Pace) {
-  proved require @is_current(last_pace), can_follow(last_pace, pace)
-  claim @is_current(pace)
+pub fn Bracket.pick_winner(edit self, pace: Fraction, last_pace: Fraction) {
+  proved require @is_current(last_pace.exact()), can_follow(last_pace.exact(), pace.exact())
+  claim @is_current(pace.exact())
   claim is_pick_at((old self).contenders(), @contenders(), (old self).winner_at())
 
   match edit self {
@@ -138,12 +137,12 @@ pub fn Bracket.pick_winner(edit self, pace: Pace, last_pace: Pace) {
 }
 
 // Plays the games again that have expired at this pace.
-fn Bracket.advance(edit self, pace: Pace, last_pace: Pace) {
-  proved require @is_current(last_pace), can_follow(last_pace, pace)
-  claim @is_current(pace) and @contenders() == (old self).contenders()
+fn Bracket.advance(edit self, pace: Fraction, last_pace: Fraction) {
+  proved require @is_current(last_pace.exact()), can_follow(last_pace.exact(), pace.exact())
+  claim @is_current(pace.exact()) and @contenders() == (old self).contenders()
 
-  proof stays_current(self, last_pace, pace)
-  proof stays_at_same_pace(self, last_pace, pace)
+  proof stays_current(self, last_pace.exact(), pace.exact())
+  proof stays_at_same_pace(self, last_pace.exact(), pace.exact())
   :game(game) = edit self else return
   expiry = game.outcome.expiry else return
   if pace.is_below(expiry) { return }
@@ -156,18 +155,18 @@ fn Bracket.advance(edit self, pace: Pace, last_pace: Pace) {
   game.outcome = play(game.left, game.right, pace)
 }
 
-inline fn play(left: Bracket, right: Bracket, pace: Pace) -> Outcome {
-  proved require left.is_current(pace), right.is_current(pace)
-  claim result.is_current(left, right, pace)
+inline fn play(left: Bracket, right: Bracket, pace: Fraction) -> Outcome {
+  proved require left.is_current(pace.exact()), right.is_current(pace.exact())
+  claim result.is_current(left, right, pace.exact())
 
   prove is_score_of(left.score(), left.winner()) and is_score_of(right.score(), right.winner())
   is_left = not right.score().beats(left.score(), pace)
   winner = if is_left { left.score() } else { right.score() }
   loser = if is_left { right.score() } else { left.score() }
   prove if is_left {
-    not goes_before(right.winner(), left.winner(), pace)
+    not goes_before(right.winner(), left.winner(), pace.exact())
   } else {
-    not goes_before(left.winner(), right.winner(), pace)
+    not goes_before(left.winner(), right.winner(), pace.exact())
   }
 
   earlier_games = sooner(left.expiry(), right.expiry())
@@ -179,7 +178,7 @@ inline fn play(left: Bracket, right: Bracket, pace: Pace) -> Outcome {
   Outcome { winner, is_left, expiry }
 }
 
-fn sooner(a: Pace?, b: Pace?) -> Pace? {
+fn sooner(a: Fraction?, b: Fraction?) -> Fraction? {
   proved require is_expiry(a), is_expiry(b)
   claim result == a or result == b
   claim is_no_later(result, a) and is_no_later(result, b)
@@ -209,7 +208,7 @@ pub spec fn Bracket.winner_at(self) -> Int {
 }
 
 // Whether this is one of the contenders beside the winner, and none of the rest goes before it.
-pub spec fn Bracket.has_runner_up(self, second: Contender, pace: Pace) -> Bool {
+pub spec fn Bracket.has_runner_up(self, second: Contender, pace: ExactFraction) -> Bool {
   (any at, other in @contenders() { at != @winner_at() and other == second })
     and every at, other in @contenders() {
       at == @winner_at() or not goes_before(other, second, pace)
@@ -217,7 +216,7 @@ pub spec fn Bracket.has_runner_up(self, second: Contender, pace: Pace) -> Bool {
 }
 
 // Whether every game's outcome is right at this pace, and expires soon enough.
-pub spec fn Bracket.is_current(self, pace: Pace) -> Bool {
+pub spec fn Bracket.is_current(self, pace: ExactFraction) -> Bool {
   :game(game) = self else return true
   game.left.is_current(pace)
     and game.right.is_current(pace)

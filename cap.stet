@@ -5,61 +5,50 @@
 
 part proofs/cap
 
-import ./contender { Contender, Pace, can_follow, had_by, is_pick_at }
+import ./contender { Contender, had_by, is_pick_at }
+import ./fraction { ExactFraction, Fraction, can_follow, is_at_most, lesser }
 
-// The pace at which a contender would be one pick behind. It's a fraction too, but half the size of
-// a Pace, since every game of a bracket has one.
+// The pace at which a contender would be one pick behind. This is a Fraction in half the space,
+// which one contender's weight fits in. Every game of a bracket keeps one, so a whole Fraction
+// would make picks slower.
 pub data Cap { picks: Int, weight: Int } where picks >= 1 and weight >= 0
 
 // One over zero is above every pace.
 pub const no_cap = Cap { picks: 1, weight: 0 }
 
 pub fn Cap.of(contender: Contender) -> Cap {
-  claim result == cap_of(contender)
+  claim result.exact() == cap_of(contender)
 
   if contender.is_exhausted() { return no_cap }
   Cap { picks: contender.seen + contender.carried() + 1, weight: contender.weight }
 }
 
+pub fn Cap.fraction(self) -> Fraction { Fraction { picks: @picks, weight: @weight } }
+
 pub fn Cap.min(self, other: Cap) -> Cap {
-  claim result == lower(self, other)
+  claim result.exact() == lesser(@exact(), other.exact())
 
-  if i128(other.picks) * @weight < i128(@picks) * other.weight { other } else { self }
-}
-
-pub fn Cap.is_below(self, pace: Pace) -> Bool { @picks * pace.weight < i128(pace.picks) * @weight }
-
-// The lesser of the usual pace and the cap.
-pub fn Cap.limit(self, usual: Pace) -> Pace {
-  claim result == limited(self, usual)
-
-  if @is_below(usual) { Pace { picks: @picks, weight: @weight } } else { usual }
+  if other.fraction().is_below(@fraction()) { other } else { self }
 }
 
 // The claims are written in terms of these definitions, whose arithmetic is exact.
 
-pub spec fn cap_of(contender: Contender) -> Cap {
-  if contender.unseen == 0 { return no_cap }
-  Cap { picks: had_by(contender) + 1, weight: contender.weight }
-}
+pub spec fn Cap.exact(self) -> ExactFraction { @fraction().exact() }
 
-pub spec fn is_at_most(a: Cap, b: Cap) -> Bool { a.picks * b.weight <= b.picks * a.weight }
-
-pub spec fn lower(a: Cap, b: Cap) -> Cap {
-  if is_at_most(a, b) { a } else { b }
-}
-
-pub spec fn limited(cap: Cap, usual: Pace) -> Pace {
-  if cap.picks * usual.weight >= usual.picks * cap.weight { return usual }
-  Pace { picks: cap.picks, weight: cap.weight }
+pub spec fn cap_of(contender: Contender) -> ExactFraction {
+  if contender.unseen == 0 { return no_cap.exact() }
+  ExactFraction { picks: had_by(contender) + 1, weight: contender.weight }
 }
 
 // The least (had + 1) / weight of the siblings that still have leaves.
-pub spec fn cap_in(all: [Contender]) -> Cap {
+pub spec fn cap_in(all: [Contender]) -> ExactFraction {
   opaque
 
-  claim result == no_cap or any c in all { c.unseen > 0 and result == cap_of(c) }
+  claim is_cap(result)
+  claim result == no_cap.exact() or any c in all { c.unseen > 0 and result == cap_of(c) }
 
-  last = all.last() else return no_cap
-  lower(cap_in(all[..all.size - 1]), cap_of(last))
+  last = all.last() else return no_cap.exact()
+  lesser(cap_in(all[..all.size - 1]), cap_of(last))
 }
+
+spec fn is_cap(cap: ExactFraction) -> Bool { cap.picks >= 1 and cap.weight >= 0 }

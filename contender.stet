@@ -1,5 +1,7 @@
 // The rule that says which of two siblings is further behind its share.
 
+import ./fraction { ExactFraction, Fraction }
+
 pub type Weight = Int where it >= 1
 pub type CatchUpRate = Int where 1 <= it <= 100
 pub type PastTotal = Int where it >= 0
@@ -18,12 +20,6 @@ pub data Contender {
   excess: PastTotal = 0,
   rate: CatchUpRate = 1,
 }
-
-// An exact fraction: how many picks each unit of weight is due. A contender's share is its weight
-// times the pace.
-pub data Pace { picks: Int, weight: i128 }
-
-pub fn Pace.is_below(self, other: Pace) -> Bool { @picks * other.weight < other.picks * @weight }
 
 pub fn Contender.is_exhausted(self) -> Bool { @unseen == 0 }
 pub fn Contender.holds_leaves(self) -> Bool { @seen > 0 or @unseen > 0 }
@@ -57,13 +53,15 @@ pub fn Contender.score(self) -> Score {
 }
 
 // How far it's behind its share. This is multiplied by the pace's weight, to keep it whole.
-pub fn Score.lag(self, pace: Pace) -> i128 { i128(@weight) * pace.picks - @had * pace.weight }
+pub fn Score.lag(self, pace: Fraction) -> i128 { i128(@weight) * pace.picks - @had * pace.weight }
 
 // Whether this contender should get a pick before the other one does.
-pub fn Score.beats(self, other: Score, pace: Pace) -> Bool {
+pub fn Score.beats(self, other: Score, pace: Fraction) -> Bool {
   claim every a: Contender {
     every b: Contender {
-      if is_score_of(self, a) and is_score_of(other, b) { result == goes_before(a, b, pace) }
+      if is_score_of(self, a) and is_score_of(other, b) {
+        result == goes_before(a, b, pace.exact())
+      }
     }
   }
 
@@ -78,9 +76,9 @@ pub fn Score.beats(self, other: Score, pace: Pace) -> Bool {
 
 // Returns the pace at which this contender would be as far behind as one that beats it now, if
 // neither gets a pick. Only a heavier one's share grows fast enough for that to happen.
-pub fn Score.catches_up(self, winner: Score) -> Pace? {
+pub fn Score.catches_up(self, winner: Score) -> Fraction? {
   if @is_exhausted or @weight <= winner.weight { return none }
-  Pace { picks: @had - winner.had, weight: @weight - winner.weight }
+  Fraction { picks: @had - winner.had, weight: @weight - winner.weight }
 }
 
 // The claims are written in terms of these definitions, whose arithmetic is exact.
@@ -103,12 +101,12 @@ pub spec fn is_score_of(score: Score, contender: Contender) -> Bool {
     and score.is_exhausted == (contender.unseen == 0)
 }
 
-// A contender's share less what it has had, times the total weight.
-pub spec fn behind(contender: Contender, pace: Pace) -> Int {
+// A contender's share less what it has had, times the pace's weight.
+pub spec fn behind(contender: Contender, pace: ExactFraction) -> Int {
   contender.weight * pace.picks - had_by(contender) * pace.weight
 }
 
-pub spec fn goes_before(a: Contender, b: Contender, pace: Pace) -> Bool {
+pub spec fn goes_before(a: Contender, b: Contender, pace: ExactFraction) -> Bool {
   a.unseen > 0
     and (b.unseen == 0
       or behind(a, pace) > behind(b, pace)
@@ -132,9 +130,4 @@ pub spec fn is_pick_at(before: [Contender], after: [Contender], at: Int) -> Bool
 
 pub spec fn has_only_new_counts(before: Contender, after: Contender) -> Bool {
   after == Contender { ..before, seen: after.seen, unseen: after.unseen }
-}
-
-// The pace can't fall. Its weight is 0 once every contender is exhausted.
-pub spec fn can_follow(last: Pace, next: Pace) -> Bool {
-  last.weight > 0 and next.weight >= 0 and last.picks * next.weight <= next.picks * last.weight
 }

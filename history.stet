@@ -5,7 +5,8 @@
 
 part proofs/history
 
-import ./contender { CatchUpRate, Contender, Pace, has_only_new_counts }
+import ./contender { CatchUpRate, Contender, has_only_new_counts }
+import ./fraction { ExactFraction, Fraction, is_at_most, lesser }
 
 // Gives each of a branch's contenders its excess, and the rate at which it will carry that.
 pub fn set_excesses(edit siblings: List<Contender>, rate: CatchUpRate) {
@@ -19,43 +20,45 @@ pub fn set_excesses(edit siblings: List<Contender>, rate: CatchUpRate) {
 }
 
 // Those that have run out count too. Otherwise a list that's resumed would have another level.
-fn level_of(siblings: [Contender]) -> Pace? {
-  claim result == level_in(siblings)
+fn level_of(siblings: [Contender]) -> Fraction? {
+  claim result?.exact() == level_in(siblings)
 
-  var least: Pace? = none
+  var least: Fraction? = none
   for at, sibling in siblings {
-    invariant least == level_in(siblings[..at])
+    invariant least?.exact() == level_in(siblings[..at])
 
     if not sibling.holds_leaves() { continue }
-    own = Pace { picks: sibling.past_picks, weight: sibling.weight }
-    least = if least is some(earlier) and not own.is_below(earlier) { earlier } else { own }
+    own = Fraction { picks: sibling.past_picks, weight: sibling.weight }
+    least = if least is some(earlier) { earlier.min(own) } else { own }
   }
 
   least
 }
 
-fn excess_over(level: Pace?, sibling: Contender) -> Int {
+fn excess_over(level: Fraction?, sibling: Contender) -> Int {
   if sibling.past_picks == 0 or not sibling.holds_leaves() { return 0 }
-  pace = level else panic("there's a level if any sibling holds a leaf")
-  sibling.past_picks - Int(pace.picks * i128(sibling.weight) / pace.weight)
+  least = level else panic("there's a level if any sibling holds a leaf")
+  sibling.past_picks - Int(least.picks * i128(sibling.weight) / least.weight)
 }
 
 // The claims are written in terms of these definitions, whose arithmetic is exact.
 
 pub spec fn has_a_leaf(sibling: Contender) -> Bool { sibling.seen + sibling.unseen > 0 }
 
+spec fn past_per_weight(sibling: Contender) -> ExactFraction {
+  ExactFraction { picks: sibling.past_picks, weight: sibling.weight }
+}
+
 // The least past picks over weight, of the siblings that hold any leaf.
-pub spec fn level_in(all: [Contender]) -> Pace? {
+pub spec fn level_in(all: [Contender]) -> ExactFraction? {
   opaque
 
   claim if result is some(level) {
     level.picks >= 0
       and level.weight > 0
-      and (any c in all {
-        has_a_leaf(c) and c.past_picks == level.picks and c.weight == level.weight
-      })
+      and (any c in all { has_a_leaf(c) and level == past_per_weight(c) })
       and every c in all {
-        if has_a_leaf(c) { level.picks * c.weight <= c.past_picks * level.weight }
+        if has_a_leaf(c) { is_at_most(level, past_per_weight(c)) }
       }
   } else {
     every c in all { not has_a_leaf(c) }
@@ -64,9 +67,7 @@ pub spec fn level_in(all: [Contender]) -> Pace? {
   last = all.last() else return none
   earlier = level_in(all[..all.size - 1])
   if not has_a_leaf(last) { return earlier }
-  own = Pace { picks: last.past_picks, weight: last.weight }
-  level = earlier else return own
-  if level.picks * own.weight <= own.picks * level.weight { level } else { own }
+  if earlier is some(level) { lesser(level, past_per_weight(last)) } else { past_per_weight(last) }
 }
 
 pub spec fn excess_at(all: [Contender], at: Int) -> Int {

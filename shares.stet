@@ -7,30 +7,27 @@ part proofs/shares
 
 import ./bracket { Bracket, winner_is_best }
 import ./cap {
-  Cap, cap_in, cap_is_least, cap_of, is_at_most, limit_rises, limited, no_cap, pick_raises_cap,
-  stays_out_of_the_way,
+  Cap, cap_in, cap_is_least, limit_rises, no_cap, pick_raises_cap, stays_out_of_the_way,
 }
-import ./contender {
-  Contender, Pace, behind, can_follow, carried_by, goes_before, had_by, is_pick_at, wins_tie,
-}
+import ./contender { Contender, behind, carried_by, goes_before, had_by, is_pick_at, wins_tie }
 import ./explanation { Reason, Standing, Step }
+import ./fraction { ExactFraction, Fraction, can_follow, is_at_most, lesser }
 
 // The usual pace counts what's carried, and also the coming pick, so that somebody is always
 // behind.
-pub type Shares { bracket: Bracket, usual: Pace, carried: Int, exhausted_count: Int }
-  claim @bracket.is_current(limited(cap_in(@contenders()), @usual))
-  claim @usual.picks == open_seen(@contenders()) + @carried + 1
-  claim @usual.weight == open_weight(@contenders()) and @carried == open_carried(@contenders())
+pub type Shares { bracket: Bracket, usual: Fraction, carried: Int, exhausted_count: Int }
+  claim @bracket.is_current(pace_in(@contenders()))
+  claim @usual.exact() == usual_in(@contenders()) and @carried == open_carried(@contenders())
   claim @exhausted_count == run_out(@contenders())
 
 pub fn Shares.new(contenders: [Contender]) -> Shares {
   require contenders.size > 0
   claim result.contenders() == contenders
 
-  var usual = Pace { picks: 1, weight: 0 }, cap = no_cap, carried = 0
+  var usual = Fraction { picks: 1, weight: 0 }, cap = no_cap, carried = 0
   for at, contender in contenders {
     invariant carried == open_carried(contenders[..at])
-    invariant cap == cap_in(contenders[..at])
+    invariant cap.exact() == cap_in(contenders[..at])
 
     if not contender.is_exhausted() {
       carried += contender.carried()
@@ -42,13 +39,14 @@ pub fn Shares.new(contenders: [Contender]) -> Shares {
 
   // One that never had a leaf hasn't run out.
   exhausted_count = contenders.count(contender => contender.is_exhausted() and contender.seen > 0)
-  Shares { bracket: Bracket.new(contenders, cap.limit(usual)), usual, carried, exhausted_count }
+  bracket = Bracket.new(contenders, usual.min(cap.fraction()))
+  Shares { bracket, usual, carried, exhausted_count }
 }
 
-fn Shares.pace(self) -> Pace {
-  claim result == limited(cap_in(@contenders()), @usual) and is_pace_of(result, @contenders())
+fn Shares.pace(self) -> Fraction {
+  claim result.exact() == pace_in(@contenders())
 
-  @bracket.cap().limit(@usual)
+  @usual.min(@bracket.cap().fraction())
 }
 
 // Gives a pick to the contender that's furthest behind, and returns its id. Returns none if they're
@@ -65,17 +63,16 @@ pub fn Shares.pick(edit self) -> Size? {
   }
 
   last_pace = @pace()
-  proof winner_is_best(@bracket, last_pace)
+  proof winner_is_best(@bracket, last_pace.exact())
   proof weighs_if_open(before)
   leader = @bracket.winner()
   if leader.is_exhausted() { return none }
 
-  proof best_is_furthest_behind(before, last_pace, at)
+  proof best_is_furthest_behind(before, at)
   proof leader_is_behind(before, at)
 
   // The bracket relies on the pace never falling. A pick can't lower the cap, and the usual pace
   // rises even when the leader drops out, since the leader has had less than its share.
-  spec last_usual = @usual
   picked = leader.after_pick()
   if not picked.is_exhausted() {
     newly_carried = picked.carried() - leader.carried()
@@ -89,11 +86,11 @@ pub fn Shares.pick(edit self) -> Size? {
   }
 
   spec after = before.with_item_at(at, picked)
-  proof pick_raises_pace(before, after, at, last_usual, @usual)
+  proof pick_raises_pace(before, after, at)
 
   // The cap can only rise, so it isn't worth looking ahead for unless it's in the way now.
-  pace = if @bracket.cap().is_below(@usual) {
-    @bracket.cap_with(picked).limit(@usual)
+  pace = if @bracket.cap().fraction().is_below(@usual) {
+    @usual.min(@bracket.cap_with(picked).fraction())
   } else {
     @usual
   }
@@ -114,18 +111,18 @@ pub fn Shares.explain(self, ranks: [Int], name_of: fn(Size) -> Text?) -> (Size, 
   }
 
   pace = @pace()
-  proof winner_is_best(@bracket, pace)
+  proof winner_is_best(@bracket, pace.exact())
   proof weighs_if_open(@contenders())
   leader = @bracket.winner()
   if leader.is_exhausted() { return none }
 
-  proof best_is_furthest_behind(@contenders(), pace, @leader_at())
+  proof best_is_furthest_behind(@contenders(), @leader_at())
   var reason = Reason.only_one_left
   if @bracket.runner_up(pace) is some(rival) and not rival.is_exhausted() {
     spec rival_at = range_list(0, @contenders().size)
         .find_where(at => at != @leader_at() and @contenders()[at] == rival)
       else 0
-    proof best_of_the_rest(@contenders(), pace, rival_at, @leader_at())
+    proof best_of_the_rest(@contenders(), rival_at, @leader_at())
     standing = @standing(rival, ranks, name_of(rival.id))
     is_tie = rival.score().lag(pace) == leader.score().lag(pace)
     reason = if is_tie { :won_tie(standing) } else { :furthest_behind(standing) }
@@ -138,7 +135,7 @@ pub fn Shares.explain(self, ranks: [Int], name_of: fn(Size) -> Text?) -> (Size, 
     total_seen: @usual.picks - @carried - 1,
     total_carried: @carried,
     exhausted_count: @exhausted_count,
-    is_capped: @bracket.cap().is_below(@usual),
+    is_capped: @bracket.cap().fraction().is_below(@usual),
   }
 
   (leader.id, step)
@@ -180,11 +177,15 @@ pub spec fn open_weight(all: [Contender]) -> Int {
 // The number that had leaves, and have none left.
 pub spec fn run_out(all: [Contender]) -> Int { all.count(c => c.unseen == 0 and c.seen > 0) }
 
-// Whether the cap is strictly below the usual pace.
-pub spec fn is_capped(all: [Contender]) -> Bool {
-  cap_in(all).picks * open_weight(all)
-    < (open_seen(all) + open_carried(all) + 1) * cap_in(all).weight
+// The pace with no cap, which shares out the picks so far and the coming one.
+pub spec fn usual_in(all: [Contender]) -> ExactFraction {
+  ExactFraction { picks: open_seen(all) + open_carried(all) + 1, weight: open_weight(all) }
 }
+
+pub spec fn pace_in(all: [Contender]) -> ExactFraction { lesser(usual_in(all), cap_in(all)) }
+
+// Whether the cap is strictly below the usual pace.
+pub spec fn is_capped(all: [Contender]) -> Bool { not is_at_most(usual_in(all), cap_in(all)) }
 
 // A contender's share less what it has had. It's multiplied by the weight of the cap or else the
 // total weight, to keep it whole.

@@ -10,17 +10,18 @@ pub proof fn cap_is_least(all: [Contender]) {
   cap_is_least(earlier)
 }
 
-proof fn lower_regroups(a: Cap, b: Cap, c: Cap) {
-  claim lower(lower(a, b), c) == lower(a, lower(b, c))
+proof fn lesser_regroups(a: ExactFraction, b: ExactFraction, c: ExactFraction) {
+  require is_cap(a), is_cap(b), is_cap(c)
+  claim lesser(lesser(a, b), c) == lesser(a, lesser(b, c))
 }
 
 pub proof fn cap_in_both(left: [Contender], right: [Contender]) {
-  claim cap_in(left + right) == lower(cap_in(left), cap_in(right))
+  claim cap_in(left + right) == lesser(cap_in(left), cap_in(right))
 
   last = right.last() else return
   spec earlier = right[..right.size - 1]
   cap_in_both(left, earlier)
-  lower_regroups(cap_in(left), cap_in(earlier), cap_of(last))
+  lesser_regroups(cap_in(left), cap_in(earlier), cap_of(last))
 }
 
 pub proof fn pick_raises_cap(before: [Contender], after: [Contender], at: Int) {
@@ -32,14 +33,23 @@ pub proof fn pick_raises_cap(before: [Contender], after: [Contender], at: Int) {
 }
 
 // The lesser of two fractions can't fall if neither does.
-pub proof fn limit_rises(last_cap: Cap, cap: Cap, last: Pace, usual: Pace) {
+pub proof fn limit_rises(
+  last_cap: ExactFraction,
+  cap: ExactFraction,
+  last: ExactFraction,
+  usual: ExactFraction,
+) {
+  require is_cap(last_cap), is_cap(cap)
   require is_at_most(last_cap, cap), can_follow(last, usual), last.picks >= 1, usual.picks >= 1
-  claim can_follow(limited(last_cap, last), limited(cap, usual))
+  claim can_follow(lesser(last, last_cap), lesser(usual, cap))
 }
 
-pub proof fn stays_out_of_the_way(last_cap: Cap, cap: Cap, usual: Pace) {
+pub proof fn stays_out_of_the_way(
+  last_cap: ExactFraction,
+  cap: ExactFraction,
+  usual: ExactFraction,
+) {
+  require is_cap(last_cap), is_cap(cap)
   require is_at_most(last_cap, cap), usual.weight >= 0, usual.picks >= 1
-  claim if last_cap.picks * usual.weight >= usual.picks * last_cap.weight {
-    limited(cap, usual) == usual
-  }
+  claim if is_at_most(usual, last_cap) { is_at_most(usual, cap) }
 }

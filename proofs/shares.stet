@@ -16,21 +16,9 @@ pub proof fn weighs_if_open(all: [Contender]) {
   claim (open_weight(all) == 0) == every c in all { c.unseen == 0 }
 }
 
-spec fn is_pace_of(pace: Pace, all: [Contender]) -> Bool {
-  if is_capped(all) {
-    return pace.picks == cap_in(all).picks and pace.weight == cap_in(all).weight
-  }
-
-  is_usual_pace_of(pace, all)
-}
-
-spec fn is_usual_pace_of(pace: Pace, all: [Contender]) -> Bool {
-  pace.picks == open_seen(all) + open_carried(all) + 1 and pace.weight == open_weight(all)
-}
-
-proof fn best_is_furthest_behind(all: [Contender], pace: Pace, at: Int) {
-  require is_pace_of(pace, all), 0 <= at < all.size, all[at].unseen > 0
-  require every c in all { not goes_before(c, all[at], pace) }
+proof fn best_is_furthest_behind(all: [Contender], at: Int) {
+  require 0 <= at < all.size, all[at].unseen > 0
+  require every c in all { not goes_before(c, all[at], pace_in(all)) }
   claim is_furthest_behind(all, at)
 }
 
@@ -61,26 +49,21 @@ pub proof fn leader_is_behind(all: [Contender], at: Int) {
   prove had * cap.weight < cap.picks * all[at].weight
 }
 
-proof fn best_of_the_rest(all: [Contender], pace: Pace, at: Int, leader: Int) {
-  require is_pace_of(pace, all)
+proof fn best_of_the_rest(all: [Contender], at: Int, leader: Int) {
   require 0 <= at < all.size, 0 <= leader < all.size, at != leader, all[at].unseen > 0
-  require every other, c in all { other == leader or not goes_before(c, all[at], pace) }
+  require every other, c in all { other == leader or not goes_before(c, all[at], pace_in(all)) }
   claim is_runner_up(all, at, leader)
-  claim shortfall(all, at) == behind(all[at], pace)
-    and shortfall(all, leader) == behind(all[leader], pace)
+  claim shortfall(all, at) == behind(all[at], pace_in(all))
+    and shortfall(all, leader) == behind(all[leader], pace_in(all))
 }
 
-proof fn pick_raises_pace(
-  before: [Contender],
-  after: [Contender],
-  at: Int,
-  last: Pace,
-  usual: Pace,
-) {
+proof fn pick_raises_pace(before: [Contender], after: [Contender], at: Int) {
   require is_furthest_behind(before, at), is_pick_at(before, after, at)
-  require is_usual_pace_of(last, before), is_usual_pace_of(usual, after)
-  claim can_follow(limited(cap_in(before), last), limited(cap_in(after), usual))
-  claim if limited(cap_in(before), usual) == usual { limited(cap_in(after), usual) == usual }
+
+  spec last = usual_in(before)
+  spec usual = usual_in(after)
+  claim can_follow(pace_in(before), pace_in(after))
+  claim if is_at_most(usual, cap_in(before)) { pace_in(after) == usual }
 
   leader_is_behind(before, at)
   weighs_if_open(before)
