@@ -14,13 +14,26 @@ import ./fraction { ExactFraction, Fraction, can_follow, is_at_most, lesser }
 pub data Cap { picks: Int, weight: Int } where picks >= 1 and weight >= 0
 
 // One over zero is above every pace.
-pub const no_cap = Cap { picks: 1, weight: 0 }
+const no_cap = Cap { picks: 1, weight: 0 }
 
 pub fn Cap.of(contender: Contender) -> Cap {
   claim result.exact() == cap_of(contender)
 
   if contender.is_exhausted() { return no_cap }
-  Cap { picks: contender.seen + contender.carried() + 1, weight: contender.weight }
+  Cap { picks: contender.had() + 1, weight: contender.weight }
+}
+
+pub fn Cap.least_of(contenders: [Contender]) -> Cap {
+  claim result.exact() == cap_in(contenders)
+
+  var least = no_cap
+  for at, contender in contenders {
+    invariant least.exact() == cap_in(contenders[..at])
+
+    if not contender.is_exhausted() { least = least.min(Cap.of(contender)) }
+  }
+
+  least
 }
 
 pub fn Cap.fraction(self) -> Fraction { Fraction { picks: @picks, weight: @weight } }

@@ -31,22 +31,24 @@ pub fn Contender.after_pick(self) -> Contender {
 // The part of its excess that counts for the coming pick.
 pub fn Contender.carried(self) -> Int { min(@excess, @rate * (@seen + 1)) }
 
+// What counts against its share.
+pub fn Contender.had(self) -> Int { @seen + @carried() }
+
 // All that it takes to compare a contender with another. A bracket copies these for every game that
 // it plays, so picks get slower if they grow.
 pub data Score {
   weight: Weight,
-  had: Int,         // Its seen leaves, and what it carries.
+  had: Int,
   to_make_up: Int,  // The part of its excess that it doesn't carry yet.
   precedence: Int,
   is_exhausted: Bool,
 }
 
 pub fn Contender.score(self) -> Score {
-  carried = @carried()
   Score {
     weight: @weight,
-    had: @seen + carried,
-    to_make_up: @excess - carried,
+    had: @had(),
+    to_make_up: @excess - @carried(),
     precedence: @precedence,
     is_exhausted: @is_exhausted(),
   }

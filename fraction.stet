@@ -1,7 +1,7 @@
 // An exact number of picks for each unit of weight, and how two of them compare.
 //
 // The pace is one: a sibling's share is its weight times the pace, which is the lesser of the usual
-// pace (shares.stet) and the cap (cap.stet). The level of past picks is another (history.stet).
+// pace (totals.stet) and the cap (cap.stet). The level of past picks is another (history.stet).
 
 // The weight may be the total of many siblings'. It's never negative, and picks over a weight of 0
 // are above every other fraction.

@@ -1,52 +1,33 @@
 // Shares out one branch's picks among its contenders.
 //
-// Shares are worked out among the contenders that still have leaves, as if the exhausted ones had
-// never been there. That's how an exhausted one's turns go to the others, by their weights.
+// The totals give the usual pace. The bracket keeps the cap, and knows who's furthest behind at the
+// lesser of the two.
 
 part proofs/shares
 
 import ./bracket { Bracket, winner_is_best }
-import ./cap {
-  Cap, cap_in, cap_is_least, limit_rises, no_cap, pick_raises_cap, stays_out_of_the_way,
-}
+import ./cap { Cap, cap_in, cap_is_least, limit_rises, pick_raises_cap, stays_out_of_the_way }
 import ./contender { Contender, behind, carried_by, goes_before, had_by, is_pick_at, wins_tie }
 import ./explanation { Reason, Standing, Step }
 import ./fraction { ExactFraction, Fraction, can_follow, is_at_most, lesser }
+import ./totals { Totals, open_carried, open_seen, open_weight, run_out, usual_in, weighs_if_open }
 
-// The usual pace counts what's carried, and also the coming pick, so that somebody is always
-// behind.
-pub type Shares { bracket: Bracket, usual: Fraction, carried: Int, exhausted_count: Int }
-  claim @bracket.is_current(pace_in(@contenders()))
-  claim @usual.exact() == usual_in(@contenders()) and @carried == open_carried(@contenders())
-  claim @exhausted_count == run_out(@contenders())
+pub type Shares { bracket: Bracket, totals: Totals }
+  claim @bracket.is_current(pace_in(@contenders())) and @totals.are_of(@contenders())
 
 pub fn Shares.new(contenders: [Contender]) -> Shares {
   require contenders.size > 0
   claim result.contenders() == contenders
 
-  var usual = Fraction { picks: 1, weight: 0 }, cap = no_cap, carried = 0
-  for at, contender in contenders {
-    invariant carried == open_carried(contenders[..at])
-    invariant cap.exact() == cap_in(contenders[..at])
-
-    if not contender.is_exhausted() {
-      carried += contender.carried()
-      usual.picks += contender.seen + contender.carried()
-      usual.weight += contender.weight
-      cap = cap.min(Cap.of(contender))
-    }
-  }
-
-  // One that never had a leaf hasn't run out.
-  exhausted_count = contenders.count(contender => contender.is_exhausted() and contender.seen > 0)
-  bracket = Bracket.new(contenders, usual.min(cap.fraction()))
-  Shares { bracket, usual, carried, exhausted_count }
+  totals = Totals.of(contenders)
+  pace = totals.usual.min(Cap.least_of(contenders).fraction())
+  Shares { bracket: Bracket.new(contenders, pace), totals }
 }
 
 fn Shares.pace(self) -> Fraction {
   claim result.exact() == pace_in(@contenders())
 
-  @usual.min(@bracket.cap().fraction())
+  @totals.usual.min(@bracket.cap().fraction())
 }
 
 // Gives a pick to the contender that's furthest behind, and returns its id. Returns none if they're
@@ -67,37 +48,28 @@ pub fn Shares.pick(edit self) -> Size? {
   proof weighs_if_open(before)
   leader = @bracket.winner()
   if leader.is_exhausted() { return none }
-
-  proof best_is_furthest_behind(before, at)
-  proof leader_is_behind(before, at)
+  picked = leader.after_pick()
 
   // The bracket relies on the pace never falling. A pick can't lower the cap, and the usual pace
   // rises even when the leader drops out, since the leader has had less than its share.
-  picked = leader.after_pick()
-  if not picked.is_exhausted() {
-    newly_carried = picked.carried() - leader.carried()
-    @carried += newly_carried
-    @usual.picks += 1 + newly_carried
-  } else {
-    @carried -= leader.carried()
-    @usual.picks -= leader.seen + leader.carried()
-    @usual.weight -= leader.weight
-    @exhausted_count += 1
-  }
-
   spec after = before.with_item_at(at, picked)
+  proof best_is_furthest_behind(before, at)
+  proof leader_is_behind(before, at)
   proof pick_raises_pace(before, after, at)
 
-  // The cap can only rise, so it isn't worth looking ahead for unless it's in the way now.
-  pace = if @bracket.cap().fraction().is_below(@usual) {
-    @usual.min(@bracket.cap_with(picked).fraction())
-  } else {
-    @usual
-  }
-
+  @totals.count_pick(leader, picked)
+  prove @totals.are_of(after)
+  pace = pace_after_pick(@bracket, picked, @totals.usual)
   @bracket.pick_winner(pace, last_pace)
   prove @contenders() == after
   leader.id
+}
+
+// The pace once the bracket's winner has become `picked`, given the usual pace by then.
+fn pace_after_pick(bracket: Bracket, picked: Contender, usual: Fraction) -> Fraction {
+  // The cap can only rise, so it isn't worth looking ahead for unless it's in the way now.
+  if not bracket.cap().fraction().is_below(usual) { return usual }
+  usual.min(bracket.cap_with(picked).fraction())
 }
 
 // Returns the id that `pick` would return now, and the reasons for it. `ranks` has the rank that
@@ -123,28 +95,27 @@ pub fn Shares.explain(self, ranks: [Int], name_of: fn(Size) -> Text?) -> (Size, 
         .find_where(at => at != @leader_at() and @contenders()[at] == rival)
       else 0
     proof best_of_the_rest(@contenders(), rival_at, @leader_at())
-    standing = @standing(rival, ranks, name_of(rival.id))
+    standing = standing_of(rival, pace, ranks, name_of(rival.id))
     is_tie = rival.score().lag(pace) == leader.score().lag(pace)
     reason = if is_tie { :won_tie(standing) } else { :furthest_behind(standing) }
   }
 
   step = Step {
-    chosen: @standing(leader, ranks, name_of(leader.id)),
+    chosen: standing_of(leader, pace, ranks, name_of(leader.id)),
     reason,
-    total_weight: @usual.weight,
-    total_seen: @usual.picks - @carried - 1,
-    total_carried: @carried,
-    exhausted_count: @exhausted_count,
-    is_capped: @bracket.cap().fraction().is_below(@usual),
+    total_weight: @totals.usual.weight,
+    total_seen: @totals.seen(),
+    total_carried: @totals.carried,
+    exhausted_count: @totals.exhausted_count,
+    is_capped: @bracket.cap().fraction().is_below(@totals.usual),
   }
 
   (leader.id, step)
 }
 
-fn Shares.standing(self, contender: Contender, ranks: [Int], take branch: Text?) -> Standing {
+fn standing_of(contender: Contender, pace: Fraction, ranks: [Int], take branch: Text?) -> Standing {
   claim describes(result, contender, ranks, old branch)
 
-  pace = @pace()
   Standing {
     branch,
     weight: contender.weight,
@@ -160,27 +131,6 @@ fn Shares.standing(self, contender: Contender, ranks: [Int], take branch: Text?)
 
 pub spec fn Shares.contenders(self) -> [Contender] { @bracket.contenders() }
 pub spec fn Shares.leader_at(self) -> Int { @bracket.winner_at() }
-
-// The totals of the contenders that still have leaves.
-pub spec fn open_seen(all: [Contender]) -> Int {
-  all.sum(c => if c.unseen > 0 { c.seen } else { 0 })
-}
-
-pub spec fn open_carried(all: [Contender]) -> Int {
-  all.sum(c => if c.unseen > 0 { carried_by(c) } else { 0 })
-}
-
-pub spec fn open_weight(all: [Contender]) -> Int {
-  all.sum(c => if c.unseen > 0 { c.weight } else { 0 })
-}
-
-// The number that had leaves, and have none left.
-pub spec fn run_out(all: [Contender]) -> Int { all.count(c => c.unseen == 0 and c.seen > 0) }
-
-// The pace with no cap, which shares out the picks so far and the coming one.
-pub spec fn usual_in(all: [Contender]) -> ExactFraction {
-  ExactFraction { picks: open_seen(all) + open_carried(all) + 1, weight: open_weight(all) }
-}
 
 pub spec fn pace_in(all: [Contender]) -> ExactFraction { lesser(usual_in(all), cap_in(all)) }
 

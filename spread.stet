@@ -21,9 +21,9 @@ import ./history {
   with_excesses,
 }
 import ./shares {
-  Shares, explains, gives_way, is_furthest_behind, leader_is_behind, open_carried, open_seen,
-  open_weight, shortfall, usual_shortfall, weighs_if_open,
+  Shares, explains, gives_way, is_furthest_behind, leader_is_behind, shortfall, usual_shortfall,
 }
+import ./totals { open_carried, open_seen, open_weight, weighs_if_open }
 
 // A branch's id is its position in the list of branches, where it comes after its parent. The lists
 // are flat, so that a deep tree needs no deep recursion.

@@ -11,11 +11,6 @@ proof fn someone_is_behind(all: [Contender], picks: Int, weight: Int) {
   if all.size > 0 { someone_is_behind(all[..all.size - 1], picks, weight) }
 }
 
-pub proof fn weighs_if_open(all: [Contender]) {
-  claim open_weight(all) >= 0
-  claim (open_weight(all) == 0) == every c in all { c.unseen == 0 }
-}
-
 proof fn best_is_furthest_behind(all: [Contender], at: Int) {
   require 0 <= at < all.size, all[at].unseen > 0
   require every c in all { not goes_before(c, all[at], pace_in(all)) }
