@@ -46,7 +46,7 @@ pub fn Cap.min(self, other: Cap) -> Cap {
 
 // The claims are written in terms of these definitions, whose arithmetic is exact.
 
-pub spec fn Cap.exact(self) -> ExactFraction { @fraction().exact() }
+pub spec fn Cap.exact(self) -> ExactFraction { ExactFraction { picks: @picks, weight: @weight } }
 
 pub spec fn cap_of(contender: Contender) -> ExactFraction {
   if contender.unseen == 0 { return no_cap.exact() }

@@ -54,8 +54,10 @@ pub fn Contender.score(self) -> Score {
   }
 }
 
-// How far it's behind its share. This is multiplied by the pace's weight, to keep it whole.
-pub fn Score.lag(self, pace: Fraction) -> i128 { i128(@weight) * pace.picks - @had * pace.weight }
+// Its share less what it has had. This is scaled by the pace's weight, to keep it whole.
+pub fn Score.scaled_behind(self, pace: Fraction) -> i128 {
+  i128(@weight) * pace.picks - @had * pace.weight
+}
 
 // Whether this contender should get a pick before the other one does.
 pub fn Score.beats(self, other: Score, pace: Fraction) -> Bool {
@@ -69,7 +71,7 @@ pub fn Score.beats(self, other: Score, pace: Fraction) -> Bool {
 
   if @is_exhausted or other.is_exhausted { return not @is_exhausted }
 
-  // This is the difference of their lags, with half as many products.
+  // This is the difference of their `scaled_behind`, with half as many products.
   lead = i128(@weight - other.weight) * pace.picks - (@had - other.had) * pace.weight
   if lead != 0 { return lead > 0 }
   if @to_make_up != other.to_make_up { return @to_make_up < other.to_make_up }
@@ -103,16 +105,15 @@ pub spec fn is_score_of(score: Score, contender: Contender) -> Bool {
     and score.is_exhausted == (contender.unseen == 0)
 }
 
-// A contender's share less what it has had, times the pace's weight.
-pub spec fn behind(contender: Contender, pace: ExactFraction) -> Int {
+pub spec fn scaled_behind(contender: Contender, pace: ExactFraction) -> Int {
   contender.weight * pace.picks - had_by(contender) * pace.weight
 }
 
 pub spec fn goes_before(a: Contender, b: Contender, pace: ExactFraction) -> Bool {
   a.unseen > 0
     and (b.unseen == 0
-      or behind(a, pace) > behind(b, pace)
-      or (behind(a, pace) == behind(b, pace) and wins_tie(a, b)))
+      or scaled_behind(a, pace) > scaled_behind(b, pace)
+      or (scaled_behind(a, pace) == scaled_behind(b, pace) and wins_tie(a, b)))
 }
 
 pub spec fn wins_tie(a: Contender, b: Contender) -> Bool {

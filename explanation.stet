@@ -75,20 +75,21 @@ pub Step is Shown {
       ""
     }
 
-    lag = "{@chosen.lag()} (weight {@chosen.weight} of {@total_weight}, "
+    standing = "{@chosen.behind_in_words()} (weight {@chosen.weight} of {@total_weight}, "
       + "seen {@chosen.seen} of {@total_seen}{carried})"
 
     why = match @reason {
-      :furthest_behind(runner_up) => "{lag}; next was {runner_up.label()}, {runner_up.lag()}"
+      :furthest_behind(runner_up) =>
+        "{standing}; next was {runner_up.label()}, {runner_up.behind_in_words()}"
       :won_tie(runner_up) if @chosen.to_make_up() < runner_up.to_make_up() => {
-        "{lag}; won a tie with {runner_up.label()} by having less still to make up for, "
+        "{standing}; won a tie with {runner_up.label()} by having less still to make up for, "
           + "{@chosen.to_make_up()} against {runner_up.to_make_up()}"
       }
       :won_tie(runner_up) if @chosen.best_rank == runner_up.best_rank => {
-        "{lag}; won a tie with {runner_up.label()}, "
+        "{standing}; won a tie with {runner_up.label()}, "
           + "whose best leaf has the same rank but was added later"
       }
-      :won_tie(runner_up) => "{lag}; won a tie with {runner_up.label()} by rank"
+      :won_tie(runner_up) => "{standing}; won a tie with {runner_up.label()} by rank"
       :only_one_left => "the only one with leaves left"
     }
 
@@ -137,6 +138,6 @@ fn quoted(name: Str) -> Text {
   "\"{inside}\""
 }
 
-fn Standing.lag(self) -> Text {
+fn Standing.behind_in_words(self) -> Text {
   "{@behind.abs().to_fixed(2)} {if @behind < 0.0 { "ahead" } else { "behind" }}"
 }

@@ -49,7 +49,8 @@ pub proof fn picks_furthest_behind<Item: Owned>(tree: Tree<Item>, id: Int, at: I
   require 0 <= at < all.size
   require tree.next_pick() is some(number) and tree.is_in(tree.leaves[number].branch, id, at)
 
-  claim is_furthest_behind(all, at) and all[at].unseen > 0 and shortfall(all, at) > 0
+  claim is_furthest_behind(all, at) and all[at].unseen > 0
+  claim scaled_behind(all[at], pace_in(all)) > 0
 
   only_leader_is_picked(tree, id, at)
   leader_is_behind(all, at)
@@ -154,20 +155,13 @@ pub proof fn passes_none_over<Item: Owned>(tree: Tree<Item>, id: Int, at: Int, o
 // Among siblings of equal weight, the cap changes no pick, whatever they have had.
 pub proof fn equal_weights_need_no_cap<Item: Owned>(tree: Tree<Item>, id: Int) {
   require 0 <= id < tree.branches.size, has_equal_weights(tree.siblings(id))
-  claim if tree.leader(id) is some(at) { leads_without_cap(tree.siblings(id), at) }
+  claim if tree.leader(id) is some(at) {
+    leads_at(tree.siblings(id), at, usual_in(tree.siblings(id)))
+  }
 
   at = tree.leader(id) else return
   equal_weights_ignore_cap(tree.siblings(id), at)
   weighs_if_open(tree.siblings(id))
-}
-
-spec fn leads_without_cap(all: [Contender], at: Int) -> Bool {
-  0 <= at < all.size and all[at].unseen > 0 and every other in 0..all.size {
-    all[other].unseen == 0
-      or usual_shortfall(all, other) < usual_shortfall(all, at)
-      or (usual_shortfall(all, other) == usual_shortfall(all, at)
-        and not wins_tie(all[other], all[at]))
-  }
 }
 
 // Of two siblings that still have leaves and are equally far behind, the next pick never comes from
@@ -183,7 +177,7 @@ pub proof fn more_to_make_up_loses_tie<Item: Owned>(
   spec all = tree.siblings(id)
 
   require 0 <= at < all.size, 0 <= other < all.size, all[other].unseen > 0
-  require shortfall(all, at) == shortfall(all, other)
+  require are_equally_behind(all, at, other)
   require all[at].excess - carried_by(all[at]) > all[other].excess - carried_by(all[other])
 
   claim if tree.next_pick() is some(number) { not tree.is_in(tree.leaves[number].branch, id, at) }
@@ -195,13 +189,11 @@ pub proof fn more_to_make_up_loses_tie<Item: Owned>(
 // pick goes by seen leaves alone, and a tie by the best leaf.
 pub proof fn proportion_settles_nothing<Item: Owned>(tree: Tree<Item>, id: Int) {
   require 0 <= id < tree.branches.size, are_in_proportion(tree.siblings(id))
-  claim if tree.leader(id) is some(at) { leads_without_history(tree.siblings(id), at) }
+  claim if tree.leader(id) is some(at) {
+    is_furthest_behind(without_history(tree.siblings(id)), at)
+  }
 
   if tree.leader(id) is some(at) { leads_as_without_history(tree.siblings(id), tree.rate, at) }
-}
-
-spec fn leads_without_history(all: [Contender], at: Int) -> Bool {
-  is_furthest_behind(without_history(all), at)
 }
 
 spec fn without_history(all: [Contender]) -> [Contender] {

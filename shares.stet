@@ -7,10 +7,13 @@ part proofs/shares
 
 import ./bracket { Bracket, winner_is_best }
 import ./cap { Cap, cap_in, cap_is_least, limit_rises, pick_raises_cap, stays_out_of_the_way }
-import ./contender { Contender, behind, carried_by, goes_before, had_by, is_pick_at, wins_tie }
+import ./contender { Contender, carried_by, goes_before, had_by, is_pick_at, scaled_behind }
 import ./explanation { Reason, Standing, Step }
 import ./fraction { ExactFraction, Fraction, can_follow, is_at_most, lesser }
-import ./totals { Totals, open_carried, open_seen, open_weight, run_out, usual_in, weighs_if_open }
+import ./totals {
+  Totals, open_carried, open_seen, open_weight, pick_changes_one_part, run_out, usual_in,
+  weighs_if_open,
+}
 
 pub type Shares { bracket: Bracket, totals: Totals }
   claim @bracket.is_current(pace_in(@contenders())) and @totals.are_of(@contenders())
@@ -53,12 +56,11 @@ pub fn Shares.pick(edit self) -> Size? {
   // The bracket relies on the pace never falling. A pick can't lower the cap, and the usual pace
   // rises even when the leader drops out, since the leader has had less than its share.
   spec after = before.with_item_at(at, picked)
-  proof best_is_furthest_behind(before, at)
   proof leader_is_behind(before, at)
   proof pick_raises_pace(before, after, at)
 
   @totals.count_pick(leader, picked)
-  prove @totals.are_of(after)
+  prove @totals.are_of(after) by { pick_changes_one_part(before, after, at) }
   pace = pace_after_pick(@bracket, picked, @totals.usual)
   @bracket.pick_winner(pace, last_pace)
   prove @contenders() == after
@@ -88,15 +90,10 @@ pub fn Shares.explain(self, ranks: [Int], name_of: fn(Size) -> Text?) -> (Size, 
   leader = @bracket.winner()
   if leader.is_exhausted() { return none }
 
-  proof best_is_furthest_behind(@contenders(), @leader_at())
   var reason = Reason.only_one_left
   if @bracket.runner_up(pace) is some(rival) and not rival.is_exhausted() {
-    spec rival_at = range_list(0, @contenders().size)
-        .find_where(at => at != @leader_at() and @contenders()[at] == rival)
-      else 0
-    proof best_of_the_rest(@contenders(), rival_at, @leader_at())
     standing = standing_of(rival, pace, ranks, name_of(rival.id))
-    is_tie = rival.score().lag(pace) == leader.score().lag(pace)
+    is_tie = rival.score().scaled_behind(pace) == leader.score().scaled_behind(pace)
     reason = if is_tie { :won_tie(standing) } else { :furthest_behind(standing) }
   }
 
@@ -125,7 +122,7 @@ fn standing_of(contender: Contender, pace: Fraction, ranks: [Int], take branch: 
     excess: contender.excess,
     carried: contender.carried(),
     best_rank: ranks[contender.precedence],
-    behind: F64(contender.score().lag(pace)) / F64(pace.weight),
+    behind: F64(contender.score().scaled_behind(pace)) / F64(pace.weight),
   }
 }
 
@@ -137,36 +134,16 @@ pub spec fn pace_in(all: [Contender]) -> ExactFraction { lesser(usual_in(all), c
 // Whether the cap is strictly below the usual pace.
 pub spec fn is_capped(all: [Contender]) -> Bool { not is_at_most(usual_in(all), cap_in(all)) }
 
-// A contender's share less what it has had. It's multiplied by the weight of the cap or else the
-// total weight, to keep it whole.
-pub spec fn shortfall(all: [Contender], at: Int) -> Int {
-  require 0 <= at < all.size
-
-  if not is_capped(all) { return usual_shortfall(all, at) }
-  cap_in(all).picks * all[at].weight - had_by(all[at]) * cap_in(all).weight
-}
-
-// The same with no cap, when it shares in the picks so far and the coming one.
-pub spec fn usual_shortfall(all: [Contender], at: Int) -> Int {
-  require 0 <= at < all.size
-
-  (open_seen(all) + open_carried(all) + 1) * all[at].weight - had_by(all[at]) * open_weight(all)
-}
-
-// Whether the other contender has run out, is less far behind than this one, or doesn't win a tie.
-pub spec fn gives_way(all: [Contender], other: Int, at: Int) -> Bool {
-  require 0 <= other < all.size, 0 <= at < all.size
-
-  all[other].unseen == 0
-    or shortfall(all, other) < shortfall(all, at)
-    or (shortfall(all, other) == shortfall(all, at) and not wins_tie(all[other], all[at]))
-}
-
-// Whether a contender still has leaves, and no other that does is further behind or wins a tie.
-pub spec fn is_furthest_behind(all: [Contender], at: Int) -> Bool {
+// Whether a contender still has leaves, and at this pace no other that does is further behind or
+// wins a tie with it.
+pub spec fn leads_at(all: [Contender], at: Int, pace: ExactFraction) -> Bool {
   0 <= at < all.size
     and all[at].unseen > 0
-    and every other in 0..all.size { gives_way(all, other, at) }
+    and every other in all { not goes_before(other, all[at], pace) }
+}
+
+pub spec fn is_furthest_behind(all: [Contender], at: Int) -> Bool {
+  leads_at(all, at, pace_in(all))
 }
 
 // The same, leaving out the leader.
@@ -174,7 +151,13 @@ pub spec fn is_runner_up(all: [Contender], at: Int, leader: Int) -> Bool {
   0 <= at < all.size
     and at != leader
     and all[at].unseen > 0
-    and every other in 0..all.size { other == leader or gives_way(all, other, at) }
+    and every other, c in all { other == leader or not goes_before(c, all[at], pace_in(all)) }
+}
+
+pub spec fn are_equally_behind(all: [Contender], a: Int, b: Int) -> Bool {
+  require 0 <= a < all.size, 0 <= b < all.size
+
+  scaled_behind(all[a], pace_in(all)) == scaled_behind(all[b], pace_in(all))
 }
 
 // Whether a step gives the true totals, the leader's standing and the runner-up's, and says rightly
@@ -198,7 +181,7 @@ pub spec fn explains(
       :furthest_behind(standing) | :won_tie(standing) => any at, rival in all {
         is_runner_up(all, at, leader)
           and describes(standing, rival, ranks, name_of(rival.id))
-          and (step.reason is :won_tie(_)) == (shortfall(all, at) == shortfall(all, leader))
+          and (step.reason is :won_tie(_)) == are_equally_behind(all, at, leader)
       }
     }
 }
@@ -218,5 +201,7 @@ pub spec fn describes(standing: Standing, contender: Contender, ranks: [Int], na
 // Whether a pick went to the one that was furthest behind, and that one didn't already have its
 // share.
 pub spec fn is_fair_pick(before: [Contender], after: [Contender], at: Int) -> Bool {
-  is_pick_at(before, after, at) and is_furthest_behind(before, at) and shortfall(before, at) > 0
+  is_pick_at(before, after, at)
+    and is_furthest_behind(before, at)
+    and scaled_behind(before[at], pace_in(before)) > 0
 }

@@ -12,7 +12,8 @@ part proofs/explaining, proofs/next_pick, proofs/evenness, proofs/reach, proofs/
 
 import ./cap { cap_in }
 import ./contender {
-  Contender, PastTotal, carried_by, has_only_new_counts, had_by, is_pick_at, wins_tie,
+  Contender, PastTotal, carried_by, goes_before, had_by, has_only_new_counts, is_pick_at,
+  scaled_behind, wins_tie,
 }
 import ./explanation
 import ./history {
@@ -21,9 +22,9 @@ import ./history {
   with_excesses,
 }
 import ./shares {
-  Shares, explains, gives_way, is_furthest_behind, leader_is_behind, shortfall, usual_shortfall,
+  Shares, are_equally_behind, explains, is_furthest_behind, leader_is_behind, leads_at, pace_in,
 }
-import ./totals { open_carried, open_seen, open_weight, weighs_if_open }
+import ./totals { open_carried, open_seen, open_weight, usual_in, weighs_if_open }
 
 // A branch's id is its position in the list of branches, where it comes after its parent. The lists
 // are flat, so that a deep tree needs no deep recursion.

@@ -3,7 +3,7 @@
 // They cover the contenders that still have leaves, as if the exhausted ones had never been there.
 // That's how an exhausted one's turns go to the others, by their weights.
 
-import ./contender { Contender, carried_by }
+import ./contender { Contender, carried_by, is_pick_at }
 import ./fraction { ExactFraction, Fraction }
 
 pub data Totals {
@@ -79,4 +79,16 @@ pub spec fn usual_in(all: [Contender]) -> ExactFraction {
 pub proof fn weighs_if_open(all: [Contender]) {
   claim open_weight(all) >= 0
   claim (open_weight(all) == 0) == every c in all { c.unseen == 0 }
+}
+
+// A pick changes each total by as much as it changes one contender's part of it.
+pub proof fn pick_changes_one_part(before: [Contender], after: [Contender], at: Int) {
+  require is_pick_at(before, after, at)
+
+  spec was = [before[at]]
+  spec now = [after[at]]
+  claim open_seen(after) - open_seen(before) == open_seen(now) - open_seen(was)
+  claim open_carried(after) - open_carried(before) == open_carried(now) - open_carried(was)
+  claim open_weight(after) - open_weight(before) == open_weight(now) - open_weight(was)
+  claim run_out(after) - run_out(before) == run_out(now) - run_out(was)
 }

@@ -16,12 +16,12 @@ proof fn equal_weights_ignore_cap(all: [Contender], at: Int) {
 
   if not has_equal_weights(all) { return }
   prove open_weight(all) > 0
-  prove every index, other in all {
+  prove every other in all {
     other.unseen == 0
       or had_by(all[at]) < had_by(other)
       or (had_by(all[at]) == had_by(other) and not wins_tie(other, all[at]))
   } by {
-    prove gives_way(all, index, at)
+    prove not goes_before(other, all[at], pace_in(all))
   }
 }
 

@@ -92,21 +92,15 @@ proof fn next_is_best<Item: Owned>(tree: Tree<Item>, first: Int, other: Int) {
   has_a_place(tree, other)
 }
 
-// The one of the first few contenders that the others among them give way to.
+// The one of the first few contenders that none of the others among them goes before.
 spec fn best_of_first(all: [Contender], count: Int) -> Int {
   require 1 <= count <= all.size
   claim 0 <= result < count
-  claim every other in 0..count {
-    all[other].unseen == 0 or (all[result].unseen > 0 and gives_way(all, other, result))
-  }
+  claim every other in 0..count { not goes_before(all[other], all[result], pace_in(all)) }
 
   if count == 1 { return 0 }
   best = best_of_first(all, count - 1)
-  if all[count - 1].unseen == 0 or (all[best].unseen > 0 and gives_way(all, count - 1, best)) {
-    best
-  } else {
-    count - 1
-  }
+  if goes_before(all[count - 1], all[best], pace_in(all)) { count - 1 } else { best }
 }
 
 proof fn finds_a_leaf<Item: Owned>(tree: Tree<Item>, id: Int) {

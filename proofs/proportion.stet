@@ -5,7 +5,7 @@ part of spread
 
 proof fn leads_as_without_history(all: [Contender], rate: Int, at: Int) {
   require has_excesses(all, rate), are_in_proportion(all), is_furthest_behind(all, at)
-  claim leads_without_history(all, at)
+  claim is_furthest_behind(without_history(all), at)
 
   has_nothing_to_make_up(all, rate)
   same_one_leads(all, without_history(all), at)
@@ -45,8 +45,10 @@ proof fn same_one_leads(a: [Contender], b: [Contender], at: Int) {
   claim is_furthest_behind(b, at)
 
   same_totals(a, b)
-  prove every other in 0..a.size { shortfall(a, other) == shortfall(b, other) }
-  prove every other in 0..a.size { gives_way(b, other, at) } by { prove gives_way(a, other, at) }
+  prove pace_in(a) == pace_in(b)
+  prove every other in 0..a.size { not goes_before(b[other], b[at], pace_in(b)) } by {
+    prove not goes_before(a[other], a[at], pace_in(a))
+  }
 }
 
 proof fn has_nothing_to_make_up(all: [Contender], rate: Int) {

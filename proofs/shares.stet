@@ -1,4 +1,5 @@
-// Why the winner of the bracket is furthest behind, and has had less than its share.
+// Why the contender that's furthest behind has had less than its share, so that its pick can't
+// lower the pace.
 
 part of shares
 
@@ -11,16 +12,10 @@ proof fn someone_is_behind(all: [Contender], picks: Int, weight: Int) {
   if all.size > 0 { someone_is_behind(all[..all.size - 1], picks, weight) }
 }
 
-proof fn best_is_furthest_behind(all: [Contender], at: Int) {
-  require 0 <= at < all.size, all[at].unseen > 0
-  require every c in all { not goes_before(c, all[at], pace_in(all)) }
-  claim is_furthest_behind(all, at)
-}
-
 // The leader has had less than its share, and so less than either the usual pace or the cap allows.
 pub proof fn leader_is_behind(all: [Contender], at: Int) {
   require is_furthest_behind(all, at)
-  claim shortfall(all, at) > 0 and usual_shortfall(all, at) > 0
+  claim scaled_behind(all[at], pace_in(all)) > 0 and scaled_behind(all[at], usual_in(all)) > 0
   claim every other in all {
     if other.unseen > 0 {
       had_by(all[at]) * other.weight < (had_by(other) + 1) * all[at].weight
@@ -35,21 +30,13 @@ pub proof fn leader_is_behind(all: [Contender], at: Int) {
   // If shares are capped, the one that sets the cap is a whole pick behind.
   if not is_capped(all) {
     someone_is_behind(all, picks, open_weight(all))
-    prove every other, c in all {
-      c.unseen == 0 or usual_shortfall(all, other) <= usual_shortfall(all, at)
+    prove every c in all {
+      c.unseen == 0 or scaled_behind(c, usual_in(all)) <= scaled_behind(all[at], usual_in(all))
     }
   }
 
   cap_is_least(all)
   prove had * cap.weight < cap.picks * all[at].weight
-}
-
-proof fn best_of_the_rest(all: [Contender], at: Int, leader: Int) {
-  require 0 <= at < all.size, 0 <= leader < all.size, at != leader, all[at].unseen > 0
-  require every other, c in all { other == leader or not goes_before(c, all[at], pace_in(all)) }
-  claim is_runner_up(all, at, leader)
-  claim shortfall(all, at) == behind(all[at], pace_in(all))
-    and shortfall(all, leader) == behind(all[leader], pace_in(all))
 }
 
 proof fn pick_raises_pace(before: [Contender], after: [Contender], at: Int) {
