@@ -3,28 +3,6 @@
 
 part of spread
 
-// Among equal weights, any pace puts first the one that has had the least.
-proof fn equal_weights_ignore_cap(all: [Contender], at: Int) {
-  require is_furthest_behind(all, at)
-  claim if has_equal_weights(all) {
-    every other in all {
-      other.unseen == 0
-        or had_by(all[at]) < had_by(other)
-        or (had_by(all[at]) == had_by(other) and not wins_tie(other, all[at]))
-    }
-  }
-
-  if not has_equal_weights(all) { return }
-  prove open_weight(all) > 0
-  prove every other in all {
-    other.unseen == 0
-      or had_by(all[at]) < had_by(other)
-      or (had_by(all[at]) == had_by(other) and not wins_tie(other, all[at]))
-  } by {
-    prove not goes_before(other, all[at], pace_in(all))
-  }
-}
-
 proof fn pick_keeps_even(before: [Contender], after: [Contender], at: Int) {
   require is_even(before), is_furthest_behind(before, at), is_pick_at(before, after, at)
   claim is_even(after)

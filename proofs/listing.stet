@@ -1,4 +1,5 @@
-// Why a picker follows its tree's listing, and why that lists each leaf once, in order.
+// Why a picker follows its tree's listing, and why that has each leaf once, in order, and can be
+// resumed.
 
 part of spread
 

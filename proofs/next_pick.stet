@@ -10,6 +10,28 @@ proof fn none_has_had_a_pick<Item: Owned>(tree: Tree<Item>, id: Int) {
   prove every leaf in tree.ranked() { not leaf.is_seen }
 }
 
+// Among equal weights, any pace puts first the one that has had the least.
+proof fn equal_weights_ignore_cap(all: [Contender], at: Int) {
+  require is_furthest_behind(all, at)
+  claim if has_equal_weights(all) {
+    every other in all {
+      other.unseen == 0
+        or had_by(all[at]) < had_by(other)
+        or (had_by(all[at]) == had_by(other) and not wins_tie(other, all[at]))
+    }
+  }
+
+  if not has_equal_weights(all) { return }
+  prove open_weight(all) > 0
+  prove every other in all {
+    other.unseen == 0
+      or had_by(all[at]) < had_by(other)
+      or (had_by(all[at]) == had_by(other) and not wins_tie(other, all[at]))
+  } by {
+    prove not goes_before(other, all[at], pace_in(all))
+  }
+}
+
 // If the pick that starts from `from` ends up below `id`, then it went through the leader there.
 proof fn goes_through_leader<Item: Owned>(tree: Tree<Item>, from: Int, id: Int, place: Int) {
   require 0 <= from < tree.branches.size, 0 <= id < tree.branches.size
