@@ -9,8 +9,8 @@ import ./contender { Contender, had_by, is_pick_at }
 import ./fraction { ExactFraction, Fraction, can_follow, is_at_most, lesser }
 
 // The pace at which a contender would be one pick behind. This is a Fraction in half the space,
-// which one contender's weight fits in. Every game of a bracket keeps one, so a whole Fraction
-// would make picks slower.
+// since it only needs one contender's weight. Every game of a bracket keeps and compares one, so a
+// whole Fraction would make picks slower.
 pub data Cap { picks: Int, weight: Int } where picks >= 1 and weight >= 0
 
 // One over zero is above every pace.

@@ -168,7 +168,7 @@ pub Picker<Item> is Iterator {
     proof listing_moves_on(@tree)
     var at: Size = root
     loop {
-      // The totals add up, but for the pick that's on its way down.
+      // The counts add up, but for the pick that's on its way down.
       invariant is_linked(@shares, @tree.homes) and adds_up(@shares, @tree.homes, at)
       invariant matches_queues(@shares, @queues)
 
