@@ -1,9 +1,12 @@
 # spread
-Lists the leaves of a hierarchy so that any opening stretch is spread across its branches, at every
-level. A reviewer's first thirty files won't all be from one folder, and a storefront won't open
-with thirty kinds of socks.
+This package lists the leaves of a hierarchy so that any opening stretch is spread across its
+branches, at every level. A reviewer's first thirty files won't all be from one folder, and a
+storefront won't open with thirty kinds of socks. It can also favor a branch by a weight, allow for
+earlier picks and explain each pick.
 
-Add it to a project with `stet add PATH_TO_THIS_FOLDER local/spread`.
+## Listing a tree
+Add the package to a project with `stet add PATH_TO_THIS_FOLDER local/spread`. Put your leaves in a
+`Tree`, each at the path of its branch, and then take as many as you need from the tree's picker.
 
 ```stet
 import local/spread { Tree }
@@ -29,48 +32,56 @@ whisk
 kitchen: 0.67 behind (weight 1 of 3, seen 1 of 4); next was clothes, 0.33 behind
 rank 6: first of 1 leaf left
 ```
-demo/main.stet does the same for a code review.
+To try it, run `stet run demo/storefront.stet` in this folder. demo/main.stet does the same for a
+code review.
 
 | Call | What it does |
 |-|-|
-| `tree.add(path, item, rank: 0, is_seen: false)` | Adds a leaf, and any branches that are missing. The root's path is `[]`. An item can be of any type that holds no borrow and isn't `must finish`. |
-| `tree.set_weight(path, weight)` | Gives a branch a weight other than 1. It's a whole number from 1 up. For one from outside, `Weight.of(n)` returns none if it isn't. |
-| `tree.set_own_leaves_weight(path, weight)` | Does the same for the leaves that are directly in a branch. |
-| `tree.add_past_picks(path, count)` | Adds 0 to 1,000,000,000 picks from earlier visits. Counts at one path add up. For one from outside, `PastPicks.of(n)` returns none if it's out of range. |
-| `tree.set_catch_up_rate(rate)` | Sets how quickly past picks are made up for, from 1 to 100. It's 1 until it's set. For one from outside, use `CatchUpRate.of(n)`. |
-| `tree.picker()` | Starts a listing, which later changes to the tree don't affect. |
-| `picker.next()` | Returns the next leaf, or none. A picker also works in a `for` loop. |
-| `picker.next_batch(count)` | Returns the next `count` leaves, or all that are left. |
-| `picker.next_explained()` | Returns the next leaf and an `Explanation`, which you can print, or read as data (explanation.stet). |
+| `tree.add(path, item, rank: 0, is_seen: false)` | It adds a leaf, and any branches that are missing. The root's path is `[]`. An item can be of any type that holds no borrow and isn't `must finish`. |
+| `tree.set_weight(path, weight)` | It gives a branch a weight other than 1. A weight is a whole number from 1 up. For one from outside, `Weight.of(n)` returns none if it isn't. |
+| `tree.set_own_leaves_weight(path, weight)` | It does the same for the leaves that are directly in a branch. |
+| `tree.add_past_picks(path, count)` | It adds 0 to 1,000,000,000 picks from earlier visits. Counts at one path add up, also beyond that limit. For one from outside, `PastPicks.of(n)` returns none if it's out of range. |
+| `tree.set_catch_up_rate(rate)` | It sets how quickly past picks are made up for, from 1 to 100. The rate is 1 until it's set. For one from outside, use `CatchUpRate.of(n)`. |
+| `tree.picker()` | It starts a listing, which later changes to the tree don't affect. A picker can be copied midway. |
+| `picker.next()` | It returns the next leaf, or none. A picker also works in a `for` loop. |
+| `picker.next_batch(count)` | It returns the next `count` leaves, or all that are left. |
+| `picker.next_explained()` | It returns the next leaf and an `Explanation`, which you can print, or read as data (explanation.stet). |
 
-## Seen leaves or past picks?
+## How a leaf is picked
+A pick starts at the root, and at each level descends into the sibling that's furthest behind its
+share:
+
+    had    = its seen leaves + what it carries of its past picks, if it has any
+    usual  = (what the siblings have had + 1) / the siblings' weights
+    cap    = the least of each sibling's (had + 1) / weight
+    share  = its weight * the lesser of usual and cap, exactly
+    behind = share - had
+
+- **The cap** keeps every sibling at most one pick behind. So while one that's far ahead waits, the
+  others take turns by their weights. Where it's strictly below `usual`, an explanation's step has
+  `is_capped`, and says `shares were capped`.
+- **Seen leaves** are those marked `is_seen` and those picked so far, anywhere below a branch. To
+  carry on in a later session, build the same tree, with the same past picks and rate, and mark the
+  earlier picks as seen. You get the rest of the same list, so long as leaves of equal rank are
+  added in the same order as before.
+- **A sibling that has run out** is left out of both totals and the cap, along with what it carried,
+  so the others share its turns by their weights.
+- **A branch's own leaves** compete together, as one more sibling of its children. They come lowest
+  rank first, and equal ranks come in the order that they were added.
+- **A tie** goes to the sibling that holds the best leaf by that same order, seen or not, unless
+  past picks settle it first, as the next section says.
+
+## Allowing for earlier picks
+There are two ways to tell a tree what was picked before.
 - **Mark a leaf as seen** if it mustn't come again, as for the next page of the same list or a file
   that's been reviewed. Seen leaves count in full, at once. So after 40 socks and no hats, the next
   40 picks are all hats.
 - **Add past picks** for history from earlier visits, which should tilt a list without taking it
-  over, or when you only have counts. They hide no leaf. Between equal siblings, one with many more
-  past picks gets one turn for every `rate + 1` of the other's, until they're made up for. That
-  only holds once the other has nothing left to make up for itself, as when it has the fewest past
-  picks of all the siblings.
+  over, or when you only have counts. They hide no leaf, and count against a branch a few at a
+  time. Those that count for a pick are what it **carries**.
 
 You can use both, but don't give the same pick both ways, or it counts twice. To fetch the next
 page, keep the past picks and the rate as they were, and mark the pages so far as seen.
-
-If you add each visit's picks to the past picks, siblings that tie take turns from one visit to the
-next, since a tie goes to the one with the least still to make up for. **This has limits** on short
-pages (tests/visits.tests has an example of each):
-- Two equal siblings that both have many more past picks than a third get the same turns, however
-  far apart they are. With 1,000 at socks and 100 at hats, beside a gifts aisle with none, socks and
-  hats split every page of 30 evenly. That's so even if every gift has been seen, and then the gap
-  never closes.
-- Siblings of different weights seldom tie, so a light one can wait through many visits while a new
-  one catches up. Heavier ones can even fill every page, so that it's never shown. **A higher rate
-  can bring light siblings onto short pages.** With 10 aisles of weight 3, 30 of weight 1 and pages
-  of 10, ten light aisles don't come in 150 visits at a rate of 1. At a rate of 2, each heavy aisle
-  gets 75 picks in those visits, and each light one 25.
-- A heavy sibling among many light ones can get more of a page with history than without, even if
-  it has had far more than its share.
-- New siblings can fill whole pages until they've caught up, even with equal weights.
 
 ```stet
 import local/spread { Tree }
@@ -98,29 +109,7 @@ rank 7: first of 94 leaves left
 ```
 To try it, run `stet run demo/shop.stet`.
 
-## How a leaf is picked
-A pick starts at the root, and at each level descends into the sibling that's furthest behind:
-
-    had    = its seen leaves + what it carries of its past picks
-    usual  = (what the siblings have had + 1) / the siblings' weights
-    cap    = the least of each sibling's (had + 1) / weight
-    share  = its weight * the lesser of usual and cap, exactly
-    behind = share - had
-
-- **The cap** keeps every sibling at most one pick behind. So while one that's far ahead waits, the
-  others take turns by their weights. Where it's strictly below `usual`, an explanation's step has
-  `is_capped`, and says `shares were capped`.
-- **Seen leaves** are those marked `is_seen` and those picked so far, anywhere below a branch. To
-  carry on in a later session, build the same tree, with the same past picks and rate, and mark the
-  earlier picks as seen. You get the rest of the same list, so long as leaves of equal rank are
-  added in the same order as before.
-- **A sibling that has run out** is left out of both totals and the cap, along with what it carried,
-  so the others share its turns by their weights.
-- **A branch's own leaves** compete together, as one more sibling of its children. They come lowest
-  rank first, and equal ranks come in the order that they were added.
-- **A tie** goes to the sibling with the least still to make up for (see below). If that's equal
-  too, it goes to the one that holds the best leaf by that same order, seen or not.
-
+### How past picks count
 Past picks at a path count for that branch's own leaves, for the branch and for every branch above.
 A branch with only past picks doesn't compete. Among the siblings that hold any leaf, seen or not:
 
@@ -128,12 +117,43 @@ A branch with only past picks doesn't compete. Among the siblings that hold any 
     excess  = its past picks - (level * its weight, rounded down)
     carried = the lesser of its excess and rate * (its seen leaves + 1)
 
-The level and the excesses stay fixed through a listing, even when a sibling runs out. What a
-sibling has **still to make up for** is its excess less what it carries at that pick, in whole
-picks, whatever its weight. So history that has been made up for settles no tie. Where history does
-settle one, the explanation gives both amounts, as in `won a tie with socks by having less still to
-make up for, 0 against 39`.
+The level and the excesses stay fixed through a listing, even when a sibling runs out. Between
+equal siblings, one with many more past picks gets one turn for every `rate + 1` of the other's,
+until they're made up for. That only holds once the other has nothing left to make up for itself, as
+when it has the fewest past picks of all the siblings.
 
+What a sibling has **still to make up for** is its excess less what it carries at that pick, in
+whole picks, whatever its weight. A tie goes to the sibling with the least of that, and by the best
+leaf only if that's equal too. So history that has been made up for settles no tie. Where history
+does settle one, the explanation gives both amounts, as in `won a tie with socks by having less
+still to make up for, 0 against 39`.
+
+### Limits of past picks
+If you add each visit's picks to the past picks, siblings that tie take turns from one visit to the
+next. This has limits on short pages, and tests/visits.tests has an example of each.
+- Two equal siblings that both have many more past picks than a third get the same turns, however
+  far apart they are. With 1,000 at socks and 100 at hats, beside a gifts aisle with none, socks and
+  hats split every page of 30 evenly. That's so even if every gift has been seen, and then the gap
+  never closes.
+- Siblings of different weights seldom tie, so a light one can wait through many visits while a new
+  one catches up. Heavier ones can even fill every page, so that it's never shown. **A higher rate
+  can bring light siblings onto short pages.** With 10 aisles of weight 3, 30 of weight 1 and pages
+  of 10, ten light aisles don't come in 150 visits at a rate of 1. At a rate of 2, each heavy aisle
+  gets 75 picks in those visits, and each light one 25.
+- A heavy sibling among many light ones can get more of a page with history than without, even if
+  it has had far more than its share.
+- New siblings can fill whole pages until they've caught up, even with equal weights.
+
+## Names in explanations
+A printed explanation quotes a name that could be misread. It writes a character by its number, as
+in `"\u{a0}hats"`, if it's unsafe to print, is white space other than the plain space, or is one of
+Unicode's default ignorable code points, which include the joiners in emoji. The data has each name
+as you gave it.
+
+**Other look-alikes are left alone.** A name with a Cyrillic o is printed bare, and can pass for one
+with a Latin o, or for `(own leaves)`. The empty Braille pattern still looks blank.
+
+## Speed
 On average a pick looks at few of the siblings, and depth needs no recursion. These are the seconds
 that it took to start a picker and list all of a million leaves, with shuffled ranks unless a row
 says otherwise. They're from a shared machine, where runs can differ by half. To measure yours, run
@@ -149,21 +169,13 @@ the program that `stet build slow/times.stet` makes.
 | The same, with past picks | 6 | 8 |
 | A million branches, 20 levels deep | 9 | 13 to 17 |
 
-## Names in explanations
-A printed explanation quotes a name that could be misread. It writes a character by its number, as
-in `"\u{a0}hats"`, if it's unsafe to print, is white space other than the plain space, or is one of
-Unicode's default ignorable code points, which include the joiners in emoji. The data has each name
-as you gave it.
-
-**Other look-alikes are left alone.** A name with a Cyrillic o is printed bare, and can pass for one
-with a Latin o, or for `(own leaves)`. The empty Braille pattern still looks blank.
-
 ## What's proved
 listing.stet defines a tree's whole list by the rules above, from the tree alone. Your own claims
-can name it as `tree.listing()`, and what's left of it as `picker.remaining()`.
+can name it as `tree.listing()`, and what's left of it as `picker.remaining()`. The rules about that
+list are in listing_promises.stet.
 
 What's proved about fair turns holds within one list. None of it says that a branch reaches the
-first page, on this visit or a later one (see the limits under "Seen leaves or past picks?").
+first page, on this visit or a later one (see "Limits of past picks").
 
 - **The tree holds what you gave it.** `add` puts a leaf in the branch that its path names, and
   changes no other leaf and no weight. A weight is 1 until it's set, and setting one changes no
@@ -211,12 +223,13 @@ first page, on this visit or a later one (see the limits under "Seen leaves or p
   branches, even those with no leaves, and that they and its leaves were added in the same order.
 
 ## What's only tested
+These are tested, and not proved:
 - Building a tree again, with its picks marked as seen, gives one that carries on the list. The
   tests add the leaves in the same order, but may create the branches in another by setting weights
   and past picks first.
 - That history in proportion changes no pick even if adding it creates branches.
-- That aisles that tie take turns over several visits, for one shop, and what
-  this page says of other visits and of the rate (tests/visits.tests).
+- That aisles that tie take turns over several visits, for one shop, and what this page says of
+  other visits and of the rate (tests/visits.tests).
 - An explanation's rounded `behind`, and its wording, which includes what settled a tie. What it
   prints is checked against the plain version below, and any branch's name has to read back from it
   and hide no ignorable character, nor any white space but the plain space. Each of those is tried
@@ -228,3 +241,19 @@ first page, on this visit or a later one (see the limits under "Seen leaves or p
   and a tree that's a million levels deep, with and without past picks. It checks explanations in
   some of the widest, capped and not, and in the deepest without past picks. Its one limit on time
   is 10 seconds for the first 10,000 picks among a million siblings.
+
+## Which file holds what
+| File | What it holds |
+|-|-|
+| spread.stet, picker.stet, explanation.stet | They have what users call: `Tree`, `Picker` and `Explanation`. |
+| shares.stet | It gives out one branch's picks, using the files below. |
+| contender.stet, history.stet | They say which of two siblings goes first, and what each has to make up for. |
+| totals.stet, cap.stet, fraction.stet | They work out `usual` and `cap`, as exact fractions. |
+| bracket.stet | It finds the sibling that's furthest behind without looking at them all. |
+| listing.stet | It defines the list slowly and plainly, for the claims. Keep it apart from the code that it checks. |
+| listing_promises.stet, picker_promises.stet | They say what's proved of a whole list, and of several calls of a picker. |
+| proofs/, proved.stet | The folder has the lemmas, by subject, and the file has Stet prove the package as a user would. |
+| tests/, shares.tests | They have the tests, by topic, with those on generated trees in rules.tests and against_model.tests. The helpers that they share are in helpers.tests, example_trees.tests, samples.tests and model.tests. |
+| test/, slow/, demo/ | They have the scripts that the gate runs, the one that measures the times above, and the examples. |
+
+To check a change, run `stet prove --thorough` and then `stet test --thorough --scripts`.
