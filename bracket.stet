@@ -159,15 +159,9 @@ inline fn play(left: Bracket, right: Bracket, pace: Fraction) -> Outcome {
   proved require left.is_current(pace.exact()), right.is_current(pace.exact())
   claim result.is_current(left, right, pace.exact())
 
-  prove is_score_of(left.score(), left.winner()) and is_score_of(right.score(), right.winner())
   is_left = not right.score().beats(left.score(), pace)
   winner = if is_left { left.score() } else { right.score() }
   loser = if is_left { right.score() } else { left.score() }
-  prove if is_left {
-    not goes_before(right.winner(), left.winner(), pace.exact())
-  } else {
-    not goes_before(left.winner(), right.winner(), pace.exact())
-  }
 
   earlier_games = sooner(left.expiry(), right.expiry())
   expiry = sooner(loser.catches_up(winner), earlier_games)

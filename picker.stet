@@ -52,7 +52,7 @@ fn queues_of<Item: Owned>(
 
   var queues = List.filled_by(branch_count, _ => Deque<Leaf<Item>>())
   for place, leaf in take ranked {
-    invariant queues.size == branch_count
+    // The prover can search for this, but would have to again for each user's type of leaf.
     invariant every id, queue in queues {
       identical(queue.items(), unseen_in((old ranked)[..place], id))
     }
@@ -74,7 +74,6 @@ fn count_own_leaves<Item: Owned>(branches: [Branch], ranked: [Leaf<Item>]) -> Li
   })
 
   for place, leaf in ranked {
-    invariant own_leaves.size == branches.size
     invariant every id, own in own_leaves {
       counts_own_leaves(own, id, branches[id], ranked[..place])
     }

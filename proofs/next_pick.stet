@@ -23,13 +23,6 @@ proof fn equal_weights_ignore_cap(all: [Contender], at: Int) {
 
   if not has_equal_weights(all) { return }
   prove open_weight(all) > 0
-  prove every other in all {
-    other.unseen == 0
-      or had_by(all[at]) < had_by(other)
-      or (had_by(all[at]) == had_by(other) and not wins_tie(other, all[at]))
-  } by {
-    prove not goes_before(other, all[at], pace_in(all))
-  }
 }
 
 // If the pick that starts from `from` ends up below `id`, then it went through the leader there.

@@ -159,8 +159,6 @@ proof fn shares_start_true<Item: Owned>(shares: [Shares], tree: Tree<Item>) {
   require every branch in shares { has_excesses(branch.contenders(), tree.rate) }
   claim are_shares_of(shares, tree)
 
-  prove every id in 0..shares.size { bare(shares[id].contenders()[0]) == tree.sibling(id, 0) }
-
   shares_are_true(shares, tree)
 }
 
