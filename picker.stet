@@ -26,8 +26,7 @@ pub fn Tree.picker(take self) -> Picker<Item> {
   ranked = in_rank_order(leaves)
   proof stable_sort_is_ranked(tree, ranked)
   ranks = ranked.map(leaf => leaf.rank)
-  own_leaves = count_own_leaves(branches, ranked)
-  queues = queues_of(ranked, branches.size)
+  (queues, own_leaves) = deal_to_branches(ranked, branches)
   shares = shares_of(branches, own_leaves, rate, homes)
   proof shares_start_true(shares, tree)
   proof queues_match_shares(queues, shares, tree)
@@ -41,51 +40,46 @@ fn in_rank_order<Item: Owned>(take leaves: List<Leaf<Item>>) -> List<Leaf<Item>>
   leaves
 }
 
-// Gives each branch a queue of its own unseen leaves.
-fn queues_of<Item: Owned>(
+// Gives each branch a queue of its own unseen leaves, and a contender that counts all of its own.
+// Both come from one pass, since a second one over the leaves is measurably slower.
+fn deal_to_branches<Item: Owned>(
   take ranked: List<Leaf<Item>>,
-  branch_count: Size,
-) -> List<Deque<Leaf<Item>>> {
-  proved require every leaf in ranked { leaf.branch < branch_count }
-  claim result.size == branch_count
-  claim every id, queue in result { identical(queue.items(), unseen_in(old ranked, id)) }
+  branches: [Branch],
+) -> (List<Deque<Leaf<Item>>>, List<Contender>) {
+  proved require every leaf in ranked { leaf.branch < branches.size }
+  claim result.0.size == branches.size and result.1.size == branches.size
+  claim every id, queue in result.0 { identical(queue.items(), unseen_in(old ranked, id)) }
+  claim every id, own in result.1 { counts_own_leaves(own, id, branches[id], old ranked) }
 
-  var queues = List.filled_by(branch_count, _ => Deque<Leaf<Item>>())
+  var queues = List.filled_by(branches.size, _ => Deque<Leaf<Item>>())
+  var own_leaves = List.filled_by(branches.size, id => {
+    without_leaves(id, branches[id].own_leaves_weight, branches[id].own_leaves_past_picks)
+  })
+
   for place, leaf in take ranked {
     // The prover can search for this, but would have to again for each user's type of leaf.
     invariant every id, queue in queues {
       identical(queue.items(), unseen_in((old ranked)[..place], id))
     }
 
-    if not leaf.is_seen { queues[leaf.branch].push_back(leaf) }
-  }
-
-  queues
-}
-
-// Makes the contender that stands for each branch's own leaves.
-fn count_own_leaves<Item: Owned>(branches: [Branch], ranked: [Leaf<Item>]) -> List<Contender> {
-  proved require every leaf in ranked { leaf.branch < branches.size }
-  claim result.size == branches.size
-  claim every id, own in result { counts_own_leaves(own, id, branches[id], ranked) }
-
-  var own_leaves = List.filled_by(branches.size, id => {
-    without_leaves(id, branches[id].own_leaves_weight, branches[id].own_leaves_past_picks)
-  })
-
-  for place, leaf in ranked {
+    // And likewise for the counts.
     invariant every id, own in own_leaves {
-      counts_own_leaves(own, id, branches[id], ranked[..place])
+      counts_own_leaves(own, id, branches[id], (old ranked)[..place])
     }
 
     edit own = own_leaves[leaf.branch]
-    if leaf.is_seen { own.seen += 1 } else { own.unseen += 1 }
 
     // Seen leaves count here too. Otherwise a list that's resumed would break its ties differently.
     own.precedence = min(own.precedence, place)
+    if leaf.is_seen {
+      own.seen += 1
+    } else {
+      own.unseen += 1
+      queues[leaf.branch].push_back(leaf)
+    }
   }
 
-  own_leaves
+  (queues, own_leaves)
 }
 
 fn without_leaves(id: Size, weight: Weight, past_picks: PastTotal) -> Contender {
