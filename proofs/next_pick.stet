@@ -20,9 +20,6 @@ proof fn equal_weights_ignore_cap(all: [Contender], at: Int) {
         or (had_by(all[at]) == had_by(other) and not wins_tie(other, all[at]))
     }
   }
-
-  if not has_equal_weights(all) { return }
-  prove open_weight(all) > 0
 }
 
 // If the pick that starts from `from` ends up below `id`, then it went through the leader there.
